@@ -1,0 +1,45 @@
+// A figure is anything that stands in the square, and its footprint is the cells that it takes up.
+import ./ground { Cell, Side }
+
+pub type Kind = stall | shopper | walker | talker
+
+// `cell` is the middle of the footprint. `look` seeds the figure's clothes and wares.
+pub data Figure { kind: Kind, cell: Cell, facing: Side = :near, look: u16 = 0 }
+  where cell.is_in_square()
+
+// How far the footprint spreads from its middle. A stall takes three cells by three.
+pub fn Figure.spread(self) -> Int {
+  if @kind == :stall { 1 } else { 0 }
+}
+
+pub fn Figure.covers(self, cell: Cell) -> Bool {
+  @cell.column - @spread() <= cell.column <= @cell.column + @spread()
+    and @cell.row - @spread() <= cell.row <= @cell.row + @spread()
+}
+
+pub fn Figure.footprint(self) -> List<Cell> {
+  claim every cell: Cell { result.has(cell) == @covers(cell) }
+
+  if @kind != :stall { return [@cell] }
+  (near, far) = (@cell.toward(:near), @cell.toward(:far))
+  [
+    far.toward(:left), far, far.toward(:right),
+    @cell.toward(:left), @cell, @cell.toward(:right),
+    near.toward(:left), near, near.toward(:right),
+  ]
+}
+
+pub fn Figure.overlaps(self, other: Figure) -> Bool {
+  claim result == any cell: Cell { @covers(cell) and other.covers(cell) }
+
+  // If two rectangles share any cell, they share this corner.
+  corner = Cell {
+    column: max(@cell.column - @spread(), other.cell.column - other.spread()),
+    row: max(@cell.row - @spread(), other.cell.row - other.spread()),
+  }
+
+  @covers(corner) and other.covers(corner)
+}
+
+// The cell in front of a stall's counter, which its customers have to be able to reach.
+pub fn Figure.doorstep(self) -> Cell { @cell.toward(@facing, steps: 2) }
