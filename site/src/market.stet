@@ -1,26 +1,66 @@
 // A Market is the figures that have been painted. Its claims are the rules of the square.
 import ./figure { Figure }
-import ./ground { Cell }
+import ./ground { Cell, entrances, main_gate }
+import ./ways { can_walk }
 
-pub type Outcome = placed | no_room
+pub type Outcome = placed | no_room | blocks_way
 
 pub type Market { pub readonly figures: List<Figure> }
   claim all_fit(@figures)
+  claim is_walkable(@figures)
 
 // Every footprint is inside the square, and no two share a cell.
 pub spec fn all_fit(figures: [Figure]) -> Bool {
-  every later in 0..figures.size { fits_among(figures[..later], figures[later]) }
-}
-
-pub spec fn fits_among(others: [Figure], figure: Figure) -> Bool {
-  every cell: Cell {
-    if figure.covers(cell) {
-      cell.is_in_square() and not others.any(other => other.covers(cell))
-    }
+  every later in 0..figures.size {
+    is_inside(figures[later])
+      and every earlier in 0..later { are_apart(figures[earlier], figures[later]) }
   }
 }
 
-pub fn Market.new() -> Market { Market { figures: [] } }
+pub spec fn is_inside(figure: Figure) -> Bool {
+  every cell: Cell {
+    if figure.covers(cell) { cell.is_in_square() }
+  }
+}
+
+pub spec fn are_apart(a: Figure, b: Figure) -> Bool {
+  every cell: Cell { not (a.covers(cell) and b.covers(cell)) }
+}
+
+pub spec fn fits_among(others: [Figure], figure: Figure) -> Bool {
+  is_inside(figure) and every other in others { are_apart(other, figure) }
+}
+
+// There's a walk from the main gate to each of the other entrances, and to the front of each stall.
+pub spec fn is_walkable(figures: [Figure]) -> Bool {
+  (every entrance in entrances { can_walk(figures, main_gate, entrance) })
+    and every figure in figures {
+      if figure.kind == :stall { can_walk(figures, main_gate, figure.doorstep()) }
+    }
+}
+
+// Whichever entrance a customer comes in by, no seller is out of their reach.
+pub proof fn no_stall_is_cut_off(market: Market, entrance: Cell, stall: Figure) {
+  require entrances.has(entrance) and market.figures.has(stall) and stall.kind == :stall
+  claim can_walk(market.figures, entrance, stall.doorstep())
+
+  ways.walk_by_way_of(market.figures, entrance, main_gate, stall.doorstep())
+}
+
+pub fn Market.new() -> Market { Market.of([]) else panic("the empty square isn't walkable") }
+
+// Returns none if these figures would break a rule.
+pub fn Market.of(figures: [Figure]) -> Market? {
+  claim (result is not none) == (all_fit(figures) and is_walkable(figures))
+  claim if result is some(market) { market.figures == figures }
+
+  for i, figure in figures {
+    if not has_room(figures[..i], figure) { return none }
+  }
+
+  if not leaves_a_way(figures) { return none }
+  Market { figures }
+}
 
 fn has_room(others: [Figure], figure: Figure) -> Bool {
   claim result == fits_among(others, figure)
@@ -29,11 +69,24 @@ fn has_room(others: [Figure], figure: Figure) -> Bool {
     and not others.any(other => other.overlaps(figure))
 }
 
+fn leaves_a_way(figures: [Figure]) -> Bool {
+  claim result == is_walkable(figures)
+
+  reached = ways.explore(figures)
+  entrances.all(entrance => reached.has(entrance))
+    and figures.all(figure => figure.kind != :stall or reached.has(figure.doorstep()))
+}
+
+// A figure is skipped if it would break a rule, and for no other reason.
 pub fn Market.place(edit self, figure: Figure) -> Outcome {
-  claim (result == :placed) == fits_among(old @figures, figure)
+  spec fits = fits_among(old @figures, figure)
+  claim (result == :no_room) == not fits
+  claim (result == :placed) == (fits and is_walkable(old @figures + [figure]))
   claim @figures == if result == :placed { old @figures + [figure] } else { old @figures }
 
   if not has_room(@figures, figure) { return :no_room }
-  @figures.push(figure)
+  proposed = @figures + [figure]
+  if not leaves_a_way(proposed) { return :blocks_way }
+  @figures = proposed
   :placed
 }

@@ -60,3 +60,19 @@ proof fn stays_inside(
 
   if step > 0 { stays_inside(figures, found, walk, from, to, step - 1) }
 }
+
+// Two walks that start at one place can be joined, by going back along the first.
+pub proof fn walk_by_way_of(figures: [Figure], from: Cell, middle: Cell, to: Cell) {
+  require can_walk(figures, middle, from) and can_walk(figures, middle, to)
+  claim can_walk(figures, from, to)
+
+  prove every back: Walk {
+    every onward: Walk {
+      if is_walk(figures, back, middle, from) and is_walk(figures, onward, middle, to) {
+        can_walk(figures, from, to)
+      }
+    }
+  } by {
+    show_walk(figures, Walk { cells: back.cells.reversed() + onward.cells[1..] }, from, to)
+  }
+}
