@@ -1,0 +1,29 @@
+// Moves through these positions, one every 20 ms after a pause, and then lifts.
+fn pace_of(xs: [F64], pause: F64 = 0.0) -> Pace {
+  var gesture = Gesture(Point { x: 0.0, y: 0.0 }), time = pause
+  for x in xs {
+    time += 20.0
+    if gesture.move_to(Point { x, y: 0.0 }, time) is some(pace) { return pace }
+  }
+
+  gesture.lift(time)
+}
+
+test "a press is a dab, even if it's long or the hand slips" {
+  expect pace_of([], pause: 2000.0) == :dab
+  expect pace_of(List.filled_by(40, i => F64(i % 3) * 4.0)) == :dab
+  expect pace_of([9.0, 18.0]) == :dab
+}
+
+test "350 pixels a second is slow, and 600 is quick" {
+  expect pace_of(shapes.spaced(7.0, 350.0, 50)) == :slow
+  expect pace_of(shapes.spaced(12.0, 600.0, 50)) == :quick
+}
+
+test "a pause before a flick doesn't make it slow" {
+  expect pace_of([20.0, 50.0], pause: 1500.0) == :quick
+}
+
+test "a scribble is quick, though it gets nowhere" {
+  expect pace_of(List.filled_by(20, i => F64(i % 2) * 20.0)) == :quick
+}
