@@ -15,6 +15,11 @@ pub table Side.opposite(self) -> Side {
   :right => :left
 }
 
+// The two sides at right angles to this one.
+pub fn Side.across(self) -> List<Side> {
+  if self is :left | :right { [:near, :far] } else { [:left, :right] }
+}
+
 // How many columns lie on each side of column 0. The square widens toward the mosque.
 pub fn half_width(row: Int) -> Int { 16 + row / 3 }
 
@@ -29,6 +34,11 @@ pub fn Cell.toward(self, side: Side, steps: Int = 1) -> Cell {
     :left => Cell { ..self, column: @column - steps }
     :right => Cell { ..self, column: @column + steps }
   }
+}
+
+// A diagonal step counts as one.
+pub fn Cell.distance_to(self, other: Cell) -> Int {
+  max((@column - other.column).abs(), (@row - other.row).abs())
 }
 
 pub const main_gate = Cell { column: 0, row: 0 }
