@@ -41,20 +41,32 @@ pub fn Cell.distance_to(self, other: Cell) -> Int {
   max((@column - other.column).abs(), (@row - other.row).abs())
 }
 
+// The side that `other` mostly lies on.
+pub fn Cell.heading_to(self, other: Cell) -> Side {
+  (across, deep) = (other.column - @column, other.row - @row)
+  if across.abs() >= deep.abs() {
+    return if across < 0 { :left } else { :right }
+  }
+
+  if deep < 0 { :near } else { :far }
+}
+
+// The cells along a straight line, without the one that it starts from.
+pub fn Cell.line_to(self, end: Cell) -> List<Cell> {
+  steps = @distance_to(end)
+  List.filled_by(steps, i => Cell {
+    column: @column + share(end.column - @column, i + 1, steps),
+    row: @row + share(end.row - @row, i + 1, steps),
+  })
+}
+
+// `length * part / whole`, to the nearest whole number.
+fn share(length: Int, part: Int, whole: Int) -> Int {
+  (2 * length * part + whole).floor_div(2 * whole)
+}
+
 pub const main_gate = Cell { column: 0, row: 0 }
 pub const mosque_steps = Cell { column: 0, row: 41 }
 pub const left_gate = Cell { column: -22, row: 19 }
 pub const right_gate = Cell { column: 22, row: 19 }
 pub const entrances: List<Cell> = [main_gate, mosque_steps, left_gate, right_gate]
-
-test "each entrance is on the edge of the square" {
-  for entrance in entrances {
-    expect entrance.is_in_square()
-    expect Side.all.count(side => not entrance.toward(side).is_in_square()) == 1
-  }
-}
-
-test "a step to the opposite side leads back" {
-  side = each(Side.near, Side.far, Side.left, Side.right)
-  expect left_gate.toward(side, steps: 3).toward(side.opposite(), steps: 3) == left_gate
-}

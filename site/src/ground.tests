@@ -1,0 +1,16 @@
+test "each entrance is on the edge of the square" {
+  for entrance in entrances {
+    expect entrance.is_in_square()
+    expect Side.all.count(side => not entrance.toward(side).is_in_square()) == 1
+  }
+}
+
+test "a step to the opposite side leads back" {
+  side = each(Side.near, Side.far, Side.left, Side.right)
+  expect left_gate.toward(side, steps: 3).toward(side.opposite(), steps: 3) == left_gate
+}
+
+test "a line misses no cell" {
+  line = main_gate.line_to(Cell { column: -3, row: 1 })
+  expect line.map(cell => (cell.column, cell.row)) == [(-1, 0), (-2, 1), (-3, 1)]
+}

@@ -1,0 +1,141 @@
+// Turns the brush's trail into figures. A stroke only proposes them, and the market decides, so
+// nothing here can break the square's rules.
+import random
+import ./aisles
+import ./figure { Figure, Kind }
+import ./ground { Cell, Side }
+import ./market { Market }
+
+const walker_density = 0.7
+const shopper_chance = 0.7
+const group_spacing = 6
+
+pub type Mark = stalls | walkers | groups
+
+pub type Stroke {
+  pub readonly mark: Mark,
+  pub readonly trail: List<Cell>,
+  pub readonly placed: List<Figure> = [],
+  // The figures that there was room for, but that would have blocked a way.
+  pub readonly skipped: List<Figure> = [],
+  last_group: Cell? = none,
+  rng: random.Rng,
+}
+
+pub fn Stroke.new(mark: Mark, start: Cell, seed: Int) -> Stroke {
+  Stroke { mark, trail: [start], rng: random.new(seed) }
+}
+
+// Paints each cell on the way, however far the pointer has jumped. The stroke's first cell waits
+// until now, because what stands there depends on which way the stroke goes.
+pub fn Stroke.sweep(edit self, edit market: Market, to: Cell) {
+  from = @trail[@trail.size - 1]
+  if to == from { return }
+
+  // Looking a few cells back evens out the wobble of a hand.
+  heading = @trail[max(@trail.size - 4, 0)].heading_to(to)
+  if @trail.size == 1 { @paint(edit market, from, heading) }
+  for cell in from.line_to(to) {
+    @trail.push(cell)
+    @paint(edit market, cell, heading)
+  }
+}
+
+pub fn Stroke.finish(edit self, edit market: Market) {
+  if @trail.size == 1 { @paint(edit market, @trail[0], :right) }
+
+  // Shoppers come last, so that they never take the place of the row's next stall.
+  for stall in @placed.filter(figure => figure.kind == :stall) {
+    if not @rng.chance(shopper_chance) { continue }
+    spot = stall.doorstep().toward(stall.facing.across()[@rng.below(2)])
+    shopper = @cast(:shopper, spot, stall.facing.opposite()) else continue
+    if market.place(shopper) == :placed { @placed.push(shopper) }
+  }
+}
+
+fn Stroke.paint(edit self, edit market: Market, cell: Cell, heading: Side) {
+  match @mark {
+    :stalls => @lay_stall(edit market, cell, heading)
+    :walkers => @send_walker(edit market, cell, heading)
+    :groups => @gather(edit market, cell)
+  }
+}
+
+fn Stroke.lay_stall(edit self, edit market: Market, brush: Cell, heading: Side) {
+  cell = if @placed.last() is some(last) { lined_up(brush, last.cell, heading) } else { brush }
+  stall = @cast(:stall, cell, :near) else return
+  for facing in aisles.facings(market.figures, cell, heading, @placed.last()?.facing) {
+    turned = Figure { ..stall, facing }
+    outcome = market.place(turned)
+    if outcome == :placed { @placed.push(turned) }
+    if outcome != :blocks_way { return }
+  }
+
+  @skip(stall)
+}
+
+// Pulls a stall into line with its neighbor, if it's only a cell out.
+fn lined_up(cell: Cell, neighbor: Cell, heading: Side) -> Cell {
+  in_line = match heading {
+    :left | :right => Cell { ..cell, row: neighbor.row }
+    :near | :far => Cell { ..cell, column: neighbor.column }
+  }
+
+  if in_line.distance_to(cell) <= 1 { in_line } else { cell }
+}
+
+// The first walker is right under the brush, and the rest straggle to either side.
+fn Stroke.send_walker(edit self, edit market: Market, brush: Cell, heading: Side) {
+  is_first = @placed.is_empty()
+  if not is_first and not @rng.chance(walker_density) { return }
+  cell = brush.toward(heading.across()[0], steps: if is_first { 0 } else { @rng.below(3) - 1 })
+  @offer(edit market, @cast(:walker, cell, heading) else return)
+}
+
+// Two people face each other, and up to three more may join the ring.
+const ring: List<(Int, Int, Side, F64)> = [
+  (-1, 0, :right, 1.0),
+  (1, 0, :left, 1.0),
+  (0, 1, :near, 0.9),
+  (-1, 2, :near, 0.3),
+  (1, -2, :far, 0.3),
+]
+
+fn Stroke.gather(edit self, edit market: Market, middle: Cell) {
+  if @last_group is some(last) and last.distance_to(middle) < group_spacing { return }
+
+  before = market
+  first = @placed.size
+  for (across, deep, facing, chance) in ring {
+    if not @rng.chance(chance) { continue }
+    cell = Cell { column: middle.column + across, row: middle.row + deep }
+    @offer(edit market, @cast(:talker, cell, facing) else continue)
+  }
+
+  if @placed.size - first >= 2 {
+    @last_group = middle
+  } else {
+    // Nobody is left chatting alone.
+    market = before
+    @placed.truncate(first)
+  }
+}
+
+// Makes a figure with a look of its own, unless the cell is outside the square.
+fn Stroke.cast(edit self, kind: Kind, cell: Cell, facing: Side) -> Figure? {
+  if not cell.is_in_square() { return none }
+  Figure { kind, cell, facing, look: u16.wrap(@rng.next()) }
+}
+
+fn Stroke.offer(edit self, edit market: Market, figure: Figure) {
+  match market.place(figure) {
+    :placed => @placed.push(figure)
+    :blocks_way => @skip(figure)
+    :no_room => {}
+  }
+}
+
+// The brush tries every cell that it passes, so the tries that overlap count as one.
+fn Stroke.skip(edit self, figure: Figure) {
+  if not @skipped.any(other => other.overlaps(figure)) { @skipped.push(figure) }
+}

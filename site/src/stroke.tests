@@ -1,0 +1,75 @@
+import ./helpers { cell, stall }
+
+fn paint(edit market: Market, mark: Mark, cells: [Cell], seed: Int = 1) -> Stroke {
+  var stroke = Stroke(mark, cells[0], seed)
+  for next in cells[1..] { stroke.sweep(edit market, next) }
+  stroke.finish(edit market)
+  stroke
+}
+
+fn stalls_of(figures: [Figure]) -> List<Figure> {
+  figures.filter(figure => figure.kind == :stall).map(figure => Figure { ..figure, look: 0 })
+}
+
+test "stalls stand side by side in a straight row, though the hand wobbles" {
+  var market = Market()
+  _ = paint(edit market, :stalls, [cell(0, 10), cell(3, 11), cell(6, 9), cell(10, 10)])
+  expect stalls_of(market.figures) == [stall(0, 10), stall(3, 10), stall(6, 10), stall(9, 10)]
+}
+
+test "a second row faces the first across the aisle" {
+  var market = Market()
+  _ = paint(edit market, :stalls, [cell(0, 16), cell(6, 16)])
+  second = paint(edit market, :stalls, [cell(0, 9), cell(6, 9)])
+  expect stalls_of(second.placed) == [0, 3, 6].map(column => stall(column, 9, facing: :far))
+}
+
+test "a row from wall to wall skips the stall that would close it" {
+  var market = Market()
+  stroke = paint(edit market, :stalls, [cell(-18, 10), cell(18, 10)])
+  expect stalls_of(stroke.placed).size == 12
+  expect stalls_of(stroke.skipped) == [stall(18, 10)]
+}
+
+test "shoppers stand at the counters, and face them" {
+  var market = Market()
+  _ = paint(edit market, :stalls, [cell(-9, 10), cell(9, 10)])
+  shoppers = market.figures.filter(figure => figure.kind == :shopper)
+  expect not shoppers.is_empty()
+  expect shoppers.all(shopper => shopper.cell.row == 8 and shopper.facing == :far)
+}
+
+test "walkers keep near the stroke, and go its way" {
+  var market = Market()
+  _ = paint(edit market, :walkers, [cell(10, 20), cell(-10, 20)], seed: each(0..5))
+  expect market.figures.size >= 8
+  expect market.figures.all(
+    it => it.kind == :walker and it.facing == :left and 19 <= it.cell.row <= 21
+  )
+}
+
+test "a group is two to five people who face inward" {
+  var market = Market()
+  middle = cell(0, 20)
+  _ = paint(edit market, :groups, [middle], seed: each(0..10))
+  expect 2 <= market.figures.size <= 5
+  expect market.figures.all(it => it.kind == :talker and it.facing == it.cell.heading_to(middle))
+}
+
+test "nobody is left chatting alone" {
+  // These stalls leave room for just one of the ring.
+  stalls = [stall(-1, 21, facing: :far), stall(1, 18)]
+  var market = Market.of(stalls) else panic("the stalls don't fit")
+  expect paint(edit market, :groups, [cell(0, 20)]).placed.is_empty()
+  expect market.figures == stalls
+}
+
+test "a stroke may wander anywhere, and reports just what it placed" (
+  mark: Mark,
+  a: (i8, i8),
+  b: (i8, i8),
+) {
+  var market = Market()
+  cells = [a, b, a].map(((column, row)) => cell(column / 4, row / 3))
+  expect paint(edit market, mark, cells).placed == market.figures
+}
