@@ -44,7 +44,16 @@ hgroup p { margin: 0; font-family: var(--font-heading); font-style: italic }
   box-shadow: 0 1px 2px #3a241833, 0 10px 28px -12px #3a241866;
 }
 
+#easel { position: relative; cursor: crosshair; touch-action: none; user-select: none }
 #picture { display: block; width: 100% }
+
+@media (prefers-reduced-motion: no-preference) {
+  .figure { animation: arrive 260ms ease-out }
+}
+
+@keyframes arrive {
+  from { opacity: 0; translate: 0 -16px }
+}
 
 @media (max-width: 56rem) {
   main { grid-template-columns: minmax(0, 1fr); padding: 0.6rem }

@@ -1,4 +1,4 @@
-import ./picture { Picture }
+import ./easel { Easel }
 
 view Page() {
   <main class="light">
@@ -8,6 +8,6 @@ view Page() {
         <p>"Monday at the Great Mosque, Djenné, Mali"</p>
       </hgroup>
     </header>
-    <section class="sheet"><Picture light={:morning}/></section>
+    <section class="sheet"><Easel/></section>
   </main>
 }

@@ -1,9 +1,39 @@
-import test_tabs { css, open_tab }
+import test_tabs { css }
+import ./hand { dab, flick, open_page, pixel_of }
+import ./helpers { cell }
 
 with test_tabs
 
-test "the page opens on the square in front of the mosque" {
-  tab = open_tab("/")
+test "the page opens on an empty square in front of the mosque" {
+  tab = open_page()
   expect tab.texts(css("h1")) == ["Brush In Market Day"]
   expect tab.count(css("#picture .mosque")) == 1
+  expect tab.count(css(".figure")) == 0
+}
+
+test "a dab makes a group, which stands where it was painted and is scaled by its distance" {
+  tab = open_page()
+  dab(tab, cell(11, 16))
+  expect 2 <= tab.count(css(".talker")) <= 5
+  expect tab.attribute(css(".talker.facing-right > g"), "transform")
+    == "translate(1110.0 658.3) scale(0.775)"
+}
+
+test "a quick stroke sends walkers the way that it went" {
+  tab = open_page()
+  flick(tab, cell(6, 10), cell(-6, 10))
+  expect tab.count(css(".walker.facing-left")) >= 5
+  expect tab.count(css(".figure")) == tab.count(css(".walker.facing-left"))
+}
+
+test "a touch that's interrupted leaves nothing behind, and a second finger paints nothing" {
+  tab = open_page()
+  (from, to) = (pixel_of(tab, cell(-8, 10)), pixel_of(tab, cell(8, 10)))
+  tab.finger_down(css("#easel"), from.x, from.y)
+  tab.finger_move(css("#easel"), to.x, to.y)
+  tab.finger_down(css("#easel"), from.x, from.y - 100.0, finger: 2)
+  tab.finger_up(finger: 2)
+  expect tab.count(css(".figure")) > 0 and tab.count(css(".talker")) == 0
+  tab.cancel_touch()
+  expect tab.count(css(".figure")) == 0
 }

@@ -1,6 +1,32 @@
 // The colors of the scenery.
-pub table Light | sky: Literal | haze: Literal | sun: Literal | town: Literal | sand: Literal
-    | scuff: Literal | lit: Literal | mud: Literal | shade: Literal | wood: Literal | leaf: Literal
-    | frond: Literal {
-  morning | "#9fd0d6" | "#d9ebdc" | "#fff6dc" | "#d9b896" | "#f1d7a4" | "#e9c98f" | "#e3a869" | "#cf8c52" | "#a8653c" | "#54301f" | "#3f6f4f" | "#64925a"
+pub data Light {
+  sky: Literal,
+  haze: Literal,
+  sun: Literal,
+  town: Literal,
+  sand: Literal,
+  scuff: Literal,
+  shadow: Literal,
+  lit: Literal,
+  mud: Literal,
+  shade: Literal,
+  wood: Literal,
+  leaf: Literal,
+  frond: Literal,
+}
+
+pub const morning = Light {
+  sky: "#9fd0d6",
+  haze: "#d9ebdc",
+  sun: "#fff6dc",
+  town: "#d9b896",
+  sand: "#f1d7a4",
+  scuff: "#e9c98f",
+  shadow: "#d9b37c",
+  lit: "#e3a869",
+  mud: "#cf8c52",
+  shade: "#a8653c",
+  wood: "#54301f",
+  leaf: "#3f6f4f",
+  frond: "#64925a",
 }

@@ -1,10 +1,13 @@
 // The illustration itself.
+import ./art/figures { Underfoot, Upright }
 import ./art/scenery { Scenery }
 import ./art/town { NearWall }
+import ./layers
 import ./light { Light }
+import ./market { Market }
 import ./perspective { height, width }
 
-pub view Picture(light: Light) {
+pub view Picture(market: Market, light: Light) {
   <svg
     id="picture"
     viewBox="0 0 {width} {height}"
@@ -12,6 +15,14 @@ pub view Picture(light: Light) {
     aria-label="The square in front of the Great Mosque of Djenné"
   >
     <Scenery light={light}/>
+    <g fill="none" stroke-linecap="round" stroke-linejoin="round">
+      for figure in market.figures key (figure.cell.column, figure.cell.row) {
+        <Underfoot figure={figure} light={light}/>
+      }
+      for layer in layers.back_to_front(market.figures) key (layer.figure.cell.column, layer.row) {
+        <Upright layer={layer}/>
+      }
+    </g>
     <NearWall light={light}/>
   </svg>
 }

@@ -1,0 +1,37 @@
+// Stands each figure on the ground.
+import ../figure { Figure }
+import ../layers { Layer }
+import ../light { Light }
+import ../perspective { stand }
+import ./people { Goat, Person, Pose }
+import ./wardrobe { Outfit }
+
+// What lies flat on the ground is drawn before anything that stands, so it covers nobody's feet.
+pub view Underfoot(figure: Figure, light: Light) {
+  <ellipse transform={footing(figure)} cx="12" rx="26" ry="6" fill={light.shadow}/>
+}
+
+pub view Upright(layer: Layer) {
+  figure = layer.figure
+
+  <g class="figure {figure.kind.name} facing-{figure.facing.name}" data-row={layer.row}>
+    <g transform={footing(figure)}><Visitor figure={figure}/></g>
+  </g>
+}
+
+fn footing(figure: Figure) -> Text { stand(F64(figure.cell.column), F64(figure.cell.row)) }
+
+view Visitor(figure: Figure) {
+  outfit = Outfit(figure.look)
+  pose: Pose = match figure.kind {
+    :walker => :walking
+    :talker if figure.facing == :right => :talking
+    else => :standing
+  }
+
+  if pose == :walking and figure.look % 11 == 0 and figure.facing is :left | :right {
+    <Goat facing={figure.facing}/>
+  } else {
+    <Person outfit={outfit} pose={pose} facing={figure.facing}/>
+  }
+}

@@ -1,0 +1,73 @@
+// The picture, as a surface to paint on.
+import ./gesture { Gesture, Pace }
+import ./ground { Cell }
+import ./light
+import ./perspective
+import ./picture { Picture }
+import ./shapes { Point }
+import ./stroke { Mark }
+import ./studio
+
+// The pointer that's down. Its gesture is none once the pace is known and the stroke has begun.
+data Press { pointer: Int, start: Cell, gesture: Gesture? }
+
+var press: Press? = none
+
+table mark_for(pace: Pace) -> Mark {
+  :slow  => :stalls
+  :quick => :walkers
+  :dab   => :groups
+}
+
+fn on_screen(event: PointerEvent) -> Point { Point { x: event.x, y: event.y } }
+
+fn on_ground(event: PointerEvent) -> Cell {
+  perspective.cell_under(on_screen(event) * (perspective.width / event.width))
+}
+
+fn put_down(event: PointerEvent) {
+  if event.button != 0 or @press is not none { return }
+  @press = Press { pointer: event.id, start: on_ground(event), gesture: Gesture(on_screen(event)) }
+}
+
+fn drag(event: PointerEvent) {
+  if edit @press is some(press) and press.pointer == event.id {
+    if edit press.gesture is some(gesture) {
+      pace = gesture.move_to(on_screen(event), event.time_stamp) else return
+      studio.begin_stroke(mark_for(pace), press.start)
+    }
+
+    press.gesture = none
+    studio.sweep(on_ground(event))
+  }
+}
+
+fn lift(event: PointerEvent) {
+  if @press is some(press) and press.pointer == event.id {
+    if press.gesture is some(gesture) {
+      pace = gesture.lift(event.time_stamp)
+      studio.begin_stroke(mark_for(pace), press.start)
+      if pace != :dab { studio.sweep(on_ground(event)) }
+    }
+
+    studio.finish_stroke()
+    @press = none
+  }
+}
+
+fn abandon() {
+  @press = none
+  studio.cancel_stroke()
+}
+
+pub view Easel() {
+  <div
+    id="easel"
+    on.pointerdown={put_down(event)}
+    on.pointermove={drag(event)}
+    on.pointerup={lift(event)}
+    on.pointercancel={if @press?.pointer == event.id { abandon() }}
+  >
+    <Picture market={studio.sketch} light={light.morning}/>
+  </div>
+}

@@ -1,0 +1,46 @@
+// A hand for the page tests, which paints on cells of the ground.
+import test_tabs { BrowserTab, css, open_tab, wait }
+import ./ground { Cell }
+import ./perspective
+import ./shapes { Point }
+
+pub fn open_page() -> BrowserTab {
+  tab = open_tab("/")
+  tab.resize(1440, 900)
+  tab
+}
+
+pub fn pixel_of(tab: BrowserTab, cell: Cell) -> Point {
+  perspective.middle_of(cell) * (tab.bounding_box(css("#easel")).width / perspective.width)
+}
+
+pub fn point_to(tab: BrowserTab, cell: Cell) {
+  pixel = pixel_of(tab, cell)
+  tab.point_at(css("#easel"), pixel.x, pixel.y)
+}
+
+pub fn dab(tab: BrowserTab, cell: Cell) {
+  point_to(tab, cell)
+  tab.pointer_down()
+  tab.pointer_up()
+}
+
+// Leaves the pointer down.
+pub fn drag(tab: BrowserTab, from: Cell, to: Cell, time_per_cell: Duration) {
+  point_to(tab, from)
+  tab.pointer_down()
+  for cell in from.line_to(to) {
+    wait(time_per_cell)
+    point_to(tab, cell)
+  }
+}
+
+pub fn flick(tab: BrowserTab, from: Cell, to: Cell) {
+  drag(tab, from, to, 10ms)
+  tab.pointer_up()
+}
+
+pub fn draw_slowly(tab: BrowserTab, from: Cell, to: Cell) {
+  drag(tab, from, to, 200ms)
+  tab.pointer_up()
+}
