@@ -1,5 +1,5 @@
 import test_tabs { css }
-import ./hand { dab, flick, open_page, pixel_of }
+import ./hand { dab, draw_slowly, flick, open_page, pixel_of }
 import ./helpers { cell }
 
 with test_tabs
@@ -36,4 +36,21 @@ test "a touch that's interrupted leaves nothing behind, and a second finger pain
   expect tab.count(css(".figure")) > 0 and tab.count(css(".talker")) == 0
   tab.cancel_touch()
   expect tab.count(css(".figure")) == 0
+}
+
+test "a slow stroke lays a row of stalls, with their wares on the side of the aisle" {
+  tab = open_page()
+  draw_slowly(tab, cell(-6, 16), cell(6, 16))
+  draw_slowly(tab, cell(-3, 9), cell(3, 9))
+  expect tab.count(css(".stall.facing-near[data-row='16']")) == 5
+  expect tab.count(css(".stall.facing-far[data-row='9']")) == 3
+  expect [17, 16, 15, 10, 9, 8].map(row => tab.count(css("[data-row='{row}'] .goods")))
+    == [0, 0, 15, 9, 0, 0]
+}
+
+test "nearer figures are drawn over farther ones, whichever were painted first" {
+  tab = open_page()
+  for row in each([8, 14], [14, 8]) { dab(tab, cell(0, row)) }
+  expect tab.count(css("[data-row='14'] ~ [data-row='8']")) == 2
+  expect tab.count(css("[data-row='8'] ~ [data-row='14']")) == 0
 }

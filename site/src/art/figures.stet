@@ -4,18 +4,27 @@ import ../layers { Layer }
 import ../light { Light }
 import ../perspective { stand }
 import ./people { Goat, Person, Pose }
+import ./stalls { Mat, StallSlice }
 import ./wardrobe { Outfit }
 
 // What lies flat on the ground is drawn before anything that stands, so it covers nobody's feet.
 pub view Underfoot(figure: Figure, light: Light) {
-  <ellipse transform={footing(figure)} cx="12" rx="26" ry="6" fill={light.shadow}/>
+  if figure.kind == :stall {
+    <Mat stall={figure} light={light}/>
+  } else {
+    <ellipse transform={footing(figure)} cx="12" rx="26" ry="6" fill={light.shadow}/>
+  }
 }
 
 pub view Upright(layer: Layer) {
   figure = layer.figure
 
   <g class="figure {figure.kind.name} facing-{figure.facing.name}" data-row={layer.row}>
-    <g transform={footing(figure)}><Visitor figure={figure}/></g>
+    if figure.kind == :stall {
+      <StallSlice stall={figure} row={layer.row}/>
+    } else {
+      <g transform={footing(figure)}><Visitor figure={figure}/></g>
+    }
   </g>
 }
 

@@ -1,6 +1,6 @@
 // People stand with their feet at the origin. One in profile is drawn facing right, and mirrored.
 import ../ground { Side }
-import ./wardrobe { Outfit, Print, cream, ink, leather, straw }
+import ./wardrobe { Outfit, Print, cream, gold, ink, leather, straw }
 
 pub type Pose = standing | walking | talking | sitting
 
@@ -130,8 +130,10 @@ view Head(outfit: Outfit, facing: Side) {
   <path fill={outfit.skin} d="M-3 -68v-4a7.5 8 0 1 1 6 0v4q-3 3 -6 0Z{nose}"/>
   match facing {
     :far => <path fill={ink} d="M-6.5 -76a7.5 8 0 1 1 13 0q-6 4 -13 0Z"/>
-    :near => <path fill={cream} d="M-3 -76.5h6q-3 4 -6 0Z"/>
-    else => if outfit.dress == :wrapper { <circle cx="-1" cy="-75" r="2" fill="#f7bd2b"/> }
+    :near => if outfit.dress == :wrapper {
+      <path stroke={gold} stroke-width="4" d="M-8 -75h.1M8 -75h.1"/>
+    }
+    else => if outfit.dress == :wrapper { <circle cx="-1" cy="-75" r="2" fill={gold}/> }
   }
   <Headgear outfit={outfit}/>
 }

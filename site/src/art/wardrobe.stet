@@ -2,6 +2,7 @@
 import random
 
 pub const cream: Literal = "#fff6e4"
+pub const gold: Literal = "#f7bd2b"
 pub const ink: Literal = "#2a1a16"
 pub const straw: Literal = "#d9a441"
 pub const leather: Literal = "#7a4326"
@@ -12,7 +13,7 @@ const deep_dyes: List<Literal> = [
   "#24407e", "#c9372c", "#12807a", "#7b3580", "#2f7fc1", "#3d8a3f", "#d6457b", "#e0661f",
 ]
 
-const pale_dyes: List<Literal> = [cream, "#f7bd2b", "#8fd3e0", "#f6a3a0", "#f7bd2b", cream]
+const pale_dyes: List<Literal> = [cream, cream, gold, gold, "#8fd3e0", "#f6a3a0"]
 
 pub type Dress = boubou | wrapper
 pub type Headgear = cap | turban | straw_hat | headwrap | basin | firewood
@@ -60,6 +61,12 @@ pub fn Outfit.new(look: u16, may_be_child: Bool = true) -> Outfit {
     has_baby: dress == :wrapper and not is_child and rng.chance(0.3),
     is_lively: rng.chance(0.55),
   }
+}
+
+// A seller is grown up, and has put down their load.
+pub fn Outfit.for_seller(look: u16) -> Outfit {
+  outfit = Outfit(look, may_be_child: false)
+  if outfit.is_carrying() { Outfit { ..outfit, headgear: :headwrap } } else { outfit }
 }
 
 pub fn Outfit.is_carrying(self) -> Bool { @headgear is :basin | :firewood }
