@@ -44,6 +44,50 @@ hgroup p { margin: 0; font-family: var(--font-heading); font-style: italic }
   box-shadow: 0 1px 2px #3a241833, 0 10px 28px -12px #3a241866;
 }
 
+.sheet footer {
+  display: flex;
+  gap: 0 1rem;
+  justify-content: space-between;
+  padding: 0.5rem 0.3rem 0;
+  font-family: var(--font-heading);
+}
+
+.sheet footer p { margin: 0 }
+#remark { font-style: italic }
+#tally { white-space: nowrap }
+
+aside { display: grid; gap: 0.9rem; align-items: start }
+aside fieldset { display: grid; gap: 0.3rem; margin: 0; padding: 0; border: 0 }
+
+aside :is(legend, h2) {
+  margin: 0 0 0.3rem;
+  padding: 0;
+  font: 600 1rem var(--font-heading);
+}
+
+/* A choice is a label that stands in for the radio button inside it. */
+.choice {
+  position: relative;
+  display: flex;
+  flex-wrap: wrap;
+  gap: 0.1rem 0.45rem;
+  align-items: center;
+  margin: 0;
+  padding: 0.45rem 0.6rem;
+  border: 1px solid #dccaa9;
+  border-radius: var(--radius);
+  background: var(--sheet);
+}
+
+.choice input { position: absolute; inset: 0; width: 100%; height: 100%; margin: 0; opacity: 0; cursor: pointer }
+.choice small { flex-basis: 100%; color: inherit }
+.choice:hover { border-color: var(--primary) }
+.choice:has(:checked) { border-color: var(--primary); background: var(--primary); color: white }
+.choice:has(:focus-visible) { outline: 2px solid var(--ink); outline-offset: 1px }
+
+.brushes { grid-template-columns: 1fr 1fr }
+.brushes .choice:first-of-type { grid-column: 1 / -1 }
+
 #easel { position: relative; cursor: crosshair; touch-action: none; user-select: none }
 #picture { display: block; width: 100% }
 
@@ -58,4 +102,6 @@ hgroup p { margin: 0; font-family: var(--font-heading); font-style: italic }
 @media (max-width: 56rem) {
   main { grid-template-columns: minmax(0, 1fr); padding: 0.6rem }
   .sheet { padding: 0.25rem }
+  .sheet footer { flex-direction: column-reverse; justify-content: start; min-height: 5rem }
+  aside { grid-template-columns: repeat(auto-fit, minmax(15rem, 1fr)) }
 }

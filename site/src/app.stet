@@ -1,4 +1,7 @@
+import ./brushes { BrushPicker }
 import ./easel { Easel }
+import ./remarks
+import ./studio
 
 view Page() {
   <main class="light">
@@ -8,6 +11,15 @@ view Page() {
         <p>"Monday at the Great Mosque, Djenné, Mali"</p>
       </hgroup>
     </header>
-    <section class="sheet"><Easel/></section>
+    <section class="sheet">
+      <Easel/>
+      <footer>
+        <p id="remark" role="status">{studio.remark}</p>
+        <p id="tally">{remarks.tally(studio.sketch.figures)}</p>
+      </footer>
+    </section>
+    <aside>
+      <BrushPicker/>
+    </aside>
   </main>
 }

@@ -54,3 +54,33 @@ test "nearer figures are drawn over farther ones, whichever were painted first" 
   expect tab.count(css("[data-row='14'] ~ [data-row='8']")) == 2
   expect tab.count(css("[data-row='8'] ~ [data-row='14']")) == 0
 }
+
+test "a chosen brush ignores the pace, and the captions count what it did" {
+  tab = open_page()
+  tab.click("Stalls")
+  flick(tab, cell(-6, 10), cell(6, 10))
+  expect tab.texts(css("#remark")) == ["5 stalls opened."]
+
+  tab.click("Walkers")
+  dab(tab, cell(0, 20))
+  expect tab.texts(css("#remark")) == ["1 walker set off."]
+  expect tab.texts(css("#tally")) == ["5 stalls · {tab.count(css(".shopper")) + 1} visitors"]
+
+  tab.click("Eraser")
+  dab(tab, cell(1, 11))
+  expect tab.texts(css("#remark")) == ["Rubbed out 2 figures."]
+  expect tab.count(css(".stall[data-row='10']")) == 3
+}
+
+test "the caption says why a stroke painted nothing" {
+  tab = open_page()
+  tab.click("Stalls")
+  dab(tab, cell(0, 10))
+  dab(tab, cell(1, 10))
+  expect tab.texts(css("#remark")) == ["There's no room there."]
+  dab(tab, cell(0, 1))
+  expect tab.texts(css("#remark")) == ["Skipped 1 stall to leave a way through."]
+  dab(tab, cell(0, 80))
+  expect tab.has_text(css("#remark"), "outside the square")
+  expect tab.count(css(".stall[data-row='10']")) == 1 and tab.count(css(".stall")) == 3
+}

@@ -1,23 +1,17 @@
 // The picture, as a surface to paint on.
-import ./gesture { Gesture, Pace }
+import ./brushes
+import ./gesture { Gesture }
 import ./ground { Cell }
 import ./light
 import ./perspective
 import ./picture { Picture }
 import ./shapes { Point }
-import ./stroke { Mark }
 import ./studio
 
 // The pointer that's down. Its gesture is none once the pace is known and the stroke has begun.
 data Press { pointer: Int, start: Cell, gesture: Gesture? }
 
 var press: Press? = none
-
-table mark_for(pace: Pace) -> Mark {
-  :slow  => :stalls
-  :quick => :walkers
-  :dab   => :groups
-}
 
 fn on_screen(event: PointerEvent) -> Point { Point { x: event.x, y: event.y } }
 
@@ -34,7 +28,7 @@ fn drag(event: PointerEvent) {
   if edit @press is some(press) and press.pointer == event.id {
     if edit press.gesture is some(gesture) {
       pace = gesture.move_to(on_screen(event), event.time_stamp) else return
-      studio.begin_stroke(mark_for(pace), press.start)
+      studio.begin_stroke(brushes.mark_for(pace), press.start)
     }
 
     press.gesture = none
@@ -46,7 +40,7 @@ fn lift(event: PointerEvent) {
   if @press is some(press) and press.pointer == event.id {
     if press.gesture is some(gesture) {
       pace = gesture.lift(event.time_stamp)
-      studio.begin_stroke(mark_for(pace), press.start)
+      studio.begin_stroke(brushes.mark_for(pace), press.start)
       if pace != :dab { studio.sweep(on_ground(event)) }
     }
 

@@ -90,3 +90,12 @@ pub fn Market.place(edit self, figure: Figure) -> Outcome {
   @figures = proposed
   :placed
 }
+
+pub fn Market.remove(edit self, index: Size) {
+  require index < @figures.size
+  claim @figures == (old @figures)[..index] + (old @figures)[index + 1..]
+
+  spec before = @figures
+  _ = @figures.remove(index)
+  proof ways.walks_stay_open(before, @figures)
+}

@@ -10,7 +10,7 @@ const walker_density = 0.7
 const shopper_chance = 0.7
 const group_spacing = 6
 
-pub type Mark = stalls | walkers | groups
+pub type Mark = stalls | walkers | groups | eraser
 
 pub type Stroke {
   pub readonly mark: Mark,
@@ -18,6 +18,7 @@ pub type Stroke {
   pub readonly placed: List<Figure> = [],
   // The figures that there was room for, but that would have blocked a way.
   pub readonly skipped: List<Figure> = [],
+  pub readonly erased: Int = 0,
   last_group: Cell? = none,
   rng: random.Rng,
 }
@@ -58,6 +59,7 @@ fn Stroke.paint(edit self, edit market: Market, cell: Cell, heading: Side) {
     :stalls => @lay_stall(edit market, cell, heading)
     :walkers => @send_walker(edit market, cell, heading)
     :groups => @gather(edit market, cell)
+    :eraser => @erase(edit market, cell)
   }
 }
 
@@ -118,6 +120,16 @@ fn Stroke.gather(edit self, edit market: Market, middle: Cell) {
     // Nobody is left chatting alone.
     market = before
     @placed.truncate(first)
+  }
+}
+
+// The eraser is three cells wide, and takes every figure that it touches.
+fn Stroke.erase(edit self, edit market: Market, middle: Cell) {
+  for i in reverse 0..market.figures.size {
+    if market.figures[i].cell.distance_to(middle) <= market.figures[i].spread() + 1 {
+      market.remove(i)
+      @erased += 1
+    }
   }
 }
 

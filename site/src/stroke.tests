@@ -1,4 +1,4 @@
-import ./helpers { cell, stall }
+import ./helpers { cell, stall, walker }
 
 fn paint(edit market: Market, mark: Mark, cells: [Cell], seed: Int = 1) -> Stroke {
   var stroke = Stroke(mark, cells[0], seed)
@@ -72,4 +72,11 @@ test "a stroke may wander anywhere, and reports just what it placed" (
   var market = Market()
   cells = [a, b, a].map(((column, row)) => cell(column / 4, row / 3))
   expect paint(edit market, mark, cells).placed == market.figures
+}
+
+test "the eraser takes what it touches, and nothing else" {
+  figures = [stall(-2, 10), walker(1, 11), walker(2, 10), stall(0, 7)]
+  var market = Market.of(figures) else panic("the figures don't fit")
+  expect paint(edit market, :eraser, [cell(0, 10)]).erased == 2
+  expect market.figures == figures[2..]
 }

@@ -1,9 +1,11 @@
 // The sketch that's being painted, and the stroke that's under way.
 import ./ground { Cell }
 import ./market { Market }
+import ./remarks
 import ./stroke { Mark, Stroke }
 
 pub var sketch = Market()
+pub var remark: Text = remarks.welcome
 
 // `before` is the sketch as it was when the stroke began.
 data WetPaint { stroke: Stroke, before: Market }
@@ -24,6 +26,7 @@ pub fn sweep(to: Cell) {
 pub fn finish_stroke() {
   var paint = @wet.take() else return
   paint.stroke.finish(edit @sketch)
+  @remark = remarks.about(paint.stroke)
 }
 
 pub fn cancel_stroke() {

@@ -76,3 +76,19 @@ pub proof fn walk_by_way_of(figures: [Figure], from: Cell, middle: Cell, to: Cel
     show_walk(figures, Walk { cells: back.cells.reversed() + onward.cells[1..] }, from, to)
   }
 }
+
+// Taking figures away never closes a way.
+pub proof fn walks_stay_open(figures: [Figure], fewer: [Figure]) {
+  require every figure in fewer { figures.has(figure) }
+  claim every to: Cell {
+    if can_walk(figures, main_gate, to) { can_walk(fewer, main_gate, to) }
+  }
+
+  prove every to: Cell {
+    every walk: Walk {
+      if is_walk(figures, walk, main_gate, to) { can_walk(fewer, main_gate, to) }
+    }
+  } by {
+    show_walk(fewer, walk, main_gate, to)
+  }
+}

@@ -1,0 +1,46 @@
+// The captions under the picture.
+import ./figure { Figure }
+import ./stroke { Stroke }
+
+pub const welcome = "Sweep the brush across the sand to bring in the market."
+
+// Each stall has a seller, who isn't counted as a visitor.
+pub fn tally(figures: [Figure]) -> Text {
+  stalls = figures.count(figure => figure.kind == :stall)
+  visitors = figures.size - stalls
+  "{stalls.with_noun("stall", "stalls")} · {visitors.with_noun("visitor", "visitors")}"
+}
+
+pub fn about(stroke: Stroke) -> Text {
+  sentences = [what_changed(stroke), what_was_skipped(stroke)].filter_map(sentence => sentence)
+  if sentences.is_empty() { why_nothing_changed(stroke) } else { sentences.join(" ") }
+}
+
+fn what_changed(stroke: Stroke) -> Text? {
+  count = stroke.placed.count(figure => figure.kind != :shopper) + stroke.erased
+  if count == 0 { return none }
+  match stroke.mark {
+    :stalls => "{count.with_noun("stall", "stalls")} opened."
+    :walkers => "{count.with_noun("walker", "walkers")} set off."
+    :groups => "{count} people stopped to chat."
+    :eraser => "Rubbed out {count.with_noun("figure", "figures")}."
+  }
+}
+
+fn what_was_skipped(stroke: Stroke) -> Text? {
+  count = stroke.skipped.size
+  if count == 0 { return none }
+  what = if stroke.mark == :stalls {
+    count.with_noun("stall", "stalls")
+  } else {
+    count.with_noun("person", "people")
+  }
+
+  "Skipped {what} to leave a way through."
+}
+
+fn why_nothing_changed(stroke: Stroke) -> Text {
+  if stroke.mark == :eraser { return "There's nothing there to rub out. Aim for the feet." }
+  if stroke.trail.any(cell => cell.is_in_square()) { return "There's no room there." }
+  "That's outside the square. Paint on the sand between the walls."
+}
