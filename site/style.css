@@ -37,6 +37,8 @@ hgroup { display: flex; flex-flow: row wrap; gap: 0 0.9rem; align-items: baselin
 hgroup h1 { margin: 0; font-size: 1.6rem }
 hgroup p { margin: 0; font-family: var(--font-heading); font-style: italic }
 
+.toolbar { display: flex; flex-wrap: wrap; gap: 0.25rem }
+
 .sheet {
   padding: 0.6rem;
   border-radius: 3px;

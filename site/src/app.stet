@@ -1,15 +1,17 @@
 import ./brushes { BrushPicker }
+import ./commands { Toolbar }
 import ./easel { Easel }
 import ./remarks
 import ./studio
 
 view Page() {
-  <main class="light">
+  <main class="light" on.keydown={commands.press(event)}>
     <header>
       <hgroup>
         <h1>"Brush In Market Day"</h1>
         <p>"Monday at the Great Mosque, Djenné, Mali"</p>
       </hgroup>
+      <Toolbar/>
     </header>
     <section class="sheet">
       <Easel/>

@@ -49,9 +49,18 @@ fn lift(event: PointerEvent) {
   }
 }
 
-fn abandon() {
+// Takes back the stroke that's under way.
+pub fn abandon() {
   @press = none
   studio.cancel_stroke()
+}
+
+// A button that's let go in another window is never reported.
+task abandon_on_leaving {
+  loop {
+    await Window.wait_for(["blur"])
+    if @press is not none { abandon() }
+  }
 }
 
 pub view Easel() {

@@ -1,0 +1,41 @@
+import test_tabs { css }
+import ./app
+import ./hand { dab, drag, flick, open_page, point_to }
+import ./helpers { cell }
+
+with test_tabs
+
+test "Undo and Redo go a stroke at a time, and pass over one that changed nothing" {
+  tab = open_page()
+  expect tab.is_disabled("Undo") and tab.is_disabled("Redo") and tab.is_disabled("Clear")
+  dab(tab, cell(0, 20))
+  flick(tab, cell(-4, 8), cell(4, 8))
+  walkers = tab.count(css(".walker"))
+  dab(tab, cell(0, 80))
+
+  tab.click("Undo")
+  expect tab.count(css(".walker")) == 0 and tab.count(css(".talker")) > 0
+  tab.press("ctrl+shift+z")
+  expect tab.count(css(".walker")) == walkers and walkers > 0
+}
+
+test "Clear can be undone" {
+  tab = open_page()
+  dab(tab, cell(0, 20))
+  tally = tab.texts(css("#tally"))
+  tab.click("Clear")
+  expect tab.texts(css("#tally")) == ["0 stalls · 0 visitors"]
+  tab.click("Undo")
+  expect tab.texts(css("#tally")) == tally
+}
+
+test "Escape or Undo in the middle of a stroke drops just that stroke" {
+  tab = open_page()
+  dab(tab, cell(0, 20))
+  drag(tab, cell(-6, 8), cell(0, 8), 10ms)
+  expect tab.count(css(".walker")) > 0
+  tab.press(each("escape", "ctrl+z"))
+  point_to(tab, cell(6, 8))
+  tab.pointer_up()
+  expect tab.count(css(".walker")) == 0 and tab.count(css(".talker")) > 0
+}
