@@ -24,29 +24,33 @@ fn put_down(event: PointerEvent) {
   @press = Press { pointer: event.id, start: on_ground(event), gesture: Gesture(on_screen(event)) }
 }
 
-fn drag(event: PointerEvent) {
-  if edit @press is some(press) and press.pointer == event.id {
-    if edit press.gesture is some(gesture) {
-      pace = gesture.move_to(on_screen(event), event.time_stamp) else return
-      studio.begin_stroke(brushes.mark_for(pace), press.start)
-    }
+// Other fingers are ignored while one is down.
+fn press_of(event: PointerEvent) -> Press? {
+  if @press?.pointer == event.id { @press } else { none }
+}
 
-    press.gesture = none
-    studio.sweep(on_ground(event))
+fn drag(event: PointerEvent) {
+  held = press_of(event) else return
+  if held.gesture is some(so_far) {
+    var gesture = so_far
+    verdict = gesture.move_to(on_screen(event), event.time_stamp)
+    @press = Press { ..held, gesture: if verdict is none { gesture } else { none } }
+    studio.begin_stroke(brushes.mark_for(verdict else return), held.start)
   }
+
+  studio.sweep(on_ground(event))
 }
 
 fn lift(event: PointerEvent) {
-  if @press is some(press) and press.pointer == event.id {
-    if press.gesture is some(gesture) {
-      pace = gesture.lift(event.time_stamp)
-      studio.begin_stroke(brushes.mark_for(pace), press.start)
-      if pace != :dab { studio.sweep(on_ground(event)) }
-    }
-
-    studio.finish_stroke()
-    @press = none
+  held = press_of(event) else return
+  if held.gesture is some(gesture) {
+    pace = gesture.lift(event.time_stamp)
+    studio.begin_stroke(brushes.mark_for(pace), held.start)
+    if pace != :dab { studio.sweep(on_ground(event)) }
   }
+
+  studio.finish_stroke()
+  @press = none
 }
 
 // Takes back the stroke that's under way.
@@ -69,7 +73,7 @@ pub view Easel() {
     on.pointerdown={put_down(event)}
     on.pointermove={drag(event)}
     on.pointerup={lift(event)}
-    on.pointercancel={if @press?.pointer == event.id { abandon() }}
+    on.pointercancel={if press_of(event) is not none { abandon() }}
   >
     <Picture market={studio.sketch} light={light.morning}/>
   </div>

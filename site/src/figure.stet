@@ -1,4 +1,5 @@
 // A figure is anything that stands in the square, and its footprint is the cells that it takes up.
+import json { Json }
 import ./ground { Cell, Side }
 
 pub type Kind = stall | shopper | walker | talker
@@ -6,6 +7,8 @@ pub type Kind = stall | shopper | walker | talker
 // `cell` is the middle of the footprint. `look` seeds the figure's clothes and wares.
 pub data Figure { kind: Kind, cell: Cell, facing: Side = :near, look: u16 = 0 }
   where cell.is_in_square()
+
+pub Figure is Json
 
 // How far the footprint spreads from its middle. A stall takes three cells by three.
 pub fn Figure.spread(self) -> Int {

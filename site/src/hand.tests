@@ -7,6 +7,7 @@ import ./shapes { Point }
 pub fn open_page() -> BrowserTab {
   tab = open_tab("/")
   tab.resize(1440, 900)
+  tab.set_frame_rate(4)  // Every frame of a wait has to run, and the page counts on none.
   tab
 }
 

@@ -1,11 +1,19 @@
 // The sketch that's being painted, and the stroke that's under way.
+import json { Json }
+import storage
 import extra/undo
+import ./figure { Figure }
 import ./ground { Cell }
 import ./market { Market }
 import ./remarks
 import ./stroke { Mark, Stroke }
 
-pub var sketch = Market()
+data Saved { figures: List<Figure> = [] }
+Saved is Json
+
+live saved = storage.slot("market", Saved {}, on.outside_change: follow_other_tab())
+
+pub var sketch = saved_market()
 pub var remark: Text = remarks.welcome
 
 // `before` is the sketch as it was when the stroke began.
@@ -47,15 +55,37 @@ pub fn clear() {
 
 // In the middle of a stroke, this takes back just that stroke.
 pub fn step_back() {
-  if @is_painting { cancel_stroke() } else if @history.undo(edit @sketch) { @remark = "Undone." }
+  if @is_painting {
+    cancel_stroke()
+  } else if @history.undo(edit @sketch) {
+    @remark = "Undone."
+    save()
+  }
 }
 
 pub fn step_forward() {
   cancel_stroke()
-  if @history.redo(edit @sketch) { @remark = "Redone." }
+  if @history.redo(edit @sketch) {
+    @remark = "Redone."
+    save()
+  }
 }
 
 fn keep_change(before: Market) {
   if before == @sketch { return }
   @history.record(before)
+  save()
+}
+
+fn save() { @saved.set(Saved { figures: @sketch.figures }) }
+
+// What's saved may have been edited by hand, so it's held to the rules like anything else.
+fn saved_market() -> Market { Market.of(@saved.value.figures) else Market() }
+
+// The history is dropped, or else Undo would erase the other tab's work.
+fn follow_other_tab() {
+  @wet = none
+  @sketch = saved_market()
+  @history.clear()
+  @remark = "The market was changed in another tab."
 }
