@@ -91,7 +91,7 @@ aside :is(legend, h2) {
 .brushes .choice:first-of-type { grid-column: 1 / -1 }
 
 #easel { position: relative; cursor: crosshair; touch-action: none; user-select: none }
-#picture { display: block; width: 100% }
+#picture { display: block; width: 100%; pointer-events: none }
 
 @media (prefers-reduced-motion: no-preference) {
   .figure { animation: arrive 260ms ease-out }

@@ -1,4 +1,4 @@
-import test_tabs { css }
+import test_tabs { css, wait }
 import ./hand { dab, draw_slowly, flick, open_page, pixel_of }
 import ./helpers { cell }
 
@@ -83,4 +83,15 @@ test "the caption says why a stroke painted nothing" {
   dab(tab, cell(0, 80))
   expect tab.has_text(css("#remark"), "outside the square")
   expect tab.count(css(".stall[data-row='10']")) == 1 and tab.count(css(".stall")) == 3
+}
+
+test "the hints show until something is painted, and a skipped stall is outlined for a moment" {
+  tab = open_page()
+  tab.click("Stalls")
+  dab(tab, cell(0, 1))
+  expect tab.count(css(".hints")) == 1 and tab.count(css(".skipped")) == 1
+  wait(3s)
+  expect tab.count(css(".skipped")) == 0
+  dab(tab, cell(0, 10))
+  expect tab.count(css(".hints")) == 0
 }

@@ -2,6 +2,7 @@
 import ./brushes
 import ./gesture { Gesture }
 import ./ground { Cell }
+import ./guides { Guides }
 import ./light
 import ./perspective
 import ./picture { Picture }
@@ -30,6 +31,7 @@ fn press_of(event: PointerEvent) -> Press? {
 }
 
 fn drag(event: PointerEvent) {
+  studio.point_at(on_ground(event))
   held = press_of(event) else return
   if held.gesture is some(so_far) {
     var gesture = so_far
@@ -73,8 +75,10 @@ pub view Easel() {
     on.pointerdown={put_down(event)}
     on.pointermove={drag(event)}
     on.pointerup={lift(event)}
+    on.pointerleave={studio.point_at(none)}
     on.pointercancel={if press_of(event) is not none { abandon() }}
   >
     <Picture market={studio.sketch} light={light.morning}/>
+    <Guides/>
   </div>
 }

@@ -15,6 +15,10 @@ live saved = storage.slot("market", Saved {}, on.outside_change: follow_other_ta
 
 pub var sketch = saved_market()
 pub var remark: Text = remarks.welcome
+pub var brush_at: Cell? = none
+
+// The stroke that has just been finished, for as long as its traces show.
+var drying: Stroke? = none
 
 // `before` is the sketch as it was when the stroke began.
 data WetPaint { stroke: Stroke, before: Market }
@@ -23,8 +27,11 @@ var wet: WetPaint? = none
 var history = undo.History<Market>.new(max_steps: 200)
 
 pub live is_painting = @wet is not none
+pub live latest_stroke: Stroke? = if @wet is some(wet) { wet.stroke } else { @drying }
 pub live can_undo = @history.can_undo()
 pub live can_redo = @history.can_redo()
+
+pub fn point_at(cell: Cell?) { @brush_at = cell }
 
 pub fn begin_stroke(mark: Mark, start: Cell) {
   finish_stroke()
@@ -40,6 +47,15 @@ pub fn finish_stroke() {
   paint.stroke.finish(edit @sketch)
   @remark = remarks.about(paint.stroke)
   keep_change(paint.before)
+  let_dry(paint.stroke)
+}
+
+action let_dry(stroke: Stroke) {
+  restart if running
+
+  @drying = stroke
+  await sleep(2500ms)
+  @drying = none
 }
 
 pub fn cancel_stroke() {
