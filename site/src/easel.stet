@@ -3,6 +3,7 @@ import ./brushes
 import ./gesture { Gesture }
 import ./ground { Cell }
 import ./guides { Guides }
+import ./keyboard
 import ./light
 import ./perspective
 import ./picture { Picture }
@@ -30,8 +31,13 @@ fn press_of(event: PointerEvent) -> Press? {
   if @press?.pointer == event.id { @press } else { none }
 }
 
+// A passing pointer mustn't pull the brush away from a stroke that isn't its own.
+fn hover(cell: Cell?) {
+  if @press is not none or not studio.is_painting { studio.point_at(cell) }
+}
+
 fn drag(event: PointerEvent) {
-  studio.point_at(on_ground(event))
+  hover(on_ground(event))
   held = press_of(event) else return
   if held.gesture is some(so_far) {
     var gesture = so_far
@@ -72,10 +78,15 @@ task abandon_on_leaving {
 pub view Easel() {
   <div
     id="easel"
+    role="application"
+    aria-label="Easel. {keyboard.instructions}"
+    tabindex="0"
+    on.keydown={if @press is none { keyboard.press(event) }}
+    on.blur={if @press is none { studio.finish_stroke() }}
     on.pointerdown={put_down(event)}
     on.pointermove={drag(event)}
     on.pointerup={lift(event)}
-    on.pointerleave={studio.point_at(none)}
+    on.pointerleave={hover(none)}
     on.pointercancel={if press_of(event) is not none { abandon() }}
   >
     <Picture market={studio.sketch} light={light.morning}/>
