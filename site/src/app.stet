@@ -1,6 +1,7 @@
 import ./brushes { BrushPicker }
 import ./commands { Toolbar }
 import ./easel { Easel }
+import ./plan { Plan }
 import ./remarks
 import ./studio
 
@@ -22,6 +23,7 @@ view Page() {
     </section>
     <aside>
       <BrushPicker/>
+      <Plan/>
     </aside>
   </main>
 }

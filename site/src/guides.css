@@ -19,6 +19,11 @@
 .hints path { opacity: 0.5 }
 .hints text { fill: #6b3f24; font: italic 36px var(--font-heading); text-anchor: middle }
 
+.tracing { fill: #fffaf066 }
+.verge { stroke: white; stroke-width: 11 }
+.ways { stroke: #12807a; stroke-width: 5 }
+.entrance { fill: white; stroke: #12807a; stroke-width: 6 }
+
 .tip { fill: #ffffff44; stroke: white; stroke-width: 4 }
 .trail { stroke-width: 26; stroke-opacity: 0.25 }
 .trail.drying { stroke-opacity: 0; transition: stroke-opacity 500ms }

@@ -1,11 +1,14 @@
 // Marks that help with painting. They lie over the picture, and aren't part of it.
+import ./ground { entrances }
 import ./perspective { height, middle_of, patch, stand, width }
+import ./plan
 import ./shapes { line }
 import ./stroke { Stroke }
 import ./studio
 
 pub view Guides() {
   <svg class="guides" viewBox="0 0 {width} {height}" aria-hidden="true">
+    if plan.shows_ways { <Ways/> }
     if studio.sketch.figures.is_empty() and not studio.is_painting { <Hints/> }
     if studio.latest_stroke is some(stroke) { <Traces stroke={stroke}/> }
     if studio.brush_at is some(cell) and cell.is_in_square() {
@@ -27,6 +30,18 @@ view Hints() {
     <path class="groups" stroke-width="34" d="M734 812h14M796 790h12M852 816h14"/>
     <text x="800" y="884">"dab, for a chatting group"</text>
   </g>
+}
+
+// The ways are drawn as if on tracing paper, so that they show even behind the stalls.
+view Ways() {
+  live lines = plan.routes.map(route => line(route.map(middle_of))).join("")
+
+  <rect class="tracing" width={width} height={height}/>
+  <path class="verge" d={@lines}/>
+  <path class="ways" d={@lines}/>
+  for i, point in entrances.map(middle_of) key i {
+    <circle class="entrance" cx={point.x} cy={point.y} r="13"/>
+  }
 }
 
 view Traces(stroke: Stroke) {

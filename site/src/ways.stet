@@ -1,7 +1,7 @@
 // Finding the way on foot. People block a way just as stalls do, and nobody squeezes diagonally
 // between two corners.
 import ./figure { Figure }
-import ./ground { Cell, main_gate }
+import ./ground { Cell, entrances, main_gate }
 
 part proofs/ways
 
@@ -85,4 +85,21 @@ pub fn explore(figures: [Figure]) -> Map<Cell, Cell> {
 
   proof no_walk_leaves(figures, queue, main_gate)
   came_from
+}
+
+// A shortest walk back to the main gate from each entrance, and from each stall's doorstep.
+pub fn routes(figures: [Figure]) -> List<List<Cell>> {
+  came_from = explore(figures)
+  doorsteps = figures.filter(figure => figure.kind == :stall).map(stall => stall.doorstep())
+  (entrances + doorsteps).filter_map(end => retrace(came_from, end))
+}
+
+fn retrace(came_from: Map<Cell, Cell>, end: Cell) -> List<Cell>? {
+  var route: List<Cell> = [end], here = end
+  while here != main_gate {
+    here = try came_from.get(here)
+    route.push(here)
+  }
+
+  route
 }
