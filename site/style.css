@@ -89,6 +89,8 @@ aside :is(legend, h2) {
 
 .brushes { grid-template-columns: 1fr 1fr }
 .brushes .choice:first-of-type { grid-column: 1 / -1 }
+.skies { grid-template-columns: repeat(3, auto) }
+.skies .choice { justify-content: center; padding-inline: 0.3rem }
 
 #easel { position: relative; cursor: crosshair; touch-action: none; user-select: none }
 #picture { display: block; width: 100%; pointer-events: none }

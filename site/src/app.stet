@@ -3,6 +3,7 @@ import ./commands { Toolbar }
 import ./easel { Easel }
 import ./plan { Plan }
 import ./remarks
+import ./skies { SkyPicker }
 import ./studio
 
 view Page() {
@@ -23,6 +24,7 @@ view Page() {
     </section>
     <aside>
       <BrushPicker/>
+      <SkyPicker/>
       <Plan/>
     </aside>
   </main>

@@ -4,10 +4,10 @@ import ./gesture { Gesture }
 import ./ground { Cell }
 import ./guides { Guides }
 import ./keyboard
-import ./light
 import ./perspective
 import ./picture { Picture }
 import ./shapes { Point }
+import ./skies
 import ./studio
 
 // The pointer that's down. Its gesture is none once the pace is known and the stroke has begun.
@@ -89,7 +89,7 @@ pub view Easel() {
     on.pointerleave={hover(none)}
     on.pointercancel={if press_of(event) is not none { abandon() }}
   >
-    <Picture market={studio.sketch} light={light.morning}/>
+    <Picture market={studio.sketch} light={skies.chosen.light}/>
     <Guides/>
   </div>
 }

@@ -1,5 +1,8 @@
-// The colors of the scenery.
+// The colors of the scenery under each sky.
+import json { Json }
+
 pub data Light {
+  sun_y: F64,
   sky: Literal,
   haze: Literal,
   sun: Literal,
@@ -15,7 +18,8 @@ pub data Light {
   frond: Literal,
 }
 
-pub const morning = Light {
+const clear = Light {
+  sun_y: 170.0,
   sky: "#9fd0d6",
   haze: "#d9ebdc",
   sun: "#fff6dc",
@@ -30,3 +34,46 @@ pub const morning = Light {
   leaf: "#3f6f4f",
   frond: "#64925a",
 }
+
+// The harmattan is the dry wind that fills the winter sky with dust from the Sahara.
+const dusty = Light {
+  sun_y: 90.0,
+  sky: "#ecd2a0",
+  haze: "#f8e9c6",
+  sun: "#fffdf4",
+  town: "#e6cb9f",
+  sand: "#f5e2b8",
+  scuff: "#eed6a4",
+  shadow: "#e2c593",
+  lit: "#e0b984",
+  mud: "#d0a26b",
+  shade: "#b38355",
+  wood: "#70482e",
+  leaf: "#7d8a5c",
+  frond: "#9ea673",
+}
+
+const glowing = Light {
+  sun_y: 270.0,
+  sky: "#6a4a86",
+  haze: "#f5a060",
+  sun: "#ffd98a",
+  town: "#b4666a",
+  sand: "#e8ad7c",
+  scuff: "#df9e70",
+  shadow: "#c58468",
+  lit: "#c0704f",
+  mud: "#9e5345",
+  shade: "#743a3f",
+  wood: "#381c28",
+  leaf: "#33454a",
+  frond: "#526350",
+}
+
+pub table Sky | label: Str  | light: Light {
+  morning     | "Morning"   | clear
+  harmattan   | "Harmattan" | dusty
+  sunset      | "Sunset"    | glowing
+}
+
+pub Sky is Json

@@ -18,7 +18,7 @@ view Sky(light: Light) {
   <path fill={light.haze} opacity="0.45" d="M0 170q400 -50 800 -10t800 -20V470H0Z"/>
   <path fill={light.haze} d="M0 270q400 30 800 -10t800 10V470H0Z"/>
   <g fill={light.sun}>
-    <circle cx="210" cy="170" r="56"/>
+    <circle cx="210" cy={light.sun_y} r="56"/>
     <path
       opacity="0.8"
       d="M1150 112q10 -26 50 -22q22 -36 70 -16q40 -10 56 20q44 -4 54 18ZM330 78q12 -20 42 -16q26 -26 60 -2q34 -2 44 18Z"
