@@ -3,12 +3,13 @@ import icons { Icon }
 import widgets/shortcuts { Command }
 import widgets/tooltips { Tooltips }
 import ./brushes { Brush }
+import ./demonstration
 import ./easel
 import ./studio
 
-type Shortcut = undo | redo | abandon | choose(Brush)
+type Order = undo | redo | clear | abandon | choose(Brush)
 
-const keys: List<Command<Shortcut>> = [
+const keys: List<Command<Order>> = [
   Command { id: :undo, label: "Undo", keys: "mod+z" },
   Command { id: :redo, label: "Redo", keys: "mod+shift+z" },
   Command { id: :abandon, label: "Drop the stroke", keys: "escape" },
@@ -21,11 +22,14 @@ const keys: List<Command<Shortcut>> = [
 
 var listener = shortcuts.Listener()
 
-pub fn press(event: KeyEvent) {
-  shortcut = @listener.press(event, keys) else return
-  match shortcut {
+pub fn press(event: KeyEvent) { carry_out(@listener.press(event, keys) else return) }
+
+fn carry_out(order: Order) {
+  demonstration.stop()
+  match order {
     :undo => studio.step_back()
     :redo => studio.step_forward()
+    :clear => studio.clear()
     :abandon => easel.abandon()
     :choose(brush) => brushes.choose(brush)
   }
@@ -38,7 +42,7 @@ pub view Toolbar() {
       aria-label="Undo"
       data-tip="Undo"
       disabled={not studio.can_undo}
-      on.click={studio.step_back()}
+      on.click={carry_out(:undo)}
     >
       <Icon name={icons.undo_2}/>
     </button>
@@ -47,12 +51,19 @@ pub view Toolbar() {
       aria-label="Redo"
       data-tip="Redo"
       disabled={not studio.can_redo}
-      on.click={studio.step_forward()}
+      on.click={carry_out(:redo)}
     >
       <Icon name={icons.redo_2}/>
     </button>
-    <button class="ghost" disabled={studio.sketch.figures.is_empty()} on.click={studio.clear()}>
+    <button class="ghost" disabled={studio.sketch.figures.is_empty()} on.click={carry_out(:clear)}>
       "Clear"
+    </button>
+    <button
+      on.click={
+        if demonstration.play.running { demonstration.stop() } else { demonstration.play() }
+      }
+    >
+      if demonstration.play.running { "Stop" } else { "Paint for me" }
     </button>
     <Tooltips/>
   </div>

@@ -1,5 +1,6 @@
 // The picture, as a surface to paint on.
 import ./brushes
+import ./demonstration
 import ./gesture { Gesture }
 import ./ground { Cell }
 import ./guides { Guides }
@@ -23,6 +24,7 @@ fn on_ground(event: PointerEvent) -> Cell {
 
 fn put_down(event: PointerEvent) {
   if event.button != 0 or @press is not none { return }
+  demonstration.stop()
   @press = Press { pointer: event.id, start: on_ground(event), gesture: Gesture(on_screen(event)) }
 }
 
@@ -82,7 +84,7 @@ pub view Easel() {
     aria-label="Easel. {keyboard.instructions}"
     tabindex="0"
     on.keydown={if @press is none { keyboard.press(event) }}
-    on.blur={if @press is none { studio.finish_stroke() }}
+    on.blur={if @press is none and not demonstration.play.running { studio.finish_stroke() }}
     on.pointerdown={put_down(event)}
     on.pointermove={drag(event)}
     on.pointerup={lift(event)}

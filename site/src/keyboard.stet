@@ -1,5 +1,6 @@
 // Painting without a pointer. Keys have no pace, so a stroke that's made with them counts as slow.
 import ./brushes
+import ./demonstration
 import ./ground { Cell, Side }
 import ./studio
 
@@ -12,6 +13,7 @@ live spot = if studio.brush_at is some(cell) and cell.is_in_square() { cell } el
 
 pub fn press(event: KeyEvent) {
   if event.ctrl or event.alt or event.meta { return }
+  demonstration.stop()
   match event.key {
     "ArrowLeft" => step(:left)
     "ArrowRight" => step(:right)
