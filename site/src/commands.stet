@@ -4,6 +4,7 @@ import widgets/shortcuts { Command }
 import widgets/tooltips { Tooltips }
 import ./brushes { Brush }
 import ./demonstration
+import ./download
 import ./easel
 import ./studio
 
@@ -65,6 +66,7 @@ pub view Toolbar() {
     >
       if demonstration.play.running { "Stop" } else { "Paint for me" }
     </button>
+    <button class="primary" on.click={download.save_picture()}>"Save picture"</button>
     <Tooltips/>
   </div>
 }
