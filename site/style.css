@@ -59,6 +59,7 @@ hgroup p { margin: 0; font-family: var(--font-heading); font-style: italic }
 #tally { white-space: nowrap }
 
 aside { display: grid; gap: 0.9rem; align-items: start }
+aside .link { justify-self: start }
 aside fieldset { display: grid; gap: 0.3rem; margin: 0; padding: 0; border: 0 }
 
 aside :is(legend, h2) {

@@ -1,5 +1,5 @@
 import ./brushes { BrushPicker }
-import ./commands { Toolbar }
+import ./commands { KeyHelp, Toolbar }
 import ./easel { Easel }
 import ./plan { Plan }
 import ./remarks
@@ -26,6 +26,7 @@ view Page() {
       <BrushPicker/>
       <SkyPicker/>
       <Plan/>
+      <KeyHelp/>
     </aside>
   </main>
 }

@@ -1,11 +1,13 @@
 // The toolbar, and the keys that do the same things.
 import icons { Icon }
+import widgets/dialog { Dialog }
 import widgets/shortcuts { Command }
 import widgets/tooltips { Tooltips }
 import ./brushes { Brush }
 import ./demonstration
 import ./download
 import ./easel
+import ./keyboard
 import ./studio
 
 type Order = undo | redo | clear | abandon | choose(Brush)
@@ -69,4 +71,18 @@ pub view Toolbar() {
     <button class="primary" on.click={download.save_picture()}>"Save picture"</button>
     <Tooltips/>
   </div>
+}
+
+pub view KeyHelp() {
+  var is_open = false
+
+  <button class="link wide-only" on.click={@is_open = true}>"Paint with the keyboard"</button>
+  if @is_open {
+    <Dialog aria-label="Keys" on.close={@is_open = false}>
+      <h2>"Keys"</h2>
+      <p>"Tab to the picture. {keyboard.instructions}"</p>
+      <shortcuts.Sheet commands={keys}/>
+      <footer><button on.click={@is_open = false}>"Close"</button></footer>
+    </Dialog>
+  }
 }

@@ -22,3 +22,11 @@ test "a letter chooses the brush, and leaving the easel finishes the stroke" {
   expect tab.is_checked("Walkers") and tab.has_text(css("#remark"), "set off")
   expect not tab.is_disabled("Undo")
 }
+
+test "the keys are listed in a dialog" {
+  tab = open_tab("/")
+  tab.click("Paint with the keyboard")
+  expect tab.is_visible("Paint walkers")
+  tab.click("Close")
+  expect not tab.is_visible("Paint walkers")
+}
