@@ -1,6 +1,7 @@
 // The illustration itself.
-import ./art/figures { Underfoot, Upright }
+import ./art/figures { Shadow, Upright }
 import ./art/scenery { Scenery }
+import ./art/stalls { Mat }
 import ./art/town { NearWall }
 import ./layers
 import ./light { Light }
@@ -16,8 +17,12 @@ pub view Picture(market: Market, light: Light) {
   >
     <Scenery light={light}/>
     <g fill="none" stroke-linecap="round" stroke-linejoin="round">
+      // What lies flat comes first, so that it covers nobody's feet.
       for figure in market.figures key (figure.cell.column, figure.cell.row) {
-        <Underfoot figure={figure} light={light}/>
+        <Shadow figure={figure} light={light}/>
+      }
+      for figure in market.figures key (figure.cell.column, figure.cell.row) {
+        if figure.kind == :stall { <Mat stall={figure} light={light}/> }
       }
       for layer in layers.back_to_front(market.figures) key (layer.figure.cell.column, layer.row) {
         <Upright layer={layer}/>

@@ -4,13 +4,12 @@ import ../layers { Layer }
 import ../light { Light }
 import ../perspective { stand }
 import ./people { Goat, Person, Pose }
-import ./stalls { Mat, StallSlice }
+import ./stalls { StallSlice }
 import ./wardrobe { Outfit }
 
-// What lies flat on the ground is drawn before anything that stands, so it covers nobody's feet.
-pub view Underfoot(figure: Figure, light: Light) {
+pub view Shadow(figure: Figure, light: Light) {
   if figure.kind == :stall {
-    <Mat stall={figure} light={light}/>
+    <path fill={light.shadow} d={stalls.shadow(figure)}/>
   } else {
     <ellipse transform={footing(figure)} cx="12" rx="26" ry="6" fill={light.shadow}/>
   }
@@ -38,6 +37,7 @@ view Visitor(figure: Figure) {
     else => :standing
   }
 
+  // Now and then, a walker who's seen from the side is a goat.
   if pose == :walking and figure.look % 11 == 0 and figure.facing is :left | :right {
     <Goat facing={figure.facing}/>
   } else {

@@ -36,14 +36,14 @@ fn spot(stall: Figure, across: F64, deep: F64, up: F64) -> Point {
   project(F64(stall.cell.column) + across, F64(stall.cell.row) + deep, up: up)
 }
 
+pub fn shadow(stall: Figure) -> Text {
+  corners = [(-1.2, -1.55), (1.7, -1.55), (1.7, 1.0), (-1.2, 1.0)]
+  polygon(corners.map(((across, deep)) => spot(stall, across, deep, 0.0)))
+}
+
 pub view Mat(stall: Figure, light: Light) {
   design = Design(stall.look)
-  shadow = [(-1.2, -1.55), (1.9, -1.55), (1.9, 1.0), (-1.2, 1.0)]
 
-  <path
-    fill={light.shadow}
-    d={polygon(shadow.map(((across, deep)) => spot(stall, across, deep, 0.0)))}
-  />
   <path fill={if design.has_roof() { light.mud } else { light.shade }} d={patch(stall.cell, 1.38)}/>
   <path stroke={design.pale} stroke-width="1.5" stroke-dasharray="5 5" d={patch(stall.cell, 1.22)}/>
 }
