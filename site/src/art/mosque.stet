@@ -7,8 +7,8 @@ const terrace = 424.0
 pub view Mosque(light: Light) {
   <g class="mosque">
     <Wall light={light}/>
-    <Tower x={352.0} top={238.0} width={46.0} light={light}/>
-    <Tower x={1248.0} top={238.0} width={46.0} light={light}/>
+    <Tower x={352.0} top={238.0} width={46.0} light={light} is_corner={true}/>
+    <Tower x={1248.0} top={238.0} width={46.0} light={light} is_corner={true}/>
     <Tower x={566.0} top={152.0} width={104.0} light={light}/>
     <Tower x={1034.0} top={152.0} width={104.0} light={light}/>
     <Tower x={800.0} top={104.0} width={128.0} light={light}/>
@@ -30,44 +30,31 @@ view Wall(light: Light) {
 }
 
 // A tower narrows in two steps. Its highest pinnacle carries an ostrich egg.
-view Tower(x: F64, top: F64, width: F64, light: Light) {
+view Tower(x: F64, top: F64, width: F64, light: Light, is_corner: Bool = false) {
   (foot, waist, neck) = (width * 0.54, width * 0.46, width * 0.36)
-  ledge = top + width * 0.42
-  tip = top - width * 0.42
-  base = terrace + 9.0
-  beams = spaced(-neck * 0.72, neck * 0.72, if width > 60.0 { 5 } else { 2 })
+  (tip, ledge, base) = (top - width * 0.42, top + width * 0.42, terrace + 9.0)
+  right_side = "H{neck}L{neck + 2.0} {ledge}H{waist}L{foot} {base}"
+  left_side = "H{-foot}L{-waist} {ledge}H{-neck - 2.0}"
+  edge_of_shade = "H{foot * 0.74}L{waist * 0.74} {ledge + 5.0}H{-waist}v-5H{neck * 0.72}"
+  horns = pinnacle(neck * 0.8, top - width * 0.22, top + 1.0, neck * 0.4)
+    + pinnacle(waist * 0.89, ledge - width * 0.18, ledge + 1.0, waist * 0.22)
 
   <g transform="translate({x} 0)">
-    <path
-      fill={light.shade}
-      d="M0 268H{waist + 14.0}L{foot + 16.0} {base}H0Z"
-      opacity={if x < 1200.0 { 1 } else { 0 }}
-    />
+    <path fill={light.lit} d="M{-neck} {top}{right_side}{left_side}Z"/>
+    <path fill={light.mud} d="M{neck * 0.7} {top}{right_side}{edge_of_shade}Z{horns}"/>
     <path
       fill={light.lit}
-      d="M{-foot} {base}L{-waist} {ledge}H{-neck - 2.0}L{-neck} {top}H{neck}L{neck + 2.0} {ledge}H{waist}L{foot} {base}Z"
+      transform="scale(-1 1)"
+      d={horns + pinnacle(0.0, tip, top + 1.0, neck * 0.66)}
     />
-    <path
-      fill={light.mud}
-      d="M{neck * 0.7} {top}H{neck}L{neck + 2.0} {ledge}H{waist}L{foot} {base}H{foot * 0.74}L{waist * 0.74} {ledge + 5.0}H{-waist}v-5H{neck * 0.72}Z"
-    />
-    for side in [-1, 1] {
-      <path
-        fill={if side < 0 { light.lit } else { light.mud }}
-        d={
-          pinnacle(F64(side) * neck * 0.8, top - width * 0.22, top + 1.0, neck * 0.4)
-            + pinnacle(F64(side) * waist * 0.89, ledge - width * 0.18, ledge + 1.0, waist * 0.22)
-        }
-      />
-    }
-    <path fill={light.lit} d={pinnacle(0.0, tip, top + 1.0, neck * 0.66)}/>
     <ellipse cy={tip - 5.0} rx="4.5" ry="6" fill="#fffaf0"/>
-    if width > 60.0 {
-      <path fill={light.wood} d={pinnacle(0.0, ledge + 30.0, ledge + 46.0, 8.0)}/>
+    if not is_corner {
+      <path fill={light.shade} d="M{waist + 2.0} 268h13L{foot + 16.0} {base}h-16Z"/>
+      <path fill={light.wood} d={pinnacle(0.0, ledge + 26.0, ledge + 40.0, 8.0)}/>
     }
     <Beams
-      xs={beams}
-      ys={[top + width * 0.2] + spaced(ledge + 18.0, 368.0, if width > 60.0 { 6 } else { 4 })}
+      xs={spaced(-neck * 0.72, neck * 0.72, if is_corner { 2 } else { 5 })}
+      ys={[top + width * 0.2] + spaced(ledge + 18.0, 368.0, if is_corner { 4 } else { 6 })}
       light={light}
     />
   </g>
