@@ -17,7 +17,7 @@ main {
   grid-template-columns: minmax(0, 1fr) 15.5rem;
   gap: 0.75rem 1.25rem;
   align-items: start;
-  max-width: max(62rem, (100dvh - 9.5rem) * 1.6 + 20.5rem);
+  max-width: max(62rem, (100dvh - 8.5rem) * 1.6 + 20.5rem);
   margin: 0 auto;
   padding: 0.9rem 1.25rem;
   background: var(--paper);
@@ -38,6 +38,7 @@ hgroup h1 { margin: 0; font-size: 1.6rem }
 hgroup p { margin: 0; font-family: var(--font-heading); font-style: italic }
 
 .toolbar { display: flex; flex-wrap: wrap; gap: 0.25rem }
+.toolbar .demonstrate { min-width: 6.5rem; border: 1px solid #dccaa9; background: var(--sheet) }
 
 .sheet {
   padding: 0.6rem;
@@ -107,6 +108,11 @@ aside :is(legend, h2) {
 @media (max-width: 56rem) {
   main { grid-template-columns: minmax(0, 1fr); padding: 0.6rem }
   .sheet { padding: 0.25rem }
-  .sheet footer { flex-direction: column-reverse; justify-content: start; min-height: 5rem }
+  .sheet footer { flex-direction: column-reverse; justify-content: start; min-height: 4.4rem }
   aside { grid-template-columns: repeat(auto-fit, minmax(15rem, 1fr)) }
+}
+
+/* A finger on the picture paints, so on a phone that's turned sideways, leave a margin to scroll by. */
+@media (max-height: 30rem) {
+  .sheet { justify-self: center; width: min(100%, 140svh) }
 }

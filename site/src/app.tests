@@ -95,3 +95,11 @@ test "the hints show until something is painted, and a skipped stall is outlined
   dab(tab, cell(0, 10))
   expect tab.count(css(".hints")) == 0
 }
+
+test "the page fits a phone, whichever way it's held" {
+  tab = open_page()
+  tab.resize(360, 740)
+  expect not tab.overflows_horizontally(css("html"))
+  tab.resize(740, 360)
+  expect tab.bounding_box(css("#easel")).height < 360.0
+}
