@@ -85,15 +85,28 @@ test "the caption says why a stroke painted nothing" {
   expect tab.count(css(".stall[data-row='10']")) == 1 and tab.count(css(".stall")) == 3
 }
 
-test "the hints show until something is painted, and a skipped stall is outlined for a moment" {
+test "the hints show while the square is empty and the brush goes by pace" {
+  tab = open_page()
+  tab.click("Eraser")
+  expect tab.count(css(".hints")) == 0
+  tab.click("By pace")
+  expect tab.count(css(".hints")) == 1
+  dab(tab, cell(0, 10))
+  expect tab.count(css(".hints")) == 0
+}
+
+test "a skipped stall is outlined for a moment" {
   tab = open_page()
   tab.click("Stalls")
   dab(tab, cell(0, 1))
-  expect tab.count(css(".hints")) == 1 and tab.count(css(".skipped")) == 1
+  expect tab.count(css(".skipped")) == 1
   wait(3s)
   expect tab.count(css(".skipped")) == 0
-  dab(tab, cell(0, 10))
-  expect tab.count(css(".hints")) == 0
+}
+
+test "random clicks and keys don't break the page" {
+  set_time_limit(120s)
+  open_page().run_random_steps(40)
 }
 
 test "the page fits a phone, whichever way it's held" {

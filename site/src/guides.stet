@@ -1,4 +1,5 @@
 // Marks that help with painting. They lie over the picture, and aren't part of it.
+import ./brushes
 import ./ground { entrances }
 import ./perspective { height, middle_of, patch, stand, width }
 import ./plan
@@ -7,9 +8,11 @@ import ./stroke { Stroke }
 import ./studio
 
 pub view Guides() {
+  live is_blank = studio.sketch.figures.is_empty() and not studio.is_painting
+
   <svg class="guides" viewBox="0 0 {width} {height}" aria-hidden="true">
     if plan.shows_ways { <Ways/> }
-    if studio.sketch.figures.is_empty() and not studio.is_painting { <Hints/> }
+    if @is_blank and brushes.chosen == :by_pace { <Hints/> }
     if studio.latest_stroke is some(stroke) { <Traces stroke={stroke}/> }
     if studio.brush_at is some(cell) and cell.is_in_square() {
       <ellipse class="tip" transform={stand(F64(cell.column), F64(cell.row))} rx="56" ry="22"/>
