@@ -62,6 +62,7 @@ pub view Toolbar() {
       "Clear"
     </button>
     <button
+      class="demonstrate"
       on.click={
         if demonstration.play.running { demonstration.stop() } else { demonstration.play() }
       }

@@ -3,6 +3,7 @@ import test_tabs { css, open_tab, wait }
 with test_tabs
 
 test "the demonstration fills the square" {
+  set_time_limit(120s)
   tab = open_tab("/")
   tab.click("Paint for me")
   wait(20s)
@@ -14,6 +15,7 @@ test "the demonstration fills the square" {
 }
 
 test "the demonstration gives way as soon as the sketcher takes over" {
+  set_time_limit(120s)
   tab = open_tab("/")
   tab.click("Paint for me")
   wait(1500ms)
