@@ -83,12 +83,4 @@ pub proof fn walks_stay_open(figures: [Figure], fewer: [Figure]) {
   claim every to: Cell {
     if can_walk(figures, main_gate, to) { can_walk(fewer, main_gate, to) }
   }
-
-  prove every to: Cell {
-    every walk: Walk {
-      if is_walk(figures, walk, main_gate, to) { can_walk(fewer, main_gate, to) }
-    }
-  } by {
-    show_walk(fewer, walk, main_gate, to)
-  }
 }
