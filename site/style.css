@@ -63,7 +63,7 @@ aside { display: grid; gap: 0.9rem; align-items: start }
 aside .link { justify-self: start }
 aside fieldset { display: grid; gap: 0.3rem; margin: 0; padding: 0; border: 0 }
 
-aside :is(legend, h2) {
+aside :is(legend, section h2) {
   margin: 0 0 0.3rem;
   padding: 0;
   font: 600 1rem var(--font-heading);
