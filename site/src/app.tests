@@ -1,5 +1,5 @@
 import test_tabs { css, wait }
-import ./hand { dab, draw_slowly, flick, open_page, pixel_of }
+import ./hand { dab, draw_slowly, flick, open_page, pixel_of, point_to }
 import ./helpers { cell }
 
 with test_tabs
@@ -24,6 +24,16 @@ test "a quick stroke sends walkers the way that it went" {
   flick(tab, cell(6, 10), cell(-6, 10))
   expect tab.count(css(".walker.facing-left")) >= 5
   expect tab.count(css(".figure")) == tab.count(css(".walker.facing-left"))
+
+  // Everyone is drawn facing right, so each of these has to be mirrored.
+  expect tab.count(css(".walker > g > [transform^='scale(-']")) == tab.count(css(".walker"))
+}
+
+test "the right button doesn't paint" {
+  tab = open_page()
+  point_to(tab, cell(0, 10))
+  tab.right_click(css("#easel"))
+  expect tab.count(css(".figure")) == 0
 }
 
 test "a touch that's interrupted leaves nothing behind, and a second finger paints nothing" {

@@ -1,4 +1,6 @@
 import test_tabs { css, open_tab }
+import ./hand { open_page, point_to }
+import ./helpers { cell }
 
 with test_tabs
 
@@ -29,4 +31,12 @@ test "the keys are listed in a dialog" {
   expect tab.is_visible("Paint walkers")
   tab.click("Close")
   expect not tab.is_visible("Paint walkers")
+}
+
+test "a nudge of the mouse doesn't drag a stroke that's being made with the keys" {
+  tab = open_page()
+  tab.press_in(css("#easel"), "space")
+  point_to(tab, cell(12, 12))
+  for key in ["right", "space"] { tab.press(key) }
+  expect tab.texts(css("#remark")) == ["1 stall opened."]
 }

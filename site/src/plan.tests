@@ -16,3 +16,10 @@ test "the plan shows a stall where it stands, and the way to its doorstep" {
   tab.click("Show the ways in the picture")
   expect (tab.attribute(css(".guides .ways"), "d") else "").contains("M1110.0 658.3L")
 }
+
+test "the plan shows a person where they stand" {
+  tab = open_page()
+  tab.click("Walkers")
+  dab(tab, cell(-7, 12))
+  expect tab.count(css(".visitor[cx='-7'][cy='-12']")) == 1
+}
