@@ -9,9 +9,9 @@ import ./wardrobe { Outfit }
 
 pub view Shadow(figure: Figure, light: Light) {
   if figure.kind == :stall {
-    <path fill={light.shadow} d={stalls.shadow(figure)}/>
+    <path class="shadow" fill={light.shadow} d={stalls.shadow(figure)}/>
   } else {
-    <ellipse transform={footing(figure)} cx="12" rx="26" ry="6" fill={light.shadow}/>
+    <ellipse class="shadow" transform={footing(figure)} cx="12" rx="26" ry="6" fill={light.shadow}/>
   }
 }
 

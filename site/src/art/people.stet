@@ -8,7 +8,7 @@ pub view Person(outfit: Outfit, pose: Pose, facing: Side) {
   is_profile = facing is :left | :right
   flip = if facing == :left { -1.0 } else { 1.0 }
 
-  <g transform="scale({(outfit.stature * flip).to_fixed(2)} {outfit.stature.to_fixed(2)})">
+  <g class="person" transform="scale({(outfit.stature * flip).to_fixed(2)} {outfit.stature.to_fixed(2)})">
     if pose == :sitting {
       <path fill={outfit.cloth} d="M-12 -20Q-26 -12 -22 0H24Q28 -14 12 -20Z"/>
     } else {
@@ -174,7 +174,7 @@ view Baby(outfit: Outfit, is_profile: Bool) {
 }
 
 pub view Goat(facing: Side) {
-  <g transform={if facing == :left { "scale(-1 1)" } else { none }}>
+  <g class="goat" transform={if facing == :left { "scale(-1 1)" } else { none }}>
     <path
       stroke={leather}
       stroke-width="3"

@@ -44,8 +44,8 @@ pub fn shadow(stall: Figure) -> Text {
 pub view Mat(stall: Figure, light: Light) {
   design = Design(stall.look)
 
-  <path fill={if design.has_roof() { light.mud } else { light.shade }} d={patch(stall.cell, 1.38)}/>
-  <path stroke={design.pale} stroke-width="1.5" stroke-dasharray="5 5" d={patch(stall.cell, 1.22)}/>
+  <path class="mat" fill={if design.has_roof() { light.mud } else { light.shade }} d={patch(stall.cell, 1.38)}/>
+  <path class="mat" stroke={design.pale} stroke-width="1.5" stroke-dasharray="5 5" d={patch(stall.cell, 1.22)}/>
 }
 
 // What stands in one of the stall's three rows. A roof is above everything that it overlaps, so it
@@ -90,6 +90,7 @@ view Poles(stall: Figure, deep: F64, height: F64) {
   poles = [-1.35, 1.35].map(x => line([spot(stall, x, deep, 0.0), spot(stall, x, deep, height)]))
 
   <path
+    class="poles"
     stroke={leather}
     stroke-width={(scale_at(F64(stall.cell.row)) * 0.08).to_fixed(1)}
     d={poles.join("")}
@@ -102,8 +103,9 @@ view Roof(stall: Figure, design: Design) {
   edges = spaced(-roof_side, roof_side, (if is_thatch { stripes * 3 } else { stripes }) + 1)
   strips = List.filled_by(edges.size - 1, i => strip(stall, edges[i], edges[i + 1], design.height))
 
-  <path fill={if is_thatch { "#a8742c" } else { design.deep }} d={strips.join("")}/>
+  <path class="roof" fill={if is_thatch { "#a8742c" } else { design.deep }} d={strips.join("")}/>
   <path
+    class="roof"
     fill={if is_thatch { straw } else { design.pale }}
     d={List.filled_by(strips.size / 2, i => strips[2 * i + 1]).join("")}
   />
@@ -122,7 +124,7 @@ fn strip(stall: Figure, left: F64, right: F64, height: F64) -> Text {
 }
 
 view Parasol(design: Design) {
-  <g transform="translate(24 -2) rotate(-9)">
+  <g class="parasol" transform="translate(24 -2) rotate(-9)">
     <path stroke={leather} stroke-width="3" d="M0 0V-133"/>
     <path
       fill={design.deep}

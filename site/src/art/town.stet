@@ -60,17 +60,19 @@ view SideWall(side: F64, from: F64, to: F64, light: Light) {
 
 // The wall along the bottom of the picture, with the main gate in it.
 pub view NearWall(light: Light) {
-  for left in [0, 900] {
-    x = F64(left)
-    <path fill={light.lit} d={box(x, 960.0, 700.0, 14.0)}/>
-    <path fill={light.mud} d={box(x, 972.0, 700.0, 28.0)}/>
-    <path
-      fill={light.shade}
-      d={spaced(x + 50.0, x + 650.0, 11).map(at => pinnacle(at, 981.0, 1000.0, 11.0)).join("")}
-    />
-  }
-  <g transform={stand(-2.0, -2.4)}><Gatepost light={light}/></g>
-  <g transform={stand(2.0, -2.4)}><Gatepost light={light}/></g>
+  <g class="wall">
+    for left in [0, 900] {
+      x = F64(left)
+      <path fill={light.lit} d={box(x, 960.0, 700.0, 14.0)}/>
+      <path fill={light.mud} d={box(x, 972.0, 700.0, 28.0)}/>
+      <path
+        fill={light.shade}
+        d={spaced(x + 50.0, x + 650.0, 11).map(at => pinnacle(at, 981.0, 1000.0, 11.0)).join("")}
+      />
+    }
+    <g transform={stand(-2.0, -2.4)}><Gatepost light={light}/></g>
+    <g transform={stand(2.0, -2.4)}><Gatepost light={light}/></g>
+  </g>
 }
 
 view Gatepost(light: Light) {

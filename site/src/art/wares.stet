@@ -107,10 +107,10 @@ view Fish() {
 }
 
 pub view Sack() {
-  <path fill="#efe3c8" d="M-12 0Q-17 -16 -5 -24L-8 -30H8L5 -24Q17 -16 12 0Z"/>
-  <path stroke="#b04a2a" stroke-width="2" d="M-5 -24H5M-2 -18V-2M3 -18V-2"/>
+  <path class="sack" fill="#efe3c8" d="M-12 0Q-17 -16 -5 -24L-8 -30H8L5 -24Q17 -16 12 0Z"/>
+  <path class="sack" stroke="#b04a2a" stroke-width="2" d="M-5 -24H5M-2 -18V-2M3 -18V-2"/>
 }
 
 pub view Bench() {
-  <path fill={leather} d="M-19 -13H19v5h-3V0h-4V-8H-12V0h-4V-8h-3Z"/>
+  <path class="bench" fill={leather} d="M-19 -13H19v5h-3V0h-4V-8H-12V0h-4V-8h-3Z"/>
 }

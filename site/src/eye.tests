@@ -1,0 +1,120 @@
+// An eye for the page tests, which reads the picture back. A class says only what a thing is. Where
+// it stands is worked out from its transforms and outlines, as a browser would.
+import html { Tag }
+import test_tabs { BrowserTab, open_blank_tab }
+import ./figure { Figure }
+import ./ground { Cell }
+import ./helpers { saved_text }
+import ./perspective { cell_under }
+import ./shapes { Point }
+
+// A shape that has none of these classes, and isn't inside one, counts as scenery.
+pub type Name =
+  scenery | shadow | mat | poles | roof | parasol | bench | goods | sack | person | goat | wall
+
+// `feet` are the cells where it touches the ground. A roof's are those of the poles that it's on.
+pub data Thing { name: Name, feet: List<Cell>, outline: List<Point> }
+
+pub fn Thing.nearest_row(self) -> Int {
+  @feet.map(foot => foot.row).min() else panic("a {@name.name} stands on nothing")
+}
+
+pub fn open_market(figures: List<Figure>, browser: Str = "tab") -> BrowserTab {
+  tab = open_blank_tab(browser: browser)
+  tab.store(:local, "market", saved_text(figures))
+  tab.visit("/")
+  tab
+}
+
+// The saved file is the markup that's on the page.
+pub fn markup_of(tab: BrowserTab) -> Text {
+  tab.click("Save picture")
+  (tab.downloads().last() else panic("nothing was saved")).body.utf8_lossy()
+}
+
+// Everything in the picture, in the order that it's drawn.
+pub fn look_at(tab: BrowserTab) -> List<Thing> {
+  var things = List<Thing>(), open = List<Tag>()
+  for token in html.tokens(markup_of(tab)) {
+    if token is :end(_) { _ = open.pop() }
+    :start(tag) = token else continue
+    is_detail = open.any(outer => name_of(outer) is not none)
+    open.push(tag)
+    if not is_detail and name_of(tag) is some(name) { things.push(read_thing(name, open)) }
+    if tag.is_self_closing { _ = open.pop() }
+  }
+
+  poles = things.filter(thing => thing.name == :poles)
+  for edit thing in things {
+    if thing.name != :roof { continue }
+    thing.feet = poles.filter(pair => holds_up(pair, thing)).flat_map(pair => pair.feet)
+  }
+
+  things
+}
+
+fn name_of(tag: Tag) -> Name? {
+  name = Name.from_name(tag.get("class") else "")
+  if name is none and tag.name is not "svg" | "g" { Name.scenery } else { name }
+}
+
+// `tags` go from the picture's own to the thing's.
+fn read_thing(name: Name, tags: [Tag]) -> Thing {
+  if name is :scenery | :wall { return Thing { name, feet: [], outline: [] } }
+
+  (tag, frame) = (tags[tags.size - 1], frame_of(tags))
+  is_projected = tag.name == "path" and name is :shadow | :mat | :poles | :roof
+  points = if is_projected { corners(tag.get("d") else "") } else { [Point { x: 0.0, y: 0.0 }] }
+  outline = points.map(point => frame.locate(point))
+
+  feet: List<Point> = match name {
+    :poles => [outline[0], outline[2]]  // Each is drawn from its foot to its top.
+    :goods => [frame_of(tags[..tags.size - 1]).origin]  // Their own transform lifts them onto a bench.
+    else => outline
+  }
+
+  Thing { name, feet: feet.map(cell_under), outline }
+}
+
+// Whether the roof has a corner at the top of both poles. It overhangs them by a few pixels.
+fn holds_up(poles: Thing, roof: Thing) -> Bool {
+  reach = (poles.outline[3].x - poles.outline[1].x) / 6.0
+  [poles.outline[1], poles.outline[3]].all(
+    top => roof.outline.any(corner => corner.y == top.y and (corner.x - top.x).abs() < reach)
+  )
+}
+
+// Where a drawing's origin is in the picture, and how much it's stretched across and upward.
+pub data Frame { origin: Point = Point { x: 0.0, y: 0.0 }, across: F64 = 1.0, up: F64 = 1.0 }
+
+fn Frame.locate(self, point: Point) -> Point {
+  @origin + Point { x: point.x * @across, y: point.y * @up }
+}
+
+fn frame_of(tags: [Tag]) -> Frame {
+  var frame = Frame {}
+  for tag in tags {
+    for step in (tag.get("transform") else "").split(')') {
+      (verb, some(arguments)) = step.trim().cut('(') else continue
+      by = numbers(arguments)
+      match verb {
+        "translate" => frame.origin = frame.locate(Point { x: by[0], y: by[1] })
+        "scale" => frame = Frame { ..frame, across: frame.across * by[0], up: frame.up * by[by.size - 1] }
+        "rotate" => {}  // A parasol leans, which doesn't move its foot.
+        else => panic("the eye can't follow this transform")
+      }
+    }
+  }
+
+  frame
+}
+
+// The points of a path that's made of straight lines.
+pub fn corners(path: Str) -> List<Point> {
+  flat = numbers(path.replace("M", " ").replace("L", " ").replace("Z", " "))
+  List.filled_by(flat.size / 2, i => Point { x: flat[2 * i], y: flat[2 * i + 1] })
+}
+
+fn numbers(text: Str) -> List<F64> {
+  text.words().list().map(word => word.to_float() else panic("that isn't a number"))
+}
