@@ -13,7 +13,13 @@ pub type Name =
   scenery | shadow | mat | poles | roof | parasol | bench | goods | sack | person | goat | wall
 
 // `feet` are the cells where it touches the ground. A roof's are those of the poles that it's on.
-pub data Thing { name: Name, feet: List<Cell>, outline: List<Point> }
+// `spot` is where it has been stood, and at what scale.
+pub data Thing {
+  name: Name,
+  feet: List<Cell> = [],
+  outline: List<Point> = [],
+  spot: Frame = Frame {},
+}
 
 pub fn Thing.nearest_row(self) -> Int {
   @feet.map(foot => foot.row).min() else panic("a {@name.name} stands on nothing")
@@ -60,20 +66,23 @@ fn name_of(tag: Tag) -> Name? {
 
 // `tags` go from the picture's own to the thing's.
 fn read_thing(name: Name, tags: [Tag]) -> Thing {
-  if name is :scenery | :wall { return Thing { name, feet: [], outline: [] } }
+  if name is :scenery | :wall { return Thing { name } }
 
   (tag, frame) = (tags[tags.size - 1], frame_of(tags))
+
+  // A visitor's shadow is stood by its own transform, and anything else by those around it.
+  spot = if name == :shadow { frame } else { frame_of(tags[..tags.size - 1]) }
   is_projected = tag.name == "path" and name is :shadow | :mat | :poles | :roof
   points = if is_projected { corners(tag.get("d") else "") } else { [Point { x: 0.0, y: 0.0 }] }
   outline = points.map(point => frame.locate(point))
 
   feet: List<Point> = match name {
     :poles => [outline[0], outline[2]]  // Each is drawn from its foot to its top.
-    :goods => [frame_of(tags[..tags.size - 1]).origin]  // Their own transform lifts them onto a bench.
+    :goods => [spot.origin]  // Their own transform lifts them onto a bench.
     else => outline
   }
 
-  Thing { name, feet: feet.map(cell_under), outline }
+  Thing { name, feet: feet.map(cell_under), outline, spot }
 }
 
 // Whether the roof has a corner at the top of both poles. It overhangs them by a few pixels.

@@ -44,8 +44,18 @@ pub fn shadow(stall: Figure) -> Text {
 pub view Mat(stall: Figure, light: Light) {
   design = Design(stall.look)
 
-  <path class="mat" fill={if design.has_roof() { light.mud } else { light.shade }} d={patch(stall.cell, 1.38)}/>
-  <path class="mat" stroke={design.pale} stroke-width="1.5" stroke-dasharray="5 5" d={patch(stall.cell, 1.22)}/>
+  <path
+    class="mat"
+    fill={if design.has_roof() { light.mud } else { light.shade }}
+    d={patch(stall.cell, 1.38)}
+  />
+  <path
+    class="mat"
+    stroke={design.pale}
+    stroke-width="1.5"
+    stroke-dasharray="5 5"
+    d={patch(stall.cell, 1.22)}
+  />
 }
 
 // What stands in one of the stall's three rows. A roof is above everything that it overlaps, so it

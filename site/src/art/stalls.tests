@@ -1,0 +1,36 @@
+import test_tabs
+import ../app
+import ../eye { Name, Thing, look_at, open_market }
+import ../helpers { crowd }
+
+with test_tabs
+
+// The cells of the stall that such things stand on, across and deep from its middle, and in order.
+fn spots_of(things: [Thing], name: Name, stall: Figure) -> List<(Int, Int)> {
+  feet = things.filter(thing => thing.name == name).flat_map(thing => thing.feet)
+  stall.footprint()
+    .filter(cell => feet.has(cell))
+    .map(cell => (cell.column - stall.cell.column, cell.row - stall.cell.row))
+    .sorted()
+}
+
+test "nothing but a shadow touches the ground outside one footprint" {
+  figures = crowd(2).figures
+  for thing in look_at(open_market(figures)).filter(thing => thing.name != :shadow) {
+    owners = figures.filter(it => it.kind == :stall or thing.name is :person | :goat)
+    expect owners.any(owner => thing.feet.all(foot => owner.covers(foot)))
+  }
+}
+
+test "a stall's mat reaches its four corners, and its poles stand in them" {
+  figures = crowd(2).figures
+  things = look_at(open_market(figures))
+  corners: List<(Int, Int)> = [(-1, -1), (-1, 1), (1, -1), (1, 1)]
+  for stall in figures.filter(figure => figure.kind == :stall) {
+    expect spots_of(things, :mat, stall) == corners
+    for name in [Name.poles, :roof] {
+      expect spots_of(things, name, stall)
+        == if Design(stall.look).has_roof() { corners } else { [] }
+    }
+  }
+}
