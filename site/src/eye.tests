@@ -3,7 +3,7 @@
 import html { Tag }
 import test_tabs { BrowserTab, open_blank_tab }
 import ./figure { Figure }
-import ./ground { Cell }
+import ./ground { Cell, Side }
 import ./helpers { saved_text }
 import ./perspective { cell_under }
 import ./shapes { Point }
@@ -19,10 +19,21 @@ pub data Thing {
   feet: List<Cell> = [],
   outline: List<Point> = [],
   spot: Frame = Frame {},
+  is_mirrored: Bool = false,
+  details: List<Tag> = [],
 }
 
 pub fn Thing.nearest_row(self) -> Int {
   @feet.map(foot => foot.row).min() else panic("a {@name.name} stands on nothing")
+}
+
+// Which way a person or a goat is seen to be turned. From behind, a head shows its hair. In profile
+// it has a second outline, for the nose, which points right unless the drawing is mirrored.
+pub fn Thing.facing(self) -> Side {
+  if @details.any(tag => tag.get("class") == "hair") { return :far }
+  head = @details.first_where(tag => tag.get("class") == "head")
+  if head is some(tag) and not (tag.get("d") else "").contains("ZM") { return :near }
+  if @is_mirrored { :left } else { :right }
 }
 
 pub fn open_market(figures: List<Figure>, browser: Str = "tab") -> BrowserTab {
@@ -46,7 +57,12 @@ pub fn look_at(tab: BrowserTab) -> List<Thing> {
     :start(tag) = token else continue
     is_detail = open.any(outer => name_of(outer) is not none)
     open.push(tag)
-    if not is_detail and name_of(tag) is some(name) { things.push(read_thing(name, open)) }
+    if is_detail {
+      things[things.size - 1].details.push(tag)
+    } else if name_of(tag) is some(name) {
+      things.push(read_thing(name, open))
+    }
+
     if tag.is_self_closing { _ = open.pop() }
   }
 
@@ -82,7 +98,7 @@ fn read_thing(name: Name, tags: [Tag]) -> Thing {
     else => outline
   }
 
-  Thing { name, feet: feet.map(cell_under), outline, spot }
+  Thing { name, feet: feet.map(cell_under), outline, spot, is_mirrored: frame.across < 0.0 }
 }
 
 // Whether the roof has a corner at the top of both poles. It overhangs them by a few pixels.

@@ -1,7 +1,9 @@
 import test_tabs { css, wait }
 import ../app
 import ../eye { Thing, look_at, open_market }
-import ../helpers { crowd, stall, walker }
+import ../figure { Kind }
+import ../ground { Side }
+import ../helpers { cell, crowd, stall, walker }
 import ../perspective { middle_of, scale_at }
 
 with test_tabs
@@ -44,4 +46,33 @@ test "every figure has one shadow, which lies under it" {
     under = shadows.filter(it => it.feet.all(foot => foot.distance_to(figure.cell) <= reach))
     expect under.count(it => (it.feet.size == 4) == (figure.kind == :stall)) == 1
   }
+}
+
+test "every seller, visitor and goat is seen to be turned the way that it faces" {
+  var figures = List<Figure>()
+  for kind in Kind.all {
+    for facing in Side.all {
+      // With look 0, a walker in profile is a goat.
+      for look in 0..2 {
+        spot = cell(Int(facing) * 8 - 12, 3 + Int(kind) * 9 + look * 5)
+        figures.push(Figure { kind, cell: spot, facing, look: u16(look) })
+      }
+    }
+  }
+
+  alive = look_at(open_market(figures)).filter(is_alive)
+  expect alive.count(thing => thing.name == :goat) == 2
+  for figure in figures {
+    expect alive.filter(it => it.feet == [figure.cell]).map(it => it.facing()) == [figure.facing]
+  }
+}
+
+test "a nose points the way that its owner faces" {
+  facing = each(Side.left, Side.right)
+  tab = open_market([stall(0, 4, facing: facing)])
+  (head, picture) = (tab.bounding_box(css(".head")), tab.bounding_box(css("#picture")))
+
+  // But for its nose, this head would be in the very middle of the picture.
+  lean = head.x + head.width / 2.0 - (picture.x + picture.width / 2.0)
+  expect (if facing == :right { lean } else { -lean }) > 0.3
 }

@@ -127,9 +127,9 @@ view Limb(outfit: Outfit, arm: Arm, at: Str) {
 view Head(outfit: Outfit, facing: Side) {
   nose = if facing is :left | :right { "M6 -82l4 5l-4 2Z" } else { "" }
 
-  <path fill={outfit.skin} d="M-3 -68v-4a7.5 8 0 1 1 6 0v4q-3 3 -6 0Z{nose}"/>
+  <path class="head" fill={outfit.skin} d="M-3 -68v-4a7.5 8 0 1 1 6 0v4q-3 3 -6 0Z{nose}"/>
   match facing {
-    :far => <path fill={ink} d="M-6.5 -76a7.5 8 0 1 1 13 0q-6 4 -13 0Z"/>
+    :far => <path class="hair" fill={ink} d="M-6.5 -76a7.5 8 0 1 1 13 0q-6 4 -13 0Z"/>
     :near => if outfit.dress == :wrapper {
       <path stroke={gold} stroke-width="4" d="M-8 -75h.1M8 -75h.1"/>
     }

@@ -1,6 +1,7 @@
 import test_tabs
 import ../app
 import ../eye { Name, Thing, look_at, open_market }
+import ../ground { Side }
 import ../helpers { crowd }
 
 with test_tabs
@@ -32,5 +33,24 @@ test "a stall's mat reaches its four corners, and its poles stand in them" {
       expect spots_of(things, name, stall)
         == if Design(stall.look).has_roof() { corners } else { [] }
     }
+  }
+}
+
+table counter(facing: Side) -> List<(Int, Int)> {
+  :near  => [(-1, -1), (0, -1), (1, -1)]
+  :far   => [(-1, 1), (0, 1), (1, 1)]
+  :left  => [(-1, -1), (-1, 0), (-1, 1)]
+  :right => [(1, -1), (1, 0), (1, 1)]
+}
+
+test "a seller sits in the middle, and looks over three heaps at the aisle" {
+  figures = crowd(2).figures
+  things = look_at(open_market(figures))
+  stalls = figures.filter(figure => figure.kind == :stall)
+  expect Side.all.all(side => stalls.any(stall => stall.facing == side))
+  for stall in stalls {
+    expect spots_of(things, :goods, stall) == counter(stall.facing)
+    sellers = things.filter(thing => thing.name == :person and thing.feet == [stall.cell])
+    expect sellers.map(seller => seller.facing()) == [stall.facing]
   }
 }
