@@ -10,7 +10,18 @@ import ./shapes { Point }
 
 // A shape that has none of these classes, and isn't inside one, counts as scenery.
 pub type Name =
-  scenery | shadow | mat | poles | roof | parasol | bench | goods | sack | person | goat | wall
+  | scenery
+  | shadow
+  | mat
+  | poles
+  | roof
+  | parasol
+  | bench
+  | goods
+  | sack
+  | person
+  | goat
+  | wall
 
 // `feet` are the cells where it touches the ground. A roof's are those of the poles that it's on.
 // `spot` is where it has been stood, and at what scale.
@@ -94,7 +105,7 @@ fn read_thing(name: Name, tags: [Tag]) -> Thing {
 
   feet: List<Point> = match name {
     :poles => [outline[0], outline[2]]  // Each is drawn from its foot to its top.
-    :goods => [spot.origin]  // Their own transform lifts them onto a bench.
+    :goods => [spot.origin]             // Their own transform lifts them onto a bench.
     else => outline
   }
 
@@ -124,7 +135,11 @@ fn frame_of(tags: [Tag]) -> Frame {
       by = numbers(arguments)
       match verb {
         "translate" => frame.origin = frame.locate(Point { x: by[0], y: by[1] })
-        "scale" => frame = Frame { ..frame, across: frame.across * by[0], up: frame.up * by[by.size - 1] }
+        "scale" => frame = Frame {
+          ..frame,
+          across: frame.across * by[0],
+          up: frame.up * by[by.size - 1],
+        }
         "rotate" => {}  // A parasol leans, which doesn't move its foot.
         else => panic("the eye can't follow this transform")
       }

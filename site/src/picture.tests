@@ -1,5 +1,4 @@
 import test_tabs { BrowserTab }
-import ./app
 import ./eye { Name, look_at, markup_of, open_market }
 import ./figure { Figure }
 import ./helpers { crowd, saved_text, stall, walker }

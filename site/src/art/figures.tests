@@ -1,5 +1,4 @@
 import test_tabs { css, wait }
-import ../app
 import ../eye { Thing, look_at, open_market }
 import ../figure { Kind }
 import ../ground { Side }

@@ -8,7 +8,10 @@ pub view Person(outfit: Outfit, pose: Pose, facing: Side) {
   is_profile = facing is :left | :right
   flip = if facing == :left { -1.0 } else { 1.0 }
 
-  <g class="person" transform="scale({(outfit.stature * flip).to_fixed(2)} {outfit.stature.to_fixed(2)})">
+  <g
+    class="person"
+    transform="scale({(outfit.stature * flip).to_fixed(2)} {outfit.stature.to_fixed(2)})"
+  >
     if pose == :sitting {
       <path fill={outfit.cloth} d="M-12 -20Q-26 -12 -22 0H24Q28 -14 12 -20Z"/>
     } else {

@@ -1,5 +1,4 @@
 import test_tabs
-import ../app
 import ../eye { Name, Thing, look_at, open_market }
 import ../ground { Side }
 import ../helpers { crowd }
