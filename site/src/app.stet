@@ -1,3 +1,4 @@
+import extra/undo { History }
 import ./brushes { BrushPicker }
 import ./commands { KeyHelp, Toolbar }
 import ./easel { Easel }
@@ -5,6 +6,11 @@ import ./plan { Plan }
 import ./remarks
 import ./skies { SkyPicker }
 import ./studio
+
+// No handler moves through the history except by these functions, which each claim to save.
+claim never uses History.record except [studio.keep_change]
+claim never uses History.undo except [studio.step_back]
+claim never uses History.redo except [studio.step_forward]
 
 view Page() {
   <main class="light" on.keydown={commands.press(event)}>

@@ -1,6 +1,7 @@
-import test_tabs { css, open_tab }
+import test_tabs { css, open_tab, role }
 import ./app
-import ./hand { dab, open_page }
+import ./eye { markup_of }
+import ./hand { dab, draw_slowly, flick, open_page }
 import ./helpers { cell }
 
 with test_tabs
@@ -17,6 +18,49 @@ test "a reload keeps the market, and keeps an Undo too" {
   tab.click("Undo")
   tab.reload()
   expect tab.texts(css("#tally")) == ["0 stalls · 2 visitors"]
+}
+
+test "a reload keeps a Redo, an erasing and a Clear" {
+  tab = open_page()
+  tab.click("Walkers")
+  for row in [10, 20] { dab(tab, cell(0, row)) }
+  tab.click("Undo")
+  tab.click("Redo")
+  tab.reload()
+  expect tab.texts(css("#tally")) == ["0 stalls · 2 visitors"]
+
+  tab.click("Eraser")
+  dab(tab, cell(0, 10))
+  tab.reload()
+  expect tab.texts(css("#tally")) == ["0 stalls · 1 visitor"]
+
+  tab.click("Clear")
+  tab.reload()
+  expect tab.texts(css("#tally")) == ["0 stalls · 0 visitors"]
+}
+
+test "a reload brings back the very same picture" {
+  tab = open_page()
+  draw_slowly(tab, cell(-9, 10), cell(-9, 16))
+  flick(tab, cell(6, 10), cell(0, 10))
+  dab(tab, cell(5, 25))
+  before = markup_of(tab)
+  tab.reload()
+  expect markup_of(tab) == before and tab.count(css(".stall.facing-right")) == 9
+}
+
+test "when the browser has no room, painting goes on, and the next save catches up" {
+  tab = open_tab("/")
+  tab.focus(css("#easel"))
+  tab.set_storage_full(true)
+  for key in ["w", "enter", "right"] { tab.press(key) }
+  expect tab.count(css(".walker")) == 1 and tab.stored(:local, "market") is none
+  expect tab.has_text(role(:alert), "couldn't be saved")
+
+  tab.set_storage_full(false)
+  tab.press("enter")
+  tab.reload()
+  expect tab.count(css(".walker")) == 2
 }
 
 test "two tabs paint one market, and neither can undo the other's work" {

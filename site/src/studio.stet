@@ -1,7 +1,7 @@
 // The sketch that's being painted, and the stroke that's under way.
 import json { Json }
 import storage
-import extra/undo
+import extra/undo { History }
 import ./figure { Figure }
 import ./ground { Cell }
 import ./market { Market }
@@ -24,12 +24,16 @@ var drying: Stroke? = none
 data WetPaint { stroke: Stroke, before: Market }
 
 var wet: WetPaint? = none
-var history = undo.History<Market>.new(max_steps: 200)
+var history = History<Market>.new(max_steps: 200)
 
 pub live is_painting = @wet is not none
 pub live latest_stroke: Stroke? = if @wet is some(wet) { wet.stroke } else { @drying }
 pub live can_undo = @history.can_undo()
 pub live can_redo = @history.can_redo()
+
+// Apart from a stroke that's under way, what's shown is what's saved. This is tried after every
+// event of every page test.
+tested claim @saved.has_failed or (@wet?.before else @sketch) == saved_market()
 
 pub fn point_at(cell: Cell?) { @brush_at = cell }
 
@@ -43,6 +47,8 @@ pub fn sweep(to: Cell) {
 }
 
 pub fn finish_stroke() {
+  claim after Stroke.finish returned _ { keep_change called }
+
   var paint = @wet.take() else return
   paint.stroke.finish(edit @sketch)
   @remark = remarks.about(paint.stroke)
@@ -64,6 +70,8 @@ pub fn cancel_stroke() {
 }
 
 pub fn clear() {
+  claim keep_change called
+
   cancel_stroke()
   keep_change(replace(edit @sketch, Market()))
   @remark = "The square is empty again. Undo brings the market back."
@@ -71,6 +79,8 @@ pub fn clear() {
 
 // In the middle of a stroke, this takes back just that stroke.
 pub fn step_back() {
+  claim after History.undo returned true { save called }
+
   if @is_painting {
     cancel_stroke()
   } else if @history.undo(edit @sketch) {
@@ -80,6 +90,8 @@ pub fn step_back() {
 }
 
 pub fn step_forward() {
+  claim after History.redo returned true { save called }
+
   cancel_stroke()
   if @history.redo(edit @sketch) {
     @remark = "Redone."
@@ -88,6 +100,8 @@ pub fn step_forward() {
 }
 
 fn keep_change(before: Market) {
+  claim after History.record returned _ { save called }
+
   if before == @sketch { return }
   @history.record(before)
   save()
