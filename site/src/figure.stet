@@ -16,6 +16,12 @@ pub fn Figure.spread(self) -> Int {
 }
 
 pub fn Figure.covers(self, cell: Cell) -> Bool {
+  // A person takes just their own cell, and a stall the three by three around its middle.
+  claim if @kind != :stall { result == (cell == @cell) }
+  claim if @kind == :stall {
+    result == (-1 <= cell.column - @cell.column <= 1 and -1 <= cell.row - @cell.row <= 1)
+  }
+
   @cell.column - @spread() <= cell.column <= @cell.column + @spread()
     and @cell.row - @spread() <= cell.row <= @cell.row + @spread()
 }
@@ -45,4 +51,14 @@ pub fn Figure.overlaps(self, other: Figure) -> Bool {
 }
 
 // The cell in front of a stall's counter, which its customers have to be able to reach.
-pub fn Figure.doorstep(self) -> Cell { @cell.toward(@facing, steps: 2) }
+pub fn Figure.doorstep(self) -> Cell {
+  claim not @covers(result)
+  claim (result.column - @cell.column, result.row - @cell.row) == match @facing {
+    :near => (0, -2)
+    :far => (0, 2)
+    :left => (-2, 0)
+    :right => (2, 0)
+  }
+
+  @cell.toward(@facing, steps: 2)
+}

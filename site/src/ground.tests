@@ -5,6 +5,12 @@ test "each entrance is on the edge of the square" {
   }
 }
 
+test "there's one entrance in each side of the square" {
+  ways_out =
+    entrances.flat_map(gate => Side.all.filter(side => not gate.toward(side).is_in_square()))
+  expect ways_out == [Side.near, :far, :left, :right]
+}
+
 test "a step to the opposite side leads back" {
   side = each(Side.near, Side.far, Side.left, Side.right)
   expect left_gate.toward(side, steps: 3).toward(side.opposite(), steps: 3) == left_gate

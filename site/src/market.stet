@@ -39,6 +39,21 @@ pub spec fn is_walkable(figures: [Figure]) -> Bool {
     }
 }
 
+// Nobody is ever stood on, and nothing stands outside the walls.
+pub proof fn no_cell_is_shared(market: Market, cell: Cell, a: Size, b: Size) {
+  require a < market.figures.size and b < market.figures.size
+  require market.figures[a].covers(cell) and market.figures[b].covers(cell)
+  claim a == b and cell.is_in_square()
+}
+
+// Whoever comes in by one entrance can leave by any other.
+pub proof fn entrances_are_joined(market: Market, from: Cell, to: Cell) {
+  require entrances.has(from) and entrances.has(to)
+  claim can_walk(market.figures, from, to)
+
+  ways.walk_by_way_of(market.figures, from, main_gate, to)
+}
+
 // Whichever entrance a customer comes in by, no seller is out of their reach.
 pub proof fn no_stall_is_cut_off(market: Market, entrance: Cell, stall: Figure) {
   require entrances.has(entrance) and market.figures.has(stall) and stall.kind == :stall

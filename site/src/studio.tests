@@ -1,6 +1,5 @@
 // Two tabs take turns with the keys, and are compared with a plain model after every step.
 import test_tabs { BrowserTab, css, open_tab }
-import ./app
 
 with test_tabs
 
