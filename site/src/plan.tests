@@ -1,6 +1,8 @@
 import test_tabs { css }
+import ./eye { corners, open_market }
 import ./hand { dab, open_page }
-import ./helpers { cell }
+import ./helpers { cell, crowd }
+import ./perspective { cell_under }
 
 with test_tabs
 
@@ -22,4 +24,27 @@ test "the plan shows a person where they stand" {
   tab.click("Walkers")
   dab(tab, cell(-7, 12))
   expect tab.count(css(".visitor[cx='-7'][cy='-12']")) == 1
+}
+
+fn lines_of(path: Text?) -> List<List<Point>> {
+  (path else "").split('M').list()[1..].map(line => corners(line))
+}
+
+test "the plan and the picture show every footprint and every route, cell for cell" {
+  figures = crowd(1).figures
+  tab = open_market(figures)
+  tab.click("Show the ways in the picture")
+  stalls = figures.count(figure => figure.kind == :stall)
+  expect tab.count(css(".pitch")) == stalls and tab.count(css(".visitor")) == figures.size - stalls
+
+  found = ways.routes(figures)
+  expect found.size == 4 + stalls
+  expect lines_of(tab.attribute(css(".guides .ways"), "d")).map(line => line.map(cell_under))
+    == found
+  expect lines_of(tab.attribute(css(".plan .ways"), "d"))
+    == found.map(route => route.map(it => Point { x: F64(it.column), y: F64(-it.row) }))
+
+  for entrance in entrances {
+    expect tab.count(css(".plan .entrance[cx='{entrance.column}'][cy='{-entrance.row}']")) == 1
+  }
 }

@@ -45,10 +45,18 @@ fn neighbors(cell: Cell) -> List<Cell> {
   [cell.toward(:far), cell.toward(:left), cell.toward(:right), cell.toward(:near)]
 }
 
+// Each cell but the main gate is mapped to a neighbor, which is in the map too.
+pub spec fn leads_back(came_from: Map<Cell, Cell>) -> Bool {
+  every cell, previous in came_from {
+    cell == main_gate or (are_adjacent(cell, previous) and came_from.has(previous))
+  }
+}
+
 // Finds every cell that can be walked to from the main gate, and maps it to the cell before it on
 // a shortest walk.
 pub fn explore(figures: [Figure]) -> Map<Cell, Cell> {
   claim every cell: Cell { result.has(cell) == can_walk(figures, main_gate, cell) }
+  claim leads_back(result)
 
   taken = taken_cells(figures)
   var came_from = Map<Cell, Cell>()
@@ -62,6 +70,7 @@ pub fn explore(figures: [Figure]) -> Map<Cell, Cell> {
     invariant every cell: Cell { came_from.has(cell) == queue.has(cell) }
     invariant every cell in queue { can_walk(figures, main_gate, cell) }
     invariant every i in 0..done { is_explored(figures, queue, queue[i]) }
+    invariant leads_back(came_from)
 
     here = queue[done]
     around = neighbors(here)
@@ -70,6 +79,7 @@ pub fn explore(figures: [Figure]) -> Map<Cell, Cell> {
       invariant every cell: Cell { came_from.has(cell) == queue.has(cell) }
       invariant every cell in queue { can_walk(figures, main_gate, cell) }
       invariant every i in 0..done { is_explored(figures, queue, queue[i]) }
+      invariant leads_back(came_from)
       invariant every cell in around[..tried] {
         if is_open(figures, cell) { queue.has(cell) }
       }
@@ -89,14 +99,50 @@ pub fn explore(figures: [Figure]) -> Map<Cell, Cell> {
 
 // A shortest walk back to the main gate from each entrance, and from each stall's doorstep.
 pub fn routes(figures: [Figure]) -> List<List<Cell>> {
+  // No route passes through anyone.
+  claim if is_open(figures, main_gate) {
+    every route in result {
+      route.size > 0 and is_walk(figures, Walk { cells: route }, route[0], main_gate)
+    }
+  }
+
+  // None is missing.
+  claim every end in destinations(figures) {
+    if can_walk(figures, main_gate, end) {
+      any route in result { route.first() == end }
+    }
+  }
+
   came_from = explore(figures)
-  doorsteps = figures.filter(figure => figure.kind == :stall).map(stall => stall.doorstep())
-  (entrances + doorsteps).filter_map(end => retrace(came_from, end))
+  destinations(figures).filter_map(end => retrace(came_from, end))
+}
+
+fn destinations(figures: [Figure]) -> List<Cell> {
+  claim every entrance in entrances { result.has(entrance) }
+  claim every figure in figures {
+    if figure.kind == :stall { result.has(figure.doorstep()) }
+  }
+
+  entrances + figures.filter(figure => figure.kind == :stall).map(stall => stall.doorstep())
 }
 
 fn retrace(came_from: Map<Cell, Cell>, end: Cell) -> List<Cell>? {
+  proved require leads_back(came_from)
+  claim if came_from.has(end) { result is not none }
+  claim if result is some(cells) {
+    cells.first() == end
+      and cells.last() == main_gate
+      and (every cell in cells { cell == main_gate or came_from.has(cell) })
+      and (every i in 1..cells.size { are_adjacent(cells[i - 1], cells[i]) })
+  }
+
   var route: List<Cell> = [end], here = end
   while here != main_gate {
+    invariant route.first() == end and route.last() == here
+    invariant if came_from.has(end) { came_from.has(here) }
+    invariant every cell in route { cell == here or came_from.has(cell) }
+    invariant every i in 1..route.size { are_adjacent(route[i - 1], route[i]) }
+
     here = try came_from.get(here)
     route.push(here)
   }
