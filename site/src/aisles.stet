@@ -14,11 +14,17 @@ const for_showing_wares = 2
 // The two sides that lie across a row, the better one first. `neighbor` is the way that the row's
 // last stall faces.
 pub fn facings(figures: [Figure], cell: Cell, heading: Side, neighbor: Side?) -> List<Side> {
+  claim every side: Side { result.has(side) == is_across(side, heading) }
+
   heading.across().sorted_by(side => {
     matching = if neighbor == side { for_matching_neighbor } else { 0 }
     showing = if shows_wares(cell, side) { for_showing_wares } else { 0 }
     -(outlook(figures, cell, side) + matching + showing)
   })
+}
+
+pub spec fn is_across(side: Side, heading: Side) -> Bool {
+  (side is :left | :right) != (heading is :left | :right)
 }
 
 fn outlook(figures: [Figure], cell: Cell, side: Side) -> Int {

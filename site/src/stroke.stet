@@ -23,6 +23,13 @@ pub type Stroke {
   rng: random.Rng,
 }
 
+// The figures that were there stay just as they were, and the stroke lists each new one.
+spec fn only_adds(before: Stroke, after: Stroke, was: Market, now: Market) -> Bool {
+  after.mark == before.mark
+    and after.placed.starts_with(before.placed)
+    and now.figures == was.figures + after.placed[before.placed.size..]
+}
+
 pub fn Stroke.new(mark: Mark, start: Cell, seed: Int) -> Stroke {
   Stroke { mark, trail: [start], rng: random.new(seed) }
 }
@@ -30,6 +37,8 @@ pub fn Stroke.new(mark: Mark, start: Cell, seed: Int) -> Stroke {
 // Paints each cell on the way, however far the pointer has jumped. The stroke's first cell waits
 // until now, because what stands there depends on which way the stroke goes.
 pub fn Stroke.sweep(edit self, edit market: Market, to: Cell) {
+  claim if old @mark != :eraser { only_adds(old self, self, old market, market) }
+
   from = @trail[@trail.size - 1]
   if to == from { return }
 
@@ -37,16 +46,22 @@ pub fn Stroke.sweep(edit self, edit market: Market, to: Cell) {
   heading = @trail[max(@trail.size - 4, 0)].heading_to(to)
   if @trail.size == 1 { @paint(edit market, from, heading) }
   for cell in from.line_to(to) {
+    invariant if old @mark != :eraser { only_adds(old self, self, old market, market) }
+
     @trail.push(cell)
     @paint(edit market, cell, heading)
   }
 }
 
 pub fn Stroke.finish(edit self, edit market: Market) {
+  claim if old @mark != :eraser { only_adds(old self, self, old market, market) }
+
   if @trail.size == 1 { @paint(edit market, @trail[0], :right) }
 
   // Shoppers come last, so that they never take the place of the row's next stall.
   for stall in @placed.filter(figure => figure.kind == :stall) {
+    invariant if old @mark != :eraser { only_adds(old self, self, old market, market) }
+
     if not @rng.chance(shopper_chance) { continue }
     spot = stall.doorstep().toward(stall.facing.across()[@rng.below(2)])
     shopper = @cast(:shopper, spot, stall.facing.opposite()) else continue
@@ -55,6 +70,8 @@ pub fn Stroke.finish(edit self, edit market: Market) {
 }
 
 fn Stroke.paint(edit self, edit market: Market, cell: Cell, heading: Side) {
+  claim if old @mark != :eraser { only_adds(old self, self, old market, market) }
+
   match @mark {
     :stalls => @lay_stall(edit market, cell, heading)
     :walkers => @send_walker(edit market, cell, heading)
@@ -64,6 +81,9 @@ fn Stroke.paint(edit self, edit market: Market, cell: Cell, heading: Side) {
 }
 
 fn Stroke.lay_stall(edit self, edit market: Market, brush: Cell, heading: Side) {
+  claim only_adds(old self, self, old market, market)
+  claim every stall in @placed[old @placed.size..] { aisles.is_across(stall.facing, heading) }
+
   cell = if @placed.last() is some(last) { lined_up(brush, last.cell, heading) } else { brush }
   stall = @cast(:stall, cell, :near) else return
   for facing in aisles.facings(market.figures, cell, heading, @placed.last()?.facing) {
@@ -104,11 +124,16 @@ const ring: List<(Int, Int, Side, F64)> = [
 ]
 
 fn Stroke.gather(edit self, edit market: Market, middle: Cell) {
+  claim only_adds(old self, self, old market, market)
+  claim @placed.size == old @placed.size or 2 <= @placed.size - old @placed.size <= 5
+
   if @last_group is some(last) and last.distance_to(middle) < group_spacing { return }
 
   before = market
   first = @placed.size
-  for (across, deep, facing, chance) in ring {
+  for tried, (across, deep, facing, chance) in ring {
+    invariant only_adds(old self, self, before, market) and @placed.size <= first + tried
+
     if not @rng.chance(chance) { continue }
     cell = Cell { column: middle.column + across, row: middle.row + deep }
     @offer(edit market, @cast(:talker, cell, facing) else continue)
@@ -125,11 +150,23 @@ fn Stroke.gather(edit self, edit market: Market, middle: Cell) {
 
 // The eraser is three cells wide, and takes every figure that it touches.
 fn Stroke.erase(edit self, edit market: Market, middle: Cell) {
+  claim market.figures == (old market.figures).filter(figure => not is_touched(figure, middle))
+
+  spec before = market.figures
   for i in reverse 0..market.figures.size {
+    invariant market.figures
+      == before[..i] + before[i..].filter(figure => not is_touched(figure, middle))
+
     if market.figures[i].cell.distance_to(middle) <= market.figures[i].spread() + 1 {
       market.remove(i)
       @erased += 1
     }
+  }
+}
+
+spec fn is_touched(figure: Figure, middle: Cell) -> Bool {
+  any cell in figure.footprint() {
+    -1 <= cell.column - middle.column <= 1 and -1 <= cell.row - middle.row <= 1
   }
 }
 
