@@ -5,8 +5,9 @@ import ./ground { Cell, Side }
 // How many cells a seller looks ahead, from the doorstep on.
 const sight = 6
 
-// A side scores a point for each clear cell in sight, and these on top.
-const for_facing_stall = 12
+// A side scores a point for each clear cell in sight, and these on top. The first is worth more
+// than all the rest together.
+const for_facing_stall = 18
 const for_passers_by = 6
 const for_matching_neighbor = 3
 const for_showing_wares = 2
@@ -15,6 +16,10 @@ const for_showing_wares = 2
 // last stall faces.
 pub fn facings(figures: [Figure], cell: Cell, heading: Side, neighbor: Side?) -> List<Side> {
   claim every side: Side { result.has(side) == is_across(side, heading) }
+
+  // A seller never turns their back on the front of a stall, unless it's to face another.
+  claim result.size == 2
+  claim if sees_a_front(figures, cell, result[1]) { sees_a_front(figures, cell, result[0]) }
 
   heading.across().sorted_by(side => {
     matching = if neighbor == side { for_matching_neighbor } else { 0 }
@@ -27,12 +32,44 @@ pub spec fn is_across(side: Side, heading: Side) -> Bool {
   (side is :left | :right) != (heading is :left | :right)
 }
 
+// Whether the first stall in sight on this side faces back this way.
+pub spec fn sees_a_front(figures: [Figure], cell: Cell, side: Side) -> Bool {
+  any gap in 0..sight {
+    (every nearer in 0..=gap { cell.toward(side, steps: nearer + 2).is_in_square() })
+      and (every nearer in 0..gap {
+        stall_at(figures, cell.toward(side, steps: nearer + 2)) is none
+      })
+      and stall_at(figures, cell.toward(side, steps: gap + 2))?.facing == side.opposite()
+  }
+}
+
+fn stall_at(figures: [Figure], cell: Cell) -> Figure? {
+  claim (result is none) == not figures.any(other => other.kind == :stall and other.covers(cell))
+  claim if result is some(stall) {
+    figures.has(stall) and stall.kind == :stall and stall.covers(cell)
+  }
+
+  figures.first_where(other => other.kind == :stall and other.covers(cell))
+}
+
 fn outlook(figures: [Figure], cell: Cell, side: Side) -> Int {
+  claim if sees_a_front(figures, cell, side) {
+    result >= for_facing_stall
+  } else {
+    result <= sight + for_passers_by
+  }
+
   var traffic = 0
   for clear in 0..sight {
+    invariant 0 <= traffic <= for_passers_by
+    invariant every nearer in 0..clear {
+      cell.toward(side, steps: nearer + 2).is_in_square()
+        and stall_at(figures, cell.toward(side, steps: nearer + 2)) is none
+    }
+
     ahead = cell.toward(side, steps: clear + 2)
     if not ahead.is_in_square() { return clear + traffic }
-    if figures.first_where(other => other.kind == :stall and other.covers(ahead)) is some(stall) {
+    if stall_at(figures, ahead) is some(stall) {
       is_aisle = stall.facing == side.opposite()
       return clear + traffic + (if is_aisle { for_facing_stall } else { 0 })
     }

@@ -24,3 +24,13 @@ test "a stall turns to a stream of walkers, and away from a wall" {
 test "other things being equal, a stall faces the same way as its neighbor" {
   expect best([], neighbor: :far) == :far
 }
+
+test "the front of another stall counts for more than all else together" {
+  // The near side has walkers, open ground, the neighbor's lead and the sketcher's eye.
+  expect best([stall(0, each(14..=18)), walker(1, 7)], neighbor: :near) == :far
+}
+
+test "a seller looks six cells ahead, and takes no notice of people who stand about" {
+  expect best([stall(0, 18)]) == :far and best([stall(0, 19)]) == :near
+  expect best([Figure { ..walker(1, 13), kind: each(:talker, :shopper) }]) == :near
+}
