@@ -20,3 +20,14 @@ test "a line misses no cell" {
   line = main_gate.line_to(Cell { column: -3, row: 1 })
   expect line.map(cell => (cell.column, cell.row)) == [(-1, 0), (-2, 1), (-3, 1)]
 }
+
+test "a line goes a cell at a time, and ends where it should" (a: (i8, i8), b: (i8, i8)) {
+  (from, to) = (Cell { column: a.0, row: a.1 }, Cell { column: b.0, row: b.1 })
+  var here = from
+  for next in from.line_to(to) {
+    expect max((next.column - here.column).abs(), (next.row - here.row).abs()) == 1
+    here = next
+  }
+
+  expect here == to
+}

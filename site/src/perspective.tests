@@ -18,3 +18,15 @@ test "the mosque and the sky aren't in the square" {
   expect not cell_under(Point { x: 800.0, y: each(460.0, 123.0, 122.0, 0.0, -5000.0) })
     .is_in_square()
 }
+
+test "each row is higher in the picture than the one before it, and smaller by its distance" {
+  for row in 1..ground.rows {
+    expect project(0.0, F64(row)).y < project(0.0, F64(row - 1)).y
+    expect (scale_at(F64(row)) * F64(31 + row) - scale_at(0.0) * 31.0).abs() < 0.001
+  }
+}
+
+test "a height shrinks with distance just as a width does" {
+  row = each(0.0, 31.0)
+  expect (project(3.0, row).y - project(3.0, row, up: 2.0).y - 2.0 * scale_at(row)).abs() < 0.001
+}

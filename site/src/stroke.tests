@@ -80,3 +80,46 @@ test "the eraser takes what it touches, and nothing else" {
   expect paint(edit market, :eraser, [cell(0, 10)]).erased == 2
   expect market.figures == figures[2..]
 }
+
+test "a row that runs into the distance is straight too, and faces the middle of the square" {
+  var market = Market()
+  _ = paint(edit market, :stalls, [cell(-8, 5), cell(-7, 8), cell(-9, 11), cell(-8, 15)])
+  expect stalls_of(market.figures) == [5, 8, 11, 14].map(row => stall(-8, row, facing: :right))
+}
+
+test "a row goes on facing the way that its first stall does" {
+  var market = Market.of([stall(0, 16)]) else panic("the stall doesn't fit")
+  row = paint(edit market, :stalls, [cell(0, 9), cell(9, 9)])
+  expect stalls_of(row.placed) == [0, 3, 6, 9].map(column => stall(column, 9, facing: :far))
+}
+
+test "a stall that couldn't be reached on one side turns round, and is skipped only if neither will do" {
+  talkers = [8, 12].map(row => Figure { ..walker(0, row), kind: :talker })
+  var market = Market.of(talkers[..1]) else panic("the talker doesn't fit")
+  turned = paint(edit market, :stalls, [cell(0, 10)])
+  expect stalls_of(turned.placed) == [stall(0, 10, facing: :far)] and turned.skipped.is_empty()
+
+  market = Market.of(talkers) else panic("the talkers don't fit")
+  skipped = paint(edit market, :stalls, [cell(0, 10)])
+  expect skipped.placed.is_empty() and stalls_of(skipped.skipped) == [stall(0, 10)]
+}
+
+test "walkers go the stroke's way, whichever that is" {
+  var market = Market()
+  heading = each(Side.near, Side.far, Side.left, Side.right)
+  _ = paint(edit market, :walkers, [cell(3, 20), cell(3, 20).toward(heading, steps: 12)])
+  expect market.figures.size >= 5 and market.figures.all(it => it.facing == heading)
+}
+
+test "a sweep of the groups brush leaves one every six cells" {
+  var market = Market()
+  _ = paint(edit market, :groups, [cell(-6, 20), cell(8, 20)])
+  expect market.figures.filter(it => it.facing == :right).map(it => it.cell.column) == [-7, -1, 5]
+}
+
+test "the eraser misses nothing when the pointer jumps" {
+  figures = [walker(-11, 10), stall(0, 12), walker(4, 8), walker(11, 9)]
+  var market = Market.of(figures) else panic("the figures don't fit")
+  expect paint(edit market, :eraser, [cell(-10, 10), cell(10, 10)]).erased == 3
+  expect market.figures == [walker(4, 8)]
+}
