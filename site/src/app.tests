@@ -95,6 +95,16 @@ test "the caption says why a stroke painted nothing" {
   expect tab.count(css(".stall[data-row='10']")) == 1 and tab.count(css(".stall")) == 3
 }
 
+test "the caption tells of a person who was skipped, and of an eraser that missed" {
+  tab = open_page()
+  tab.click("Walkers")
+  dab(tab, cell(0, 0))
+  expect tab.texts(css("#remark")) == ["Skipped 1 person to leave a way through."]
+  tab.click("Eraser")
+  dab(tab, cell(0, 0))
+  expect tab.texts(css("#remark")) == ["There's nothing there to rub out. Aim for the feet."]
+}
+
 test "the hints show while the square is empty and the brush goes by pace" {
   tab = open_page()
   tab.click("Eraser")

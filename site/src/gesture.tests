@@ -27,3 +27,13 @@ test "a pause before a flick doesn't make it slow" {
 test "a scribble is quick, though it gets nowhere" {
   expect pace_of(List.filled_by(20, i => F64(i % 2) * 20.0)) == :quick
 }
+
+fn steadily(pixels_a_second: Int) -> List<F64> {
+  List.filled_by(100, i => F64((i + 1) * pixels_a_second) / 50.0)
+}
+
+// In between, it depends on how far the first move overshoots the dab's circle.
+test "every steady speed up to 400 pixels a second is slow, and every one over 450 is quick" {
+  for speed in 20..=400 { expect pace_of(steadily(speed)) == :slow }
+  for speed in 451..=6000 { expect pace_of(steadily(speed)) == :quick }
+}

@@ -40,3 +40,21 @@ test "a nudge of the mouse doesn't drag a stroke that's being made with the keys
   for key in ["right", "space"] { tab.press(key) }
   expect tab.texts(css("#remark")) == ["1 stall opened."]
 }
+
+test "each arrow moves the brush its own way, as far as the wall" {
+  tab = open_tab("/")
+  tab.press_in(css("#easel"), "w")
+  for key in ["left", "left", "left", "right", "ctrl+right"] { tab.press(key) }
+  for _ in 0..14 { tab.press("down") }
+  for key in ["up", "enter"] { tab.press(key) }
+  expect tab.count(css(".visitor[cx='-2'][cy='-1']")) == 1
+}
+
+test "every brush has its letter" {
+  tab = open_tab("/")
+  tab.focus(css("#easel"))
+  for i, label in ["Stalls", "Walkers", "Groups", "Eraser", "By pace"] {
+    tab.press(["s", "w", "g", "e", "b"][i])
+    expect tab.is_checked(label)
+  }
+}

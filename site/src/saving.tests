@@ -1,8 +1,8 @@
 import test_tabs { css, open_tab, role }
 import ./app
-import ./eye { markup_of }
+import ./eye { markup_of, open_market }
 import ./hand { dab, draw_slowly, flick, open_page }
-import ./helpers { cell }
+import ./helpers { cell, stall, walker }
 
 with test_tabs
 
@@ -88,4 +88,19 @@ test "a saved market that's damaged, or that breaks a rule, opens as an empty sq
   tab.store(:local, "market", each(saved_walkers([1, 1]), saved_walkers([1, 500]), "nonsense"))
   tab.reload()
   expect tab.texts(css("#tally")) == ["0 stalls · 0 visitors"]
+}
+
+test "a saved market that cuts off a stall or a gate, or overhangs a wall, opens as an empty square" {
+  tab = open_market([stall(0, 5), each(walker(0, 3), walker(22, 19), stall(17, 4))])
+  expect tab.texts(css("#tally")) == ["0 stalls · 0 visitors"]
+  expect open_market([stall(0, 5), walker(1, 3)]).texts(css("#tally")) == ["1 stall · 1 visitor"]
+}
+
+test "a saved number that's too large for the browser does no harm" {
+  tab = open_tab("/")
+  tab.store(:local, "market", saved_walkers([Int.max_value()]))
+  tab.reload()
+  tab.press_in(css("#easel"), "enter")
+  tab.reload()
+  expect tab.count(css(".walker")) == 0 and tab.count(css(".talker")) >= 2
 }

@@ -1,0 +1,58 @@
+import test_tabs { css, wait }
+import ./hand { open_page, pixel_of, point_to }
+import ./helpers { cell }
+
+with test_tabs
+
+test "a stroke stays what its first moments made it" {
+  tab = open_page()
+  (first, then, made, other) =
+    each((200ms, 5ms, ".stall", ".walker"), (5ms, 400ms, ".walker", ".stall"))
+  hand.drag(tab, cell(-9, 10), cell(-3, 10), first)
+  so_far = tab.count(css(made))
+  for column in -2..=6 {
+    wait(then)
+    point_to(tab, cell(column, 10))
+  }
+
+  tab.pointer_up()
+  expect 0 < so_far < tab.count(css(made)) and tab.count(css(other)) == 0
+}
+
+test "a flick that's over before its pace is judged still sends walkers its way" {
+  tab = open_page()
+  hand.drag(tab, cell(0, 10), cell(-2, 10), 10ms)
+  expect tab.count(css(".figure")) == 0
+  tab.pointer_up()
+  expect 0 < tab.count(css(".figure")) and tab.count(css(".figure:not(.walker.facing-left)")) == 0
+}
+
+test "a dab that slips into the next cell paints only where it landed" {
+  tab = open_page()
+  tab.click("Walkers")
+  hand.drag(tab, cell(0, 40), cell(-1, 40), 10ms)
+  tab.pointer_up()
+  expect tab.count(css(".figure")) == 1 and tab.count(css(".walker.facing-right")) == 1
+  expect tab.count(css(".visitor[cx='0'][cy='-40']")) == 1
+}
+
+test "leaving the window in the middle of a stroke leaves nothing" {
+  tab = open_page()
+  hand.drag(tab, cell(-6, 10), cell(0, 10), 10ms)
+  expect tab.count(css(".figure")) > 0
+  tab.hide()
+  tab.show()
+  point_to(tab, cell(6, 10))
+  tab.pointer_up()
+  expect tab.count(css(".figure")) == 0 and tab.is_disabled("Undo")
+}
+
+test "on a phone, a finger paints the cell that's under it" {
+  tab = open_page()
+  tab.resize(360, 740)
+  tab.click("Walkers")
+  pixel = pixel_of(tab, cell(12, 30))
+  tab.finger_down(css("#easel"), pixel.x, pixel.y)
+  tab.finger_up()
+  expect tab.count(css(".visitor[cx='12'][cy='-30']")) == 1
+}
