@@ -1,7 +1,7 @@
 // An eye for the page tests, which reads the picture back. A class says only what a thing is. Where
 // it stands is worked out from its transforms and outlines, as a browser would.
 import html { Tag }
-import test_tabs { BrowserTab, open_blank_tab }
+import test_tabs { BrowserTab, css, open_blank_tab }
 import ./figure { Figure }
 import ./ground { Cell, Side }
 import ./helpers { saved_text }
@@ -50,6 +50,7 @@ pub fn Thing.facing(self) -> Side {
 pub fn open_market(figures: List<Figure>, browser: Str = "tab") -> BrowserTab {
   tab = open_blank_tab(browser: browser)
   tab.store(:local, "market", saved_text(figures))
+  tab.set_reduced_motion(true)  // Otherwise a figure might be measured as it drops in.
   tab.visit("/")
   tab
 }
@@ -58,6 +59,21 @@ pub fn open_market(figures: List<Figure>, browser: Str = "tab") -> BrowserTab {
 pub fn markup_of(tab: BrowserTab) -> Text {
   tab.click("Save picture")
   (tab.downloads().last() else panic("nothing was saved")).body.utf8_lossy()
+}
+
+// The edges of a drawing, in the picture's own units.
+pub data Extent { left: F64, top: F64, right: F64, bottom: F64 }
+
+// How the browser lays out each match, in the order that they're drawn.
+pub fn measure(tab: BrowserTab, selector: Str) -> List<Extent> {
+  picture = tab.bounding_box(css("#picture"))
+  zoom = picture.width / perspective.width
+  tab.bounding_boxes(css(selector)).map(box => Extent {
+    left: (box.x - picture.x) / zoom,
+    top: (box.y - picture.y) / zoom,
+    right: (box.x + box.width - picture.x) / zoom,
+    bottom: (box.y + box.height - picture.y) / zoom,
+  })
 }
 
 // Everything in the picture, in the order that it's drawn.

@@ -1,5 +1,5 @@
-import test_tabs { css, wait }
-import ../eye { Thing, look_at, open_market }
+import test_tabs { css }
+import ../eye { Name, Thing, look_at, measure, open_market }
 import ../figure { Kind }
 import ../ground { Side }
 import ../helpers { cell, crowd, stall, walker }
@@ -26,10 +26,26 @@ test "every drawing is scaled by the distance of the ground that it stands on" {
   }
 }
 
+test "as the browser draws them, nothing floats or sinks, and nobody is a giant" {
+  tab = open_market(crowd(1).figures)
+  things = look_at(tab)
+  for name in [Name.person, :goat, :goods, :bench] {
+    extents = measure(tab, ".{name.name}")
+    for i, thing in things.filter(it => it.name == name) {
+      // These are heights above the ground, in cells.
+      (ground, cell_size) = (thing.spot.origin.y, thing.spot.up * 40.0)
+      (base, top) =
+        ((ground - extents[i].bottom) / cell_size, (ground - extents[i].top) / cell_size)
+      is_on_bench = name == :goods and things.any(it => it.name == :bench and it.feet == thing.feet)
+      expect (base - (if is_on_bench { 0.325 } else { 0.0 })).abs() < 0.15
+      expect if name == :person { 1.3 < top < 2.8 } else { top < 1.3 }
+    }
+  }
+}
+
 test "the browser shows someone who's twice as far away at half the size" {
   // The sketcher stands 31 cells before row 0.
   tab = open_market(each([walker(5, 4), walker(5, 39)], [stall(5, 4), stall(5, 39)]))
-  wait(1s)
   [far, near] = tab.bounding_boxes(css(".person")) else panic("there should be two people")
   expect (near.height / far.height - 2.0).abs() < 0.01
     and (near.width / far.width - 2.0).abs() < 0.01

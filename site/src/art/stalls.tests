@@ -35,6 +35,17 @@ test "a stall's mat reaches its four corners, and its poles stand in them" {
   }
 }
 
+// This is why a roof can be drawn whole, with its stall's nearest row.
+test "a roof is above everyone's head, and overhangs nobody else's ground" {
+  for roof in look_at(open_market(crowd(2).figures)).filter(thing => thing.name == :roof) {
+    [far_left, _, _, _] = roof.feet else panic("a roof should have four poles")
+    (column, row) = (F64(far_left.column + 1), F64(far_left.row - 1))
+    edges = [-1.5, 1.5].flat_map(deep => [-1.5, 1.5].map(x => project(column + x, row + deep).x))
+    expect roof.outline.all(it => edges.any(x => x < it.x) and edges.any(x => x > it.x))
+    expect roof.outline.any(it => it.y < project(column, row + 1.0, up: 2.8).y)
+  }
+}
+
 table counter(facing: Side) -> List<(Int, Int)> {
   :near  => [(-1, -1), (0, -1), (1, -1)]
   :far   => [(-1, 1), (0, 1), (1, 1)]

@@ -76,7 +76,7 @@ pub view NearWall(light: Light) {
 }
 
 view Gatepost(light: Light) {
-  <path fill={light.shade} d={pinnacle(0.0, -64.0, 0.0, 32.0)}/>
+  <path class="gatepost" fill={light.shade} d={pinnacle(0.0, -64.0, 0.0, 32.0)}/>
   <path fill={light.lit} d={pinnacle(-3.0, -64.0, 0.0, 26.0)}/>
   <path stroke={light.wood} stroke-width="3.5" stroke-linecap="round" d="M-20 -28h9M11 -28h9"/>
 }
