@@ -1,4 +1,4 @@
-import test_tabs { css }
+import test_tabs { css, open_tab }
 import ./app
 import ./hand { dab, drag, flick, open_page, point_to }
 import ./helpers { cell }
@@ -38,4 +38,19 @@ test "Escape or Undo in the middle of a stroke drops just that stroke" {
   point_to(tab, cell(6, 8))
   tab.pointer_up()
   expect tab.count(css(".walker")) == 0 and tab.count(css(".talker")) > 0
+}
+
+test "Undo goes back 200 changes" {
+  set_time_limit(300s)
+  tab = open_tab("/")
+  tab.focus(css("#easel"))
+  for change in 0..201 {
+    tab.press(if change % 2 == 0 { "w" } else { "e" })
+    tab.press("enter")
+  }
+
+  for _ in 0..199 { tab.press("ctrl+z") }
+  expect tab.count(css(".walker")) == 0
+  tab.click("Undo")
+  expect tab.count(css(".walker")) == 1 and tab.is_disabled("Undo")
 }
