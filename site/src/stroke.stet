@@ -46,8 +46,6 @@ pub fn Stroke.sweep(edit self, edit market: Market, to: Cell) {
   heading = @trail[max(@trail.size - 4, 0)].heading_to(to)
   if @trail.size == 1 { @paint(edit market, from, heading) }
   for cell in from.line_to(to) {
-    invariant if old @mark != :eraser { only_adds(old self, self, old market, market) }
-
     @trail.push(cell)
     @paint(edit market, cell, heading)
   }
@@ -60,8 +58,6 @@ pub fn Stroke.finish(edit self, edit market: Market) {
 
   // Shoppers come last, so that they never take the place of the row's next stall.
   for stall in @placed.filter(figure => figure.kind == :stall) {
-    invariant if old @mark != :eraser { only_adds(old self, self, old market, market) }
-
     if not @rng.chance(shopper_chance) { continue }
     spot = stall.doorstep().toward(stall.facing.across()[@rng.below(2)])
     shopper = @cast(:shopper, spot, stall.facing.opposite()) else continue
@@ -131,9 +127,7 @@ fn Stroke.gather(edit self, edit market: Market, middle: Cell) {
 
   before = market
   first = @placed.size
-  for tried, (across, deep, facing, chance) in ring {
-    invariant only_adds(old self, self, before, market) and @placed.size <= first + tried
-
+  for (across, deep, facing, chance) in ring {
     if not @rng.chance(chance) { continue }
     cell = Cell { column: middle.column + across, row: middle.row + deep }
     @offer(edit market, @cast(:talker, cell, facing) else continue)

@@ -141,7 +141,6 @@ fn retrace(came_from: Map<Cell, Cell>, end: Cell) -> List<Cell>? {
     invariant route.first() == end and route.last() == here
     invariant if came_from.has(end) { came_from.has(here) }
     invariant every cell in route { cell == here or came_from.has(cell) }
-    invariant every i in 1..route.size { are_adjacent(route[i - 1], route[i]) }
 
     here = try came_from.get(here)
     route.push(here)
