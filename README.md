@@ -21,39 +21,69 @@ gets less smooth past about 500 figures, which is some three times a busy market
 
 ## The rules, which are proved
 
-The ground is a grid. A person takes one cell, and a stall takes three by three. The four entrances
-are the main gate, a gate on each side, and the mosque's steps.
+The ground is a grid. The four entrances are the main gate, a gate on each side, and the mosque's
+steps. Each rule is followed by where its proof stops.
 
-1. **No two footprints share a cell,** and none leaves the square.
-2. **There's always a way through.** From every entrance, a walk over empty cells leads to the front
-   of every stall, and the main gate is joined to the other entrances. The market skips a figure
-   exactly when it would break this rule or the first.
-3. **Nearer figures come later in the order of drawing,** which has every figure in each row that it
-   stands in, and nothing else.
+1. **No two footprints share a cell,** and none leaves the square. A person takes one cell, and a
+   stall takes three by three. The square's shape and the places of its entrances are only tested.
+2. **There's always a way through.** From every entrance, a walk over empty cells leads to each
+   other entrance, and to the cell in front of every stall's counter. The market checks each figure
+   that's proposed, and skips it exactly when it would break this rule or the first. Which figures a
+   stroke proposes is only tested.
+3. **Nearer figures come later in the order of drawing,** which has every figure once in each row
+   that it stands in, and nothing else. It's the same whichever figures were painted first. That
+   the page draws in this order is only tested.
+4. **The green ways are real.** There's one from each entrance and each stall's front to the main
+   gate, and it goes a step at a time over empty cells. Drawing them is only tested, and so is their
+   being the shortest.
+5. **A new stall faces across the stroke's heading.** If just one of those two sides looks onto the
+   front of another stall, that side is ranked first. Finding the heading, how far a seller looks,
+   the lesser preferences and trying the sides in their order are only tested.
+6. **Painting never moves, turns or removes what's there,** and a group has two to five people. At
+   each cell that it's given, the eraser takes exactly the figures whose footprints come within one
+   cell. That a stroke paints anything at all, and visits each cell on its way, is only tested.
+7. **Each step that goes into Undo's history is followed by a save,** and so is each Undo and Redo
+   of one. That every change makes such a step, and what the save writes, are only tested. This
+   proof rests on Stet's experimental model of a page.
 
 The first two are claims on the type `Market`, so they also hold after erasing, undoing and loading.
+No claim says what a view draws, or that a call ends without a panic.
 
 ## What's only tested
 
-- The size of a footprint, the shape of the square, and which cell is a stall's front. The claims
-  use the code's own definitions of these.
-- That the page draws in the proved order, and that figures in one row overlap the same way
-  whichever was painted first.
-- Perspective, telling the paces apart, which figures a stroke proposes, and which way sellers face.
-- The green lines that show the ways, the plan, the captions, Undo, the keys, saving and downloading.
+- **The picture,** which is read back from Chromium for two crowded markets and some small ones.
+  - Shadows and mats lie under everyone. No person, heap, pole or roof covers one in a nearer row, a
+    roof covers its own stall, and the near wall covers everything.
+  - Everything stands on its own ground, at the scale of its distance.
+  - Sellers and visitors are turned the way that they face, and wares are on the aisle's side.
+  - The walls and gates are where the grid has them.
+- **What's shown is what's saved,** apart from a stroke that's under way, or after a save has failed.
+  That's a `tested claim`, which is tried after every event of every page test.
+- **Undo, Redo, Clear, reloads and two tabs,** which are compared with a plain model on generated
+  steps.
+- Perspective, telling the paces apart, the plan, the captions, the keys and downloading.
 
-The drawings themselves were checked by eye.
+The drawings' outlines and colors, and the order of the pieces on one cell, were checked by eye. The
+side walls are part of the backdrop, so a shadow or an elbow can stray a little over a gatepost.
+
+## What's checked as it runs
+
+- A saved market is held to the first two rules each time that it's loaded.
+- An index or a sum that isn't proved safe has a guard. If one fails, that event is undone.
 
 ## Where the brief was silent
 
 - People block a way just as stalls do, so a person can be skipped too. So is a stall that couldn't
   be reached itself. Nobody squeezes diagonally between two corners.
-- A stroke is quick from about 450 screen pixels a second. Its first moments decide, and it then
-  stays what it is. One that's interrupted, or dropped with Escape, leaves nothing.
+- A stroke is quick from about 450 screen pixels a second, and slow up to about 400. In between, it
+  may be either. Its first moments decide, and it then stays what it is. One that's interrupted, or
+  dropped with Escape, leaves nothing. With the keyboard, leaving the easel lifts the brush.
 - A stall faces across its row. It prefers the front of another stall, then passing walkers and open
   ground. Once it's open, it doesn't turn.
 - A saved market that's damaged, or that breaks a rule, opens as an empty square.
-- Tabs share one market. A change in another tab drops this tab's Undo history.
+- Tabs share one market. A change in another tab drops this tab's Undo history, and any stroke
+  that's under way.
+- Undo goes back 200 changes. If the browser has no room to save, the page says so and goes on.
 
 ## The code
 
@@ -66,6 +96,9 @@ It's all in site/src.
 | The state | studio |
 | Input | easel, keyboard, commands, brushes, skies and demonstration |
 | What's shown | picture, art/, light, shapes, guides, plan, remarks and download |
+
+The page tests paint with hand.tests, and read the picture back with eye.tests. The eye knows a part
+of a drawing by its class, so a new part needs a class, and a place in the eye's `Name`.
 
 The page uses Stet's look, icons, dialog, tooltips, shortcuts and extra/undo. It leaves out
 extra/zoomable and extra/gestures, since they pan on a drag, and here a drag paints. It leaves out
