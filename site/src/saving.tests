@@ -104,3 +104,15 @@ test "a saved number that's too large for the browser does no harm" {
   tab.reload()
   expect tab.count(css(".walker")) == 0 and tab.count(css(".talker")) >= 2
 }
+
+test "a tab whose save has failed doesn't go on to save over another tab's market" {
+  (first, second) = (open_tab("/"), open_tab("/"))
+  first.set_storage_full(true)
+  for key in ["w", "enter", "right"] { first.press_in(css("#easel"), key) }
+  first.set_storage_full(false)
+  for key in ["s", "enter"] { second.press_in(css("#easel"), key) }
+  first.press_in(css("#easel"), "enter")
+  second.reload()
+  expect second.count(css(".pitch")) == 1
+  expect first.count(css(".walker")) == 2 and first.has_text(role(:alert), "couldn't be saved")
+}
