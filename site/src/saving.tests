@@ -2,7 +2,7 @@ import test_tabs { css, open_tab, role }
 import ./app
 import ./eye { markup_of, open_market }
 import ./hand { dab, draw_slowly, flick, open_page }
-import ./helpers { cell, stall, walker }
+import ./helpers { cell, saved_text, stall, walker }
 
 with test_tabs
 
@@ -115,4 +115,21 @@ test "a tab whose save has failed doesn't go on to save over another tab's marke
   second.reload()
   expect second.count(css(".pitch")) == 1
   expect first.count(css(".walker")) == 2 and first.has_text(role(:alert), "couldn't be saved")
+}
+
+type Lapse = failed_save | missed_news
+
+test "whatever a tab does, it never saves over a market that it hasn't shown" {
+  tab = open_tab("/")
+  for key in ["w", "enter", "right", "enter", "right"] { tab.press_in(css("#easel"), key) }
+  lapse = each(Lapse.failed_save, Lapse.missed_news)
+  tab.set_storage_full(lapse == :failed_save)
+  tab.click("Undo")
+  tab.set_storage_full(false)
+
+  theirs = saved_text([stall(8, 5)])
+  tab.store(:local, "market", theirs, is_heard: lapse != :missed_news)
+  tab.press_in(each(css("#easel"), "Undo", "Redo", "Clear"), "enter")
+  expect tab.stored(:local, "market") == theirs
+  if lapse == :missed_news { expect tab.texts(css("#tally")) == ["1 stall · 0 visitors"] }
 }
