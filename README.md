@@ -82,7 +82,8 @@ side walls are part of the backdrop, so a shadow or an elbow can stray a little 
   ground. Once it's open, it doesn't turn.
 - A saved market that's damaged, or that breaks a rule, opens as an empty square.
 - Tabs share one market. A change in another tab drops this tab's Undo history, and any stroke
-  that's under way.
+  that's under way. A tab doesn't save over a market that it hasn't shown. If it has unsaved work,
+  it goes on showing that, and says that it can't save.
 - Undo goes back 200 changes. If the browser has no room to save, the page says so and goes on.
 
 ## The code

@@ -73,8 +73,8 @@ pub fn clear() {
   claim keep_change called
 
   cancel_stroke()
-  keep_change(replace(edit @sketch, Market()))
   @remark = "The square is empty again. Undo brings the market back."
+  keep_change(replace(edit @sketch, Market()))
 }
 
 // In the middle of a stroke, this takes back just that stroke.
@@ -107,7 +107,17 @@ fn keep_change(before: Market) {
   save()
 }
 
-fn save() { @saved.set(Saved { figures: @sketch.figures }) }
+// A market that this tab has never seen is not saved over.
+fn save() {
+  (known, figures) = (@saved.value, @sketch.figures)
+  is_behind = @saved.change(newest => {
+    if newest != known { return true }
+    newest.figures = figures
+    false
+  })
+
+  if is_behind { follow_other_tab() }
+}
 
 // What's saved may have been edited by hand, so it's held to the rules like anything else.
 fn saved_market() -> Market { Market.of(@saved.value.figures) else Market() }
