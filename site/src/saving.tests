@@ -133,3 +133,10 @@ test "whatever a tab does, it never saves over a market that it hasn't shown" {
   expect tab.stored(:local, "market") == theirs
   if lapse == :missed_news { expect tab.texts(css("#tally")) == ["1 stall · 0 visitors"] }
 }
+
+// A test can't kill the browser. Of the areas of storage, only :unsent outlasts that.
+test "the market is kept where it outlasts a crash" {
+  tab = open_tab("/")
+  for key in ["w", "enter"] { tab.press_in(css("#easel"), key) }
+  expect (tab.stored(:unsent, "market") else "").contains("walker")
+}
