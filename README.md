@@ -10,7 +10,7 @@ fills it, in perspective and in flat colors.
 There's also a brush for each that ignores your pace, an eraser, Undo, three skies, and a plan that
 shows the ways through. "Paint for me" shows how it's done, and "Save picture" downloads an SVG.
 With the keyboard, the arrows move the brush, Space puts it down or lifts it, and Enter dabs. The
-market is kept in your browser.
+market is kept in your browser, even through a crash.
 
     stet run --watch                  # serves the page
     stet prove --thorough             # proves the rules

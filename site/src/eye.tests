@@ -49,9 +49,10 @@ pub fn Thing.facing(self) -> Side {
 
 pub fn open_market(figures: List<Figure>, browser: Str = "tab") -> BrowserTab {
   tab = open_blank_tab(browser: browser)
-  tab.store(:local, "market", saved_text(figures))
   tab.set_reduced_motion(true)  // Otherwise a figure might be measured as it drops in.
   tab.visit("/")
+  tab.store(:unsent, "market", saved_text(figures))
+  tab.reload()
   tab
 }
 

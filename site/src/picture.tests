@@ -64,6 +64,6 @@ test "a figure that takes another's cell keeps nothing of its drawing" {
     Figure { ..walker(9, 30), facing: :right, look: 3 },
   ]
 
-  tab.store(:local, "market", saved_text(others))
+  tab.store(:unsent, "market", saved_text(others))
   expect markup_of(tab) == markup_of(open_market(others, browser: "another"))
 }

@@ -1,4 +1,4 @@
-import test_tabs { css, open_tab, role }
+import test_tabs { css, open_blank_tab, open_tab, role }
 import ./app
 import ./eye { markup_of, open_market }
 import ./hand { dab, draw_slowly, flick, open_page }
@@ -54,7 +54,7 @@ test "when the browser has no room, painting goes on, and the next save catches 
   tab.focus(css("#easel"))
   tab.set_storage_full(true)
   for key in ["w", "enter", "right"] { tab.press(key) }
-  expect tab.count(css(".walker")) == 1 and tab.stored(:local, "market") is none
+  expect tab.count(css(".walker")) == 1 and tab.stored(:unsent, "market") is none
   expect tab.has_text(role(:alert), "couldn't be saved")
 
   tab.set_storage_full(false)
@@ -81,11 +81,11 @@ fn saved_walkers(columns: [Int]) -> Text {
 
 test "a saved market that's damaged, or that breaks a rule, opens as an empty square" {
   tab = open_tab("/")
-  tab.store(:local, "market", saved_walkers([1, 2]))
+  tab.store(:unsent, "market", saved_walkers([1, 2]))
   tab.reload()
   expect tab.count(css(".walker")) == 2
 
-  tab.store(:local, "market", each(saved_walkers([1, 1]), saved_walkers([1, 500]), "nonsense"))
+  tab.store(:unsent, "market", each(saved_walkers([1, 1]), saved_walkers([1, 500]), "nonsense"))
   tab.reload()
   expect tab.texts(css("#tally")) == ["0 stalls · 0 visitors"]
 }
@@ -98,7 +98,7 @@ test "a saved market that cuts off a stall or a gate, or overhangs a wall, opens
 
 test "a saved number that's too large for the browser does no harm" {
   tab = open_tab("/")
-  tab.store(:local, "market", saved_walkers([Int.max_value()]))
+  tab.store(:unsent, "market", saved_walkers([Int.max_value()]))
   tab.reload()
   tab.press_in(css("#easel"), "enter")
   tab.reload()
@@ -128,9 +128,9 @@ test "whatever a tab does, it never saves over a market that it hasn't shown" {
   tab.set_storage_full(false)
 
   theirs = saved_text([stall(8, 5)])
-  tab.store(:local, "market", theirs, is_heard: lapse != :missed_news)
+  tab.store(:unsent, "market", theirs, is_heard: lapse != :missed_news)
   tab.press_in(each(css("#easel"), "Undo", "Redo", "Clear"), "enter")
-  expect tab.stored(:local, "market") == theirs
+  expect tab.stored(:unsent, "market") == theirs
   if lapse == :missed_news { expect tab.texts(css("#tally")) == ["1 stall · 0 visitors"] }
 }
 
@@ -139,4 +139,19 @@ test "the market is kept where it outlasts a crash" {
   tab = open_tab("/")
   for key in ["w", "enter"] { tab.press_in(css("#easel"), key) }
   expect (tab.stored(:unsent, "market") else "").contains("walker")
+}
+
+test "a market that an earlier version saved is carried on, and stays gone once it's cleared" {
+  tab = open_blank_tab()
+  tab.store(:local, "market", saved_walkers([1, 2]))
+  tab.visit("/")
+  is_cleared = each(false, true)
+  if is_cleared {
+    tab.click("Clear")
+  } else {
+    for key in ["w", "enter"] { tab.press_in(css("#easel"), key) }
+  }
+
+  tab.reload()
+  expect tab.count(css(".walker")) == if is_cleared { 0 } else { 3 }
 }

@@ -11,7 +11,10 @@ import ./stroke { Mark, Stroke }
 data Saved { figures: List<Figure> = [] }
 Saved is Json
 
-live saved = storage.slot("market", Saved {}, on.outside_change: follow_other_tab())
+// Only :unsent outlasts a crash. Until something is saved there, the page opens any market that an
+// earlier version left in :local.
+live saved = storage.slot("market", Saved {}, area: :unsent, on.outside_change: follow_saved())
+live left_over = storage.slot("market", Saved {})
 
 pub var sketch = saved_market()
 pub var remark: Text = remarks.welcome
@@ -116,16 +119,17 @@ fn save() {
     false
   })
 
-  if is_behind { follow_other_tab() }
+  if is_behind { follow_saved() }
 }
 
 // What's saved may have been edited by hand, so it's held to the rules like anything else.
-fn saved_market() -> Market { Market.of(@saved.value.figures) else Market() }
+fn saved_market() -> Market { Market.of((@saved.found else @left_over.value).figures) else Market() }
 
-// The history is dropped, or else Undo would erase the other tab's work.
-fn follow_other_tab() {
+// Takes up what another tab has saved, or what has come back after a crash. The history is dropped,
+// or else Undo would erase that.
+fn follow_saved() {
   @wet = none
   @sketch = saved_market()
   @history.clear()
-  @remark = "The market was changed in another tab."
+  @remark = "This is the latest market, from another tab or visit."
 }
