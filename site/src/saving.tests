@@ -1,6 +1,7 @@
 import test_tabs { css, open_blank_tab, open_tab, role }
 import ./app
 import ./eye { markup_of, open_market }
+import ./figure { Figure }
 import ./hand { dab, draw_slowly, flick, open_page }
 import ./helpers { cell, saved_text, stall, walker }
 
@@ -154,4 +155,11 @@ test "a market that an earlier version saved is carried on, and stays gone once 
 
   tab.reload()
   expect tab.count(css(".walker")) == if is_cleared { 0 } else { 3 }
+}
+
+test "one figure in the wrong place doesn't cost the whole saved market" {
+  figures: List<Figure> = [stall(0, 5), stall(6, 5), walker(0, 3)]
+  tab = open_market(figures)
+  tab.press_in(css("#easel"), "enter")
+  expect tab.stored(:unsent, "market.unread") == saved_text(figures)
 }
