@@ -1,7 +1,7 @@
 import test_tabs { css, open_blank_tab, open_tab, role }
 import ./app
 import ./eye { markup_of, open_market }
-import ./figure { Figure }
+import ./figure { Figure, Kind }
 import ./hand { dab, draw_slowly, flick, open_page }
 import ./helpers { cell, saved_text, stall, walker }
 
@@ -162,4 +162,27 @@ test "one figure in the wrong place doesn't cost the whole saved market" {
   tab = open_market(figures)
   tab.press_in(css("#easel"), "enter")
   expect tab.stored(:unsent, "market.unread") == saved_text(figures)
+}
+
+// These lie close together at the main gate, so that they often overlap or block a way.
+type Near = Int where 0 <= it <= 4
+type Spots = List<(Kind, Near, Near)> where it.size <= 4
+
+fn expect_shown_or_kept(text: Str, figures: Int) {
+  tab = open_tab("/")
+  tab.store(:unsent, "market", text)
+  tab.reload()
+  is_shown = tab.count(css(".pitch, .visitor")) == figures
+  expect tab.has_text(css("#remark"), "couldn't be opened") == not is_shown
+  tab.press_in(css("#easel"), "enter")
+  expect is_shown or tab.stored(:unsent, "market.unread") == text
+}
+
+test "a saved market is shown whole, or else the page says so and keeps a copy" (spots: Spots) {
+  figures = spots.map(((kind, column, row)) => Figure { kind, cell: cell(column, row) })
+  expect_shown_or_kept(saved_text(figures), figures.size)
+}
+
+test "the page says so and keeps a copy if the saved text is damaged" {
+  expect_shown_or_kept(each("nonsense", saved_walkers([500])), 1)
 }
