@@ -80,7 +80,8 @@ side walls are part of the backdrop, so a shadow or an elbow can stray a little 
   dropped with Escape, leaves nothing. With the keyboard, leaving the easel lifts the brush.
 - A stall faces across its row. It prefers the front of another stall, then passing walkers and open
   ground. Once it's open, it doesn't turn.
-- A saved market that's damaged, or that breaks a rule, opens as an empty square.
+- A saved market that's damaged, or that breaks a rule, opens as an empty square. The page says so,
+  and the next save keeps the old text under the key "market.unread".
 - Tabs share one market. A change in another tab drops this tab's Undo history, and any stroke
   that's under way. A tab doesn't save over a market that it hasn't shown. If it has unsaved work,
   it goes on showing that, and says that it can't save.

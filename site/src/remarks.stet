@@ -3,6 +3,8 @@ import ./figure { Figure }
 import ./stroke { Stroke }
 
 pub const welcome = "Sweep the brush across the sand to bring in the market."
+pub const unreadable = "The saved market couldn't be opened, so this is a fresh square."
+pub const caught_up = "This is the latest market, from another tab or visit."
 
 // Each stall has a seller, who isn't counted as a visitor.
 pub fn tally(figures: [Figure]) -> Text {

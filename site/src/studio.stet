@@ -13,11 +13,13 @@ Saved is Json
 
 // Only :unsent outlasts a crash. Until something is saved there, the page opens any market that an
 // earlier version left in :local.
-live saved = storage.slot("market", Saved {}, area: :unsent, on.outside_change: follow_saved())
-live left_over = storage.slot("market", Saved {})
+live saved = storage.slot("market", Saved {}, from_text: read_saved, area: :unsent, on.outside_change: follow_saved())
+live left_over = storage.slot("market", Saved {}, from_text: read_saved)
+live has_saved = @saved.found is not none or @saved.is_unreadable
+live is_unreadable = if @has_saved { @saved.is_unreadable } else { @left_over.is_unreadable }
 
 pub var sketch = saved_market()
-pub var remark: Text = remarks.welcome
+pub var remark: Text = if @is_unreadable { remarks.unreadable } else { remarks.welcome }
 pub var brush_at: Cell? = none
 
 // The stroke that has just been finished, for as long as its traces show.
@@ -122,8 +124,17 @@ fn save() {
   if is_behind { follow_saved() }
 }
 
-// What's saved may have been edited by hand, so it's held to the rules like anything else.
-fn saved_market() -> Market { Market.of((@saved.found else @left_over.value).figures) else Market() }
+// What's saved may have been edited by hand, so it's held to the rules like anything else. A slot
+// keeps a copy of any text that's refused here.
+fn read_saved(text: Str) -> Saved? {
+  found = try json.try_decode<Saved>(text)
+  if Market.of(found.figures) is none { none } else { found }
+}
+
+fn saved_market() -> Market {
+  latest = if @has_saved { @saved.value } else { @left_over.value }
+  Market.of(latest.figures) else panic("a market that breaks a rule was read or saved")
+}
 
 // Takes up what another tab has saved, or what has come back after a crash. The history is dropped,
 // or else Undo would erase that.
@@ -131,5 +142,5 @@ fn follow_saved() {
   @wet = none
   @sketch = saved_market()
   @history.clear()
-  @remark = "This is the latest market, from another tab or visit."
+  @remark = if @is_unreadable { remarks.unreadable } else { remarks.caught_up }
 }
