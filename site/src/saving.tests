@@ -186,3 +186,15 @@ test "a saved market is shown whole, or else the page says so and keeps a copy" 
 test "the page says so and keeps a copy if the saved text is damaged" {
   expect_shown_or_kept(each("nonsense", saved_walkers([500])), 1)
 }
+
+test "the browser asks before a reload takes a stroke that's under way, or that wasn't saved" {
+  tab = open_tab("/")
+  (is_full, is_lifted) = (each(false, true), each(false, true))
+  tab.set_storage_full(is_full)
+  for key in ["space", "right", "right", "right"] { tab.press_in(css("#easel"), key) }
+  if is_lifted { tab.press("space") }
+  tab.reload()
+  is_kept = is_lifted and not is_full
+  expect tab.count(css(".pitch")) == if is_kept { 2 } else { 0 }
+  expect tab.browser_messages().has("Leave site?") == not is_kept
+}
