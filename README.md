@@ -86,6 +86,7 @@ side walls are part of the backdrop, so a shadow or an elbow can stray a little 
   that's under way. A tab doesn't save over a market that it hasn't shown. If it has unsaved work,
   it goes on showing that, and says that it can't save.
 - Undo goes back 200 changes. If the browser has no room to save, the page says so and goes on.
+- The browser asks before you leave in the middle of a stroke, or after a save has failed.
 
 ## The code
 

@@ -1,5 +1,6 @@
 // The sketch that's being painted, and the stroke that's under way.
 import json { Json }
+import router
 import storage
 import extra/undo { History }
 import ./figure { Figure }
@@ -39,6 +40,12 @@ pub live can_redo = @history.can_redo()
 // Apart from a stroke that's under way, what's shown is what's saved. This is tried after every
 // event of every page test.
 tested claim @saved.has_failed or (@wet?.before else @sketch) == saved_market()
+
+task guard_unsaved_work {
+  run while @saved.has_failed or @is_painting
+
+  await router.ask_before_leaving("Leave without saving?")
+}
 
 pub fn point_at(cell: Cell?) { @brush_at = cell }
 
