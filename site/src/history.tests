@@ -54,3 +54,14 @@ test "Undo goes back 200 changes" {
   tab.click("Undo")
   expect tab.count(css(".walker")) == 1 and tab.is_disabled("Undo")
 }
+
+test "Redo in the middle of a stroke leaves it alone, whether or not there's anything to redo" {
+  tab = open_tab("/")
+  tab.focus(css("#easel"))
+  if each(false, true) {
+    for key in ["enter", "ctrl+z"] { tab.press(key) }
+  }
+
+  for key in ["space", "right", "right", "right", "ctrl+shift+z", "space"] { tab.press(key) }
+  expect tab.count(css(".pitch")) == 2 and tab.count(css(".talker")) == 0
+}
