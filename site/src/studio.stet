@@ -14,7 +14,14 @@ Saved is Json
 
 // Only :unsent outlasts a crash. Until something is saved there, the page opens any market that an
 // earlier version left in :local.
-live saved = storage.slot("market", Saved {}, from_text: read_saved, area: :unsent, on.outside_change: follow_saved())
+live saved = storage.slot(
+  "market",
+  Saved {},
+  from_text: read_saved,
+  area: :unsent,
+  on.outside_change: follow_saved(),
+)
+
 live left_over = storage.slot("market", Saved {}, from_text: read_saved)
 live has_saved = @saved.found is not none or @saved.is_unreadable
 live is_unreadable = if @has_saved { @saved.is_unreadable } else { @left_over.is_unreadable }
@@ -84,7 +91,7 @@ pub fn cancel_stroke() {
 pub fn clear() {
   claim keep_change called
 
-  cancel_stroke()
+  finish_stroke()
   @remark = "The square is empty again. Undo brings the market back."
   keep_change(replace(edit @sketch, Market()))
 }
@@ -104,8 +111,7 @@ pub fn step_back() {
 pub fn step_forward() {
   claim after History.redo returned true { save called }
 
-  cancel_stroke()
-  if @history.redo(edit @sketch) {
+  if not @is_painting and @history.redo(edit @sketch) {
     @remark = "Redone."
     save()
   }

@@ -50,9 +50,7 @@ fn Model.follow(edit self, step: Step) {
       @here.future.push(@kept)
       @keep(earlier)
     }
-    :redo => {
-      @here.wet = none
-      later = @here.future.pop() else return
+    :redo => if @here.wet is none and @here.future.pop() is some(later) {
       @here.past.push(@kept)
       @keep(later)
     }
