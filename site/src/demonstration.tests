@@ -24,3 +24,17 @@ test "the demonstration gives way as soon as the sketcher takes over" {
   wait(5s)
   expect tab.texts(css("#tally")) == tally and tab.is_visible("Paint for me")
 }
+
+test "a demonstration that's been left behind doesn't wipe out strokes in another tab" {
+  set_time_limit(120s)
+  (left_behind, tab) = (open_tab("/"), open_tab("/"))
+  left_behind.click("Paint for me")
+  wait(each(300ms, 1100ms))  // That's in its first stroke, or the pause after it.
+  left_behind.hide()
+  for key in ["space", "right", "right", "right"] { tab.press_in(css("#easel"), key) }
+  wait(3s)
+  tab.press("space")
+  expect tab.count(css(".stall[data-row='12']")) == 2
+  wait(3s)
+  expect not tab.is_disabled("Undo")
+}
