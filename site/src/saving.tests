@@ -1,4 +1,4 @@
-import test_tabs { css, open_blank_tab, open_tab, role }
+import test_tabs { css, open_blank_tab, open_tab, role, wait }
 import ./app
 import ./eye { markup_of, open_market }
 import ./figure { Figure, Kind }
@@ -197,4 +197,14 @@ test "the browser asks before a reload takes a stroke that's under way, or that 
   is_kept = is_lifted and not is_full
   expect tab.count(css(".pitch")) == if is_kept { 2 } else { 0 }
   expect tab.browser_messages().has("Leave site?") == not is_kept
+}
+
+test "whatever a tab was doing, it saves nothing more once it's been left" {
+  set_time_limit(120s)
+  tab = open_tab("/")
+  tab.press_in(each("Paint for me", css("#easel")), each("space", "enter"))
+  tab.hide()
+  on_leaving = tab.stored(:unsent, "market")
+  wait(20s)
+  expect tab.stored(:unsent, "market") == on_leaving
 }
