@@ -85,6 +85,7 @@ side walls are part of the backdrop, so a shadow or an elbow can stray a little 
 - Tabs share one market. A change in another tab drops this tab's Undo history, and any stroke
   that's under way. A tab doesn't save over a market that it hasn't shown. If it has unsaved work,
   it goes on showing that, and says that it can't save.
+- "Paint for me" stops when you take over, or leave the window.
 - Undo goes back 200 changes. If the browser has no room to save, the page says so and goes on.
 - The browser asks before you leave in the middle of a stroke, or after a save has failed.
 

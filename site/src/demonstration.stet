@@ -39,6 +39,14 @@ pub fn stop() {
   studio.point_at(none)
 }
 
+// Otherwise each of its saves would drop a stroke in the tab that the sketcher has gone to.
+task stop_on_leaving {
+  loop {
+    await Window.wait_for(["blur"])
+    stop()
+  }
+}
+
 fn perform(mark: Mark, points: [Cell]) {
   studio.point_at(points[0])
   studio.begin_stroke(mark, points[0])
