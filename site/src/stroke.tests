@@ -123,3 +123,10 @@ test "the eraser misses nothing when the pointer jumps" {
   expect paint(edit market, :eraser, [cell(-10, 10), cell(10, 10)]).erased == 3
   expect market.figures == [walker(4, 8)]
 }
+
+test "a row has no gap and no seller turned sideways, though the hand slips as it sets off" {
+  var market = Market()
+  stroke = paint(edit market, :stalls, [cell(0, 10), cell(0, 11), cell(9, 11)])
+  expect stalls_of(market.figures) == [0, 3, 6, 9].map(column => stall(column, 10))
+  expect stroke.skipped.is_empty()
+}
