@@ -130,3 +130,26 @@ test "a row has no gap and no seller turned sideways, though the hand slips as i
   expect stalls_of(market.figures) == [0, 3, 6, 9].map(column => stall(column, 10))
   expect stroke.skipped.is_empty()
 }
+
+// At each move, the hand may go on a cell, and is up to a cell to either side of its line.
+type Sway = Int where -1 <= it <= 1
+type Moves = List<(Bool, Sway)> where it.size <= 12
+
+test "however the hand wobbles, sellers face across its line and walkers go along it" (
+  heading: Side,
+  moves: Moves,
+  is_slow: Bool,
+) {
+  var on_line = cell(0, 20), market = Market()
+  var cells: List<Cell> = [on_line]
+  for (goes_on, sway) in moves {
+    if goes_on { on_line = on_line.toward(heading) }
+    cells.push(on_line.toward(heading.across()[0], steps: sway))
+  }
+
+  cells.push(on_line.toward(heading, steps: 3))
+  _ = paint(edit market, if is_slow { :stalls } else { :walkers }, cells)
+  expect not market.figures.is_empty()
+  expect stalls_of(market.figures).all(it => heading.across().has(it.facing))
+  expect market.figures.all(it => it.kind != :walker or it.facing == heading)
+}
