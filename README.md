@@ -78,6 +78,8 @@ side walls are part of the backdrop, so a shadow or an elbow can stray a little 
 - A stroke is quick from about 450 screen pixels a second, and slow up to about 400. In between, it
   may be either. Its first moments decide, and it then stays what it is. One that's interrupted, or
   dropped with Escape, leaves nothing. With the keyboard, leaving the easel lifts the brush.
+- Stalls and walkers appear once a stroke's heading is clear, which takes three to six cells, or else
+  when the brush is lifted.
 - A stall faces across its row. It prefers the front of another stall, then passing walkers and open
   ground. Once it's open, it doesn't turn.
 - A saved market that's damaged, or that breaks a rule, opens as an empty square. The page says so,

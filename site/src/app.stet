@@ -12,7 +12,8 @@ claim never uses History.record except [studio.keep_change]
 claim never uses History.undo except [studio.step_back]
 claim never uses History.redo except [studio.step_forward]
 
-// A stroke that's dropped can't be brought back, so only Undo, Escape or an interruption may ask that.
+// A stroke that's dropped can't be brought back, so only Undo, Escape or an interruption may ask
+// that.
 claim never uses studio.cancel_stroke except [studio.step_back, easel.abandon]
 
 view Page() {

@@ -19,6 +19,9 @@ pub type Stroke {
   // The figures that there was room for, but that would have blocked a way.
   pub readonly skipped: List<Figure> = [],
   pub readonly erased: Int = 0,
+  // How many cells of the trail have been painted.
+  painted: Size = 0,
+  heading: Side? = none,
   last_group: Cell? = none,
   rng: random.Rng,
 }
@@ -34,27 +37,39 @@ pub fn Stroke.new(mark: Mark, start: Cell, seed: Int) -> Stroke {
   Stroke { mark, trail: [start], rng: random.new(seed) }
 }
 
-// Paints each cell on the way, however far the pointer has jumped. The stroke's first cell waits
-// until now, because what stands there depends on which way the stroke goes.
+// Paints each cell on the way, however far the pointer has jumped. Stalls and walkers are turned by
+// the stroke's heading, so the first of them wait until that's clear.
 pub fn Stroke.sweep(edit self, edit market: Market, to: Cell) {
   claim if old @mark != :eraser { only_adds(old self, self, old market, market) }
 
   from = @trail[@trail.size - 1]
-  if to == from { return }
-
-  // Looking a few cells back evens out the wobble of a hand.
-  heading = @trail[max(@trail.size - 4, 0)].heading_to(to)
-  if @trail.size == 1 { @paint(edit market, from, heading) }
-  for cell in from.line_to(to) {
-    @trail.push(cell)
-    @paint(edit market, cell, heading)
+  @trail.extend(from.line_to(to))
+  if @trail.last_where(cell => shows_heading(cell, to)) is some(behind) {
+    @heading = behind.heading_to(to)
   }
+
+  if @heading is not none or @mark is :groups | :eraser { @catch_up(edit market) }
+}
+
+// Any shorter move may be the wobble of a hand. It takes three cells if it's straight, and up to
+// six on a slant.
+fn shows_heading(from: Cell, to: Cell) -> Bool {
+  (across, deep) = ((to.column - from.column).abs(), (to.row - from.row).abs())
+  2 * max(across, deep) - min(across, deep) >= 6
+}
+
+fn Stroke.catch_up(edit self, edit market: Market) {
+  claim if old @mark != :eraser { only_adds(old self, self, old market, market) }
+
+  heading = @heading else @trail[0].heading_to(@trail[@trail.size - 1])
+  for i in @painted..@trail.size { @paint(edit market, @trail[i], heading) }
+  @painted = @trail.size
 }
 
 pub fn Stroke.finish(edit self, edit market: Market) {
   claim if old @mark != :eraser { only_adds(old self, self, old market, market) }
 
-  if @trail.size == 1 { @paint(edit market, @trail[0], :right) }
+  @catch_up(edit market)
 
   // Shoppers come last, so that they never take the place of the row's next stall.
   for stall in @placed.filter(figure => figure.kind == :stall) {

@@ -153,3 +153,10 @@ test "however the hand wobbles, sellers face across its line and walkers go alon
   expect stalls_of(market.figures).all(it => heading.across().has(it.facing))
   expect market.figures.all(it => it.kind != :walker or it.facing == heading)
 }
+
+test "a row that turns a corner turns its sellers too" {
+  var market = Market()
+  cells = [cell(0, 10)] + cell(0, 10).line_to(cell(6, 10)) + cell(6, 10).line_to(cell(6, 16))
+  _ = paint(edit market, :stalls, cells)
+  expect stalls_of(market.figures).map(it => it.facing) == [Side.near, :near, :near, :left, :left]
+}
