@@ -5,6 +5,7 @@ import ./stroke { Stroke }
 pub const welcome = "Sweep the brush across the sand to bring in the market."
 pub const unreadable = "The saved market couldn't be opened, so this is a fresh square."
 pub const caught_up = "This is the latest market, from another tab or visit."
+pub const stranded = "This market can't be kept, since another tab has saved a different one."
 
 // Each stall has a seller, who isn't counted as a visitor.
 pub fn tally(figures: [Figure]) -> Text {

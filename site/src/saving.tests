@@ -116,6 +116,7 @@ test "a tab whose save has failed doesn't go on to save over another tab's marke
   second.reload()
   expect second.count(css(".pitch")) == 1
   expect first.count(css(".walker")) == 2 and first.has_text(role(:alert), "couldn't be saved")
+  expect first.has_text(css("#remark"), "another tab has saved a different one")
 }
 
 type Lapse = failed_save | missed_news

@@ -26,6 +26,9 @@ live left_over = storage.slot("market", Saved {}, from_text: read_saved)
 live has_saved = @saved.found is not none or @saved.is_unreadable
 live is_unreadable = if @has_saved { @saved.is_unreadable } else { @left_over.is_unreadable }
 
+// What storage held when this tab last read or wrote it.
+var last_seen = @saved.found
+
 pub var sketch = saved_market()
 pub var remark: Text = if @is_unreadable { remarks.unreadable } else { remarks.welcome }
 pub var brush_at: Cell? = none
@@ -125,17 +128,25 @@ fn keep_change(before: Market) {
   save()
 }
 
-// A market that this tab has never seen is not saved over.
+// This never saves over a market that the tab hasn't shown. It looks in storage for itself, since
+// the claims above can't be proved of code that calls a slot's `change` or `read_again`.
 fn save() {
-  (known, figures) = (@saved.value, @sketch.figures)
-  is_behind = @saved.change(newest => {
-    if newest != known { return true }
-    newest.figures = figures
-    false
-  })
+  if in_storage() is some(theirs) and theirs != @last_seen {
+    if @saved.has_failed {
+      @remark = remarks.stranded
+    } else {
+      @saved.set(theirs)
+      follow_saved()
+    }
 
-  if is_behind { follow_saved() }
+    return
+  }
+
+  @saved.set(Saved { figures: @sketch.figures })
+  if not @saved.has_failed { @last_seen = @saved.found }
 }
+
+fn in_storage() -> Saved? { read_saved(try Storage.get(:unsent, "market")) }
 
 // What's saved may have been edited by hand, so it's held to the rules like anything else. A slot
 // keeps a copy of any text that's refused here.
@@ -154,6 +165,7 @@ fn saved_market() -> Market {
 fn follow_saved() {
   @wet = none
   @sketch = saved_market()
+  @last_seen = @saved.found
   @history.clear()
   @remark = if @is_unreadable { remarks.unreadable } else { remarks.caught_up }
 }
