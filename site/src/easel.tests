@@ -1,6 +1,8 @@
-import test_tabs { css, wait }
+import test_tabs { BrowserTab, css, wait }
+import ./eye { open_market }
+import ./figure { Figure }
 import ./hand { open_page, pixel_of, point_to }
-import ./helpers { cell }
+import ./helpers { cell, walker }
 
 with test_tabs
 
@@ -55,4 +57,25 @@ test "on a phone, a finger paints the cell that's under it" {
   tab.finger_down(css("#easel"), pixel.x, pixel.y)
   tab.finger_up()
   expect tab.count(css(".visitor[cx='12'][cy='-30']")) == 1
+}
+
+// On a phone, a stroke can cross a quarter of the square before its pace is judged.
+fn erase_on_phone(figures: List<Figure>, path: [Cell]) -> BrowserTab {
+  tab = open_market(figures)
+  tab.resize(390, 800)
+  tab.click("Eraser")
+  point_to(tab, path[0])
+  tab.pointer_down()
+  for next in path[1..] {
+    wait(30ms)
+    point_to(tab, next)
+  }
+
+  tab.pointer_up()
+  tab
+}
+
+test "the eraser doesn't cut the first corner of a stroke" {
+  tab = erase_on_phone([walker(0, 30), walker(4, 25)], [cell(0, 20), cell(0, 30), cell(8, 30)])
+  expect tab.count(css(".visitor")) == 1 and tab.count(css(".visitor[cx='4']")) == 1
 }
