@@ -1,8 +1,9 @@
 import test_tabs { BrowserTab, css, wait }
 import ./eye { open_market }
 import ./figure { Figure }
+import ./ground { Side }
 import ./hand { open_page, pixel_of, point_to }
-import ./helpers { cell, walker }
+import ./helpers { cell, saved_text, walker }
 
 with test_tabs
 
@@ -78,4 +79,17 @@ fn erase_on_phone(figures: List<Figure>, path: [Cell]) -> BrowserTab {
 test "the eraser doesn't cut the first corner of a stroke" {
   tab = erase_on_phone([walker(0, 30), walker(4, 25)], [cell(0, 20), cell(0, 30), cell(8, 30)])
   expect tab.count(css(".visitor")) == 1 and tab.count(css(".visitor[cx='4']")) == 1
+}
+
+test "a stroke visits just the cells that the hand does, whenever its pace is judged" {
+  set_time_limit(120s)
+  (out, width) = (Side.all[each(0..4)], each(4, 12))
+  start = cell(0, 20)
+  turn = start.toward(out, steps: 6)
+  path = [start, turn] + [turn, start].map(it => it.toward(out.across()[0], steps: width))
+  visited = [start] + [0, 1, 2].flat_map(i => path[i].line_to(path[i + 1]))
+
+  figures = List.filled_by(49, i => walker(i % 7 * 2 - 6, i / 7 * 2 + 14))
+  spared = figures.filter(figure => visited.all(it => it.distance_to(figure.cell) > 1))
+  expect erase_on_phone(figures, path).stored(:unsent, "market") == saved_text(spared)
 }
