@@ -1,7 +1,7 @@
 // The picture, as a surface to paint on.
 import ./brushes
 import ./demonstration
-import ./gesture { Gesture }
+import ./gesture { Gesture, Pace }
 import ./ground { Cell }
 import ./guides { Guides }
 import ./keyboard
@@ -12,7 +12,8 @@ import ./skies
 import ./studio
 
 // The pointer that's down. Its gesture is none once the pace is known and the stroke has begun.
-data Press { pointer: Int, start: Cell, gesture: Gesture? }
+// `path` is where it has been until then.
+data Press { pointer: Int, path: List<Cell>, gesture: Gesture? }
 
 var press: Press? = none
 
@@ -25,7 +26,7 @@ fn on_ground(event: PointerEvent) -> Cell {
 fn put_down(event: PointerEvent) {
   if event.button != 0 or @press is not none { return }
   demonstration.stop()
-  @press = Press { pointer: event.id, start: on_ground(event), gesture: Gesture(on_screen(event)) }
+  @press = Press { pointer: event.id, path: [on_ground(event)], gesture: Gesture(on_screen(event)) }
 }
 
 // Other fingers are ignored while one is down.
@@ -41,22 +42,28 @@ fn hover(cell: Cell?) {
 fn drag(event: PointerEvent) {
   hover(on_ground(event))
   held = press_of(event) else return
-  if held.gesture is some(so_far) {
-    var gesture = so_far
-    verdict = gesture.move_to(on_screen(event), event.time_stamp)
-    @press = Press { ..held, gesture: if verdict is none { gesture } else { none } }
-    studio.begin_stroke(brushes.mark_for(verdict else return), held.start)
+  var gesture = held.gesture else {
+    studio.sweep(on_ground(event))
+    return
   }
 
-  studio.sweep(on_ground(event))
+  verdict = gesture.move_to(on_screen(event), event.time_stamp)
+  path = held.path + [on_ground(event)]
+  @press = Press { ..held, path, gesture: if verdict is none { gesture } else { none } }
+  if verdict is some(pace) { begin_stroke(pace, path) }
+}
+
+// A dab stays where it landed, and any other stroke catches up with the hand.
+fn begin_stroke(pace: Pace, path: [Cell]) {
+  studio.begin_stroke(brushes.mark_for(pace), path[0])
+  if pace == :dab { return }
+  for cell in path[1..] { studio.sweep(cell) }
 }
 
 fn lift(event: PointerEvent) {
   held = press_of(event) else return
   if held.gesture is some(gesture) {
-    pace = gesture.lift(event.time_stamp)
-    studio.begin_stroke(brushes.mark_for(pace), held.start)
-    if pace != :dab { studio.sweep(on_ground(event)) }
+    begin_stroke(gesture.lift(event.time_stamp), held.path + [on_ground(event)])
   }
 
   studio.finish_stroke()
