@@ -93,3 +93,11 @@ test "a stroke visits just the cells that the hand does, whenever its pace is ju
   spared = figures.filter(figure => visited.all(it => it.distance_to(figure.cell) > 1))
   expect erase_on_phone(figures, path).stored(:unsent, "market") == saved_text(spared)
 }
+
+test "a short flick sends walkers, though the hand rests before it lets go" {
+  tab = open_page()
+  hand.drag(tab, cell(0, 10), cell(4, 10), 10ms)
+  wait(200ms)
+  tab.pointer_up()
+  expect tab.count(css(".stall")) == 0 and tab.count(css(".walker")) > 0
+}
