@@ -37,3 +37,26 @@ test "every steady speed up to 400 pixels a second is slow, and every one over 4
   for speed in 20..=400 { expect pace_of(steadily(speed)) == :slow }
   for speed in 451..=6000 { expect pace_of(steadily(speed)) == :quick }
 }
+
+type Pixels = Int where 0 <= it <= 60
+type Strides = List<Pixels> where it.size <= 8
+type Tremor = Int where -1 <= it <= 1
+
+test "once the hand has stopped, neither resting nor trembling changes what it made" (
+  strides: Strides,
+  tremors: List<Tremor>,
+) {
+  var gesture = Gesture(Point { x: 0.0, y: 0.0 }), x = 0.0, time = 0.0
+  for stride in strides {
+    (x, time) = (x + F64(stride), time + 20.0)
+    if gesture.move_to(Point { x, y: 0.0 }, time) is not none { return }
+  }
+
+  made = gesture.lift(time)
+  for tremor in tremors {
+    time += 100.0
+    expect (gesture.move_to(Point { x, y: F64(tremor) }, time) else made) == made
+  }
+
+  expect gesture.lift(time + 200.0) == made
+}
