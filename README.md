@@ -76,7 +76,8 @@ side walls are part of the backdrop, so a shadow or an elbow can stray a little 
 - People block a way just as stalls do, so a person can be skipped too. So is a stall that couldn't
   be reached itself. Nobody squeezes diagonally between two corners.
 - A stroke is quick from about 450 screen pixels a second, and slow up to about 400. In between, it
-  may be either. Its first moments decide, and it then stays what it is. One that's interrupted, or
+  may be either. Its first moments decide, and it then stays what it is. A pause at either end
+  doesn't count. One that's interrupted, or
   dropped with Escape, leaves nothing. With the keyboard, leaving the easel lifts the brush.
 - Stalls and walkers appear once a stroke's heading is clear, which takes three to six cells, or else
   when the brush is lifted.

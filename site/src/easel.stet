@@ -62,9 +62,7 @@ fn begin_stroke(pace: Pace, path: [Cell]) {
 
 fn lift(event: PointerEvent) {
   held = press_of(event) else return
-  if held.gesture is some(gesture) {
-    begin_stroke(gesture.lift(event.time_stamp), held.path + [on_ground(event)])
-  }
+  if held.gesture is some(gesture) { begin_stroke(gesture.lift(), held.path + [on_ground(event)]) }
 
   studio.finish_stroke()
   @press = none

@@ -5,6 +5,9 @@ import ./shapes { Point }
 const dab_radius = 12.0
 const quick_speed = 0.45
 
+// Anything less is the tremor of a resting hand, until it adds up.
+const least_move = 3.0
+
 // A stroke is judged once it has lasted this long or gone this far. It then keeps its pace, since
 // every hand slows down before it stops.
 const judging_time = 150.0
@@ -12,15 +15,19 @@ const judging_length = 90.0
 
 pub type Pace = dab | slow | quick
 
-// The clock starts when the pointer leaves the dab's circle, so a pause before that doesn't count.
-pub type Gesture { last: Point, set_off_at: F64? = none, length: F64 = 0.0 }
+// The clock runs from when the pointer leaves the dab's circle until its latest move, so a pause at
+// either end doesn't count.
+pub type Gesture { last: Point, set_off_at: F64? = none, elapsed: F64 = 0.0, length: F64 = 0.0 }
 
 pub fn Gesture.new(start: Point) -> Gesture { Gesture { last: start } }
 
 // Returns none while it's too soon to tell.
 pub fn Gesture.move_to(edit self, point: Point, time: F64) -> Pace? {
   step = (point - @last).length()
-  if @set_off_at is none {
+  if step < least_move { return none }
+  if @set_off_at is some(start) {
+    @elapsed = time - start
+  } else {
     if step <= dab_radius { return none }
     @set_off_at = time
     @length = -dab_radius
@@ -28,17 +35,15 @@ pub fn Gesture.move_to(edit self, point: Point, time: F64) -> Pace? {
 
   @length += step
   @last = point
-  if @elapsed(time) < judging_time and @length < judging_length { return none }
-  @pace(time)
+  if @elapsed < judging_time and @length < judging_length { return none }
+  @pace()
 }
 
 // The pace of a gesture that ended before it was judged. A dab may have slipped a little.
-pub fn Gesture.lift(self, time: F64) -> Pace {
-  if @length < dab_radius { :dab } else { @pace(time) }
+pub fn Gesture.lift(self) -> Pace {
+  if @length < dab_radius { :dab } else { @pace() }
 }
 
-fn Gesture.elapsed(self, time: F64) -> F64 { time - (@set_off_at else time) }
-
-fn Gesture.pace(self, time: F64) -> Pace {
-  if @length >= quick_speed * @elapsed(time) { :quick } else { :slow }
+fn Gesture.pace(self) -> Pace {
+  if @length >= quick_speed * @elapsed { :quick } else { :slow }
 }

@@ -6,7 +6,7 @@ fn pace_of(xs: [F64], pause: F64 = 0.0) -> Pace {
     if gesture.move_to(Point { x, y: 0.0 }, time) is some(pace) { return pace }
   }
 
-  gesture.lift(time)
+  gesture.lift()
 }
 
 test "a press is a dab, even if it's long or the hand slips" {
@@ -52,11 +52,11 @@ test "once the hand has stopped, neither resting nor trembling changes what it m
     if gesture.move_to(Point { x, y: 0.0 }, time) is not none { return }
   }
 
-  made = gesture.lift(time)
+  made = gesture.lift()
   for tremor in tremors {
     time += 100.0
     expect (gesture.move_to(Point { x, y: F64(tremor) }, time) else made) == made
   }
 
-  expect gesture.lift(time + 200.0) == made
+  expect gesture.lift() == made
 }
