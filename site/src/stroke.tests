@@ -160,3 +160,8 @@ test "a row that turns a corner turns its sellers too" {
   _ = paint(edit market, :stalls, cells)
   expect stalls_of(market.figures).map(it => it.facing) == [Side.near, :near, :near, :left, :left]
 }
+
+test "two people don't chat from opposite sides of a stall" {
+  var market = Market.of([stall(0, 20)]) else panic("the stall doesn't fit")
+  expect paint(edit market, :groups, [cell(0, 20)], seed: each(0..40)).placed.is_empty()
+}
