@@ -165,3 +165,18 @@ test "two people don't chat from opposite sides of a stall" {
   var market = Market.of([stall(0, 20)]) else panic("the stall doesn't fit")
   expect paint(edit market, :groups, [cell(0, 20)], seed: each(0..40)).placed.is_empty()
 }
+
+test "whichever of a group's places are taken, everyone who joins it has someone close by" {
+  middle = cell(0, 20)
+  places = ring.map(((across, deep, _, _)) => walker(across, middle.row + deep))
+  var bystanders = List<Figure>()
+  for place in places {
+    if each(false, true) { bystanders.push(place) }
+  }
+
+  for seed in 0..30 {
+    var market = Market.of(bystanders) else panic("the bystanders don't fit")
+    group = paint(edit market, :groups, [middle], seed: seed).placed
+    expect group.all(a => group.any(b => 1 <= a.cell.distance_to(b.cell) <= 2))
+  }
+}
