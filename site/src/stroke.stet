@@ -9,6 +9,7 @@ import ./market { Market }
 const walker_density = 0.7
 const shopper_chance = 0.7
 const group_spacing = 6
+const earshot = 2
 
 pub type Mark = stalls | walkers | groups | eraser
 
@@ -145,6 +146,8 @@ fn Stroke.gather(edit self, edit market: Market, middle: Cell) {
   for (across, deep, facing, chance) in ring {
     if not @rng.chance(chance) { continue }
     cell = Cell { column: middle.column + across, row: middle.row + deep }
+    gap = @placed[first..].map(other => other.cell.distance_to(cell)).min()
+    if gap is some(cells) and cells > earshot { continue }
     @offer(edit market, @cast(:talker, cell, facing) else continue)
   }
 
