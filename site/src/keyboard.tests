@@ -58,3 +58,10 @@ test "every brush has its letter" {
     expect tab.is_checked(label)
   }
 }
+
+test "tabbing to the easel shows where the brush is" {
+  tab = open_page()
+  expect not tab.is_visible(css(".tip"))
+  tab.press_in("Save picture", "tab")
+  expect tab.is_visible(css(".tip"))
+}
