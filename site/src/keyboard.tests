@@ -65,3 +65,22 @@ test "tabbing to the easel shows where the brush is" {
   tab.press_in("Save picture", "tab")
   expect tab.is_visible(css(".tip"))
 }
+
+type Mouse = unused | on_the_sand | in_the_sky | gone_again
+
+test "wherever the mouse has been, Enter paints where the brush is seen" {
+  tab = open_page()
+  tab.press_in("Save picture", "tab")
+  for key in ["w", "right"][..each(1, 2)] { tab.press(key) }
+  mouse = Mouse.all[each(0..4)]
+  if mouse != :unused {
+    point_to(tab, cell(9, if mouse == :in_the_sky { 80 } else { 20 }))
+  }
+
+  if mouse == :gone_again { tab.hover(css("h1")) }
+
+  expect tab.bounding_boxes(css(".tip")).size == 1
+  brush = tab.attribute(css(".tip"), "transform")
+  tab.press("enter")
+  expect tab.attribute(css(".walker > g"), "transform") == brush
+}
