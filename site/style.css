@@ -97,6 +97,9 @@ aside :is(legend, section h2) {
 #easel { position: relative; cursor: crosshair; touch-action: none; user-select: none }
 #picture { display: block; width: 100%; pointer-events: none }
 
+/* When nothing points at the square, only someone who uses the keys needs to see the brush. */
+#easel:not(:focus-visible) .parked { display: none }
+
 @media (prefers-reduced-motion: no-preference) {
   .figure { animation: arrive 260ms ease-out }
 }

@@ -25,6 +25,7 @@
 .entrance { fill: white; stroke: #12807a; stroke-width: 6 }
 
 .tip { fill: #ffffff44; stroke: white; stroke-width: 4 }
+.tip.down { fill: #ffffffaa }
 .trail { stroke-width: 26; stroke-opacity: 0.25 }
 .trail.drying { stroke-opacity: 0; transition: stroke-opacity 500ms }
 .skipped { fill: #ffffff99; stroke: #c9372c; stroke-width: 4; stroke-dasharray: 8 8 }

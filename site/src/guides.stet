@@ -1,6 +1,7 @@
 // Marks that help with painting. They lie over the picture, and aren't part of it.
 import ./brushes
 import ./ground { entrances }
+import ./keyboard
 import ./perspective { height, middle_of, patch, stand, width }
 import ./plan
 import ./shapes { line }
@@ -14,9 +15,7 @@ pub view Guides() {
     if plan.shows_ways { <Ways/> }
     if @is_blank and brushes.chosen == :by_pace { <Hints/> }
     if studio.latest_stroke is some(stroke) { <Traces stroke={stroke}/> }
-    if studio.brush_at is some(cell) and cell.is_in_square() {
-      <ellipse class="tip" transform={stand(F64(cell.column), F64(cell.row))} rx="56" ry="22"/>
-    }
+    <ellipse class="tip" class.parked={studio.brush_at != keyboard.spot} class.down={studio.is_painting} transform={stand(F64(keyboard.spot.column), F64(keyboard.spot.row))} rx="56" ry="22"/>
   </svg>
 }
 

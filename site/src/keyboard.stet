@@ -9,7 +9,11 @@ pub const instructions =
 
 const first_spot = Cell { column: 0, row: 12 }
 
-live spot = if studio.brush_at is some(cell) and cell.is_in_square() { cell } else { first_spot }
+pub live spot = if studio.brush_at is some(cell) and cell.is_in_square() {
+  cell
+} else {
+  first_spot
+}
 
 pub fn press(event: KeyEvent) {
   if event.ctrl or event.alt or event.meta { return }

@@ -84,3 +84,11 @@ test "wherever the mouse has been, Enter paints where the brush is seen" {
   tab.press("enter")
   expect tab.attribute(css(".walker > g"), "transform") == brush
 }
+
+test "the brush shows whether it's down" {
+  tab = open_tab("/")
+  for down in [1, 0] {
+    tab.press_in(css("#easel"), "space")
+    expect tab.count(css(".tip.down")) == down
+  }
+}
