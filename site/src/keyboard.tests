@@ -92,3 +92,16 @@ test "the brush shows whether it's down" {
     expect tab.count(css(".tip.down")) == down
   }
 }
+
+test "the keys can be looked up in a narrow or zoomed window" {
+  tab = open_page()
+  tab.resize(640, 400)
+  expect tab.is_visible("Paint with the keyboard")
+}
+
+test "tabbing past the easel to the skies doesn't stop the demonstration" {
+  tab = open_tab("/")
+  tab.press_in("Paint for me", "enter")
+  for _ in 0..4 { tab.press("tab") }
+  expect tab.is_focused("Morning") and tab.is_visible("Stop")
+}
