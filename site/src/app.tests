@@ -136,3 +136,12 @@ test "the page fits a phone, whichever way it's held" {
   tab.resize(740, 360)
   expect tab.bounding_box(css("#easel")).height < 360.0
 }
+
+test "every control shows, whatever the size of the window" {
+  tab = open_page()
+  controls = css("main button, main label")
+  at_full_size = tab.texts(controls)
+  expect at_full_size.size == 15
+  tab.resize(each(320, 640, 900), each(360, 900))
+  expect tab.texts(controls) == at_full_size
+}

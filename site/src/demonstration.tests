@@ -38,3 +38,12 @@ test "a demonstration that's been left behind doesn't wipe out strokes in anothe
   wait(3s)
   expect not tab.is_disabled("Undo")
 }
+
+test "a key on the easel takes over only if it does something there" {
+  (idle, working) = (["tab", "shift+tab", "x", "home"], ["left", "space", "enter", "escape"])
+  key = (idle[..] + working)[each(0..8)]
+  tab = open_tab("/")
+  tab.click("Paint for me")
+  tab.press_in(css("#easel"), key)
+  expect tab.is_visible("Stop") == idle.has(key)
+}
