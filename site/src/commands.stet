@@ -77,7 +77,7 @@ pub view Toolbar() {
 pub view KeyHelp() {
   var is_open = false
 
-  <button class="link wide-only" on.click={@is_open = true}>"Paint with the keyboard"</button>
+  <button class="link" on.click={@is_open = true}>"Paint with the keyboard"</button>
   if @is_open {
     <Dialog aria-label="Keys" on.close={@is_open = false}>
       <h2>"Keys"</h2>

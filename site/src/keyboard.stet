@@ -17,7 +17,6 @@ pub live spot = if studio.brush_at is some(cell) and cell.is_in_square() {
 
 pub fn press(event: KeyEvent) {
   if event.ctrl or event.alt or event.meta { return }
-  demonstration.stop()
   match event.key {
     "ArrowLeft" => step(:left)
     "ArrowRight" => step(:right)
@@ -32,6 +31,7 @@ pub fn press(event: KeyEvent) {
 }
 
 fn step(side: Side) {
+  demonstration.stop()
   next = @spot.toward(side)
   if not next.is_in_square() { return }
   studio.point_at(next)
@@ -39,6 +39,7 @@ fn step(side: Side) {
 }
 
 fn put_down_or_lift() {
+  demonstration.stop()
   studio.point_at(@spot)
   if studio.is_painting {
     studio.finish_stroke()
@@ -48,6 +49,7 @@ fn put_down_or_lift() {
 }
 
 fn dab() {
+  demonstration.stop()
   studio.begin_stroke(brushes.mark_for(:dab), @spot)
   studio.finish_stroke()
 }
