@@ -67,3 +67,8 @@ test "a figure that takes another's cell keeps nothing of its drawing" {
   tab.store(:unsent, "market", saved_text(others))
   expect markup_of(tab) == markup_of(open_market(others, browser: "another"))
 }
+
+test "a shadow by the side gate doesn't cover the gatepost" {
+  (_, after_post) = markup_of(open_market([stall(20, 16)])).cut_text(`class="gatepost"`)
+  expect after_post?.contains(`class="shadow"`) == false
+}
