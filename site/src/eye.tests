@@ -13,6 +13,7 @@ pub type Name =
   | scenery
   | shadow
   | mat
+  | side_wall
   | poles
   | roof
   | parasol
@@ -110,7 +111,7 @@ fn name_of(tag: Tag) -> Name? {
 
 // `tags` go from the picture's own to the thing's.
 fn read_thing(name: Name, tags: [Tag]) -> Thing {
-  if name is :scenery | :wall { return Thing { name } }
+  if name is :scenery | :side_wall | :wall { return Thing { name } }
 
   (tag, frame) = (tags[tags.size - 1], frame_of(tags))
 

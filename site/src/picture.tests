@@ -5,14 +5,15 @@ import ./helpers { crowd, saved_text, stall, walker }
 
 with test_tabs
 
-type Pass = backdrop | shadows | mats | upright | foreground
+type Pass = backdrop | shadows | mats | sides | upright | foreground
 
 table pass_of(name: Name) -> Pass {
-  :scenery => :backdrop
-  :shadow  => :shadows
-  :mat     => :mats
-  :wall    => :foreground
-  else     => :upright
+  :scenery   => :backdrop
+  :shadow    => :shadows
+  :mat       => :mats
+  :side_wall => :sides
+  :wall      => :foreground
+  else       => :upright
 }
 
 test "what lies flat covers only the ground, and the near wall covers everyone" {
@@ -24,7 +25,7 @@ test "what lies flat covers only the ground, and the near wall covers everyone" 
     if passes.last() != pass_of(thing.name) { passes.push(pass_of(thing.name)) }
   }
 
-  expect passes == [Pass.backdrop, :shadows, :mats, :upright, :foreground]
+  expect passes == [Pass.backdrop, :shadows, :mats, :sides, :upright, :foreground]
 }
 
 test "no person, heap, pole or roof is drawn over one that stands nearer" {

@@ -36,10 +36,12 @@ pub view Flank(side: F64, light: Light) {
   <g transform={stand(side * 29.4, 26.0)}>
     <House height={if side < 0.0 { 130.0 } else { 170.0 }} light={light}/>
   </g>
-  <SideWall side={side} from={41.5} to={22.6} light={light}/>
-  <g transform={stand(edge(side, 22.6), 22.6)}><Gatepost light={light}/></g>
-  <g transform={stand(edge(side, 14.6), 14.6)}><Gatepost light={light}/></g>
-  <SideWall side={side} from={14.4} to={-2.0} light={light}/>
+  <g class="side_wall">
+    <SideWall side={side} from={41.5} to={22.6} light={light}/>
+    <g transform={stand(edge(side, 22.6), 22.6)}><Gatepost light={light}/></g>
+    <g transform={stand(edge(side, 14.6), 14.6)}><Gatepost light={light}/></g>
+    <SideWall side={side} from={14.4} to={-2.0} light={light}/>
+  </g>
 }
 
 view SideWall(side: F64, from: F64, to: F64, light: Light) {
