@@ -2,7 +2,7 @@
 import ./art/figures { Shadow, Upright }
 import ./art/scenery { Scenery }
 import ./art/stalls { Mat }
-import ./art/town { NearWall }
+import ./art/town { Boundary, NearWall }
 import ./layers
 import ./light { Light }
 import ./market { Market }
@@ -24,6 +24,8 @@ pub view Picture(market: Market, light: Light) {
       for figure in market.figures key (figure.cell.column, figure.cell.row) {
         if figure.kind == :stall { <Mat stall={figure} light={light}/> }
       }
+      <Boundary side={-1.0} light={light}/>
+      <Boundary side={1.0} light={light}/>
       for layer in layers.back_to_front(market.figures) key (layer.figure.cell.column, layer.row) {
         <Upright layer={layer}/>
       }

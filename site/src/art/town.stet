@@ -36,6 +36,10 @@ pub view Flank(side: F64, light: Light) {
   <g transform={stand(side * 29.4, 26.0)}>
     <House height={if side < 0.0 { 130.0 } else { 170.0 }} light={light}/>
   </g>
+}
+
+// A side wall, with its gate.
+pub view Boundary(side: F64, light: Light) {
   <g class="side_wall">
     <SideWall side={side} from={41.5} to={22.6} light={light}/>
     <g transform={stand(edge(side, 22.6), 22.6)}><Gatepost light={light}/></g>
