@@ -73,3 +73,11 @@ test "a shadow by the side gate doesn't cover the gatepost" {
   (_, after_post) = markup_of(open_market([stall(20, 16)])).cut_text(`class="gatepost"`)
   expect after_post?.contains(`class="shadow"`) == false
 }
+
+test "a parasol is behind its own seller" {
+  things = look_at(open_market(crowd(1).figures))
+  for i, parasol in things {
+    if parasol.name != :parasol { continue }
+    expect things[i..].any(it => it.name == :person and it.spot == parasol.spot)
+  }
+}

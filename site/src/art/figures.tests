@@ -4,6 +4,7 @@ import ../figure { Kind }
 import ../ground { Side }
 import ../helpers { cell, crowd, stall, walker }
 import ../perspective { middle_of, scale_at }
+import ./wardrobe
 
 with test_tabs
 
@@ -90,4 +91,16 @@ test "a nose points the way that its owner faces" {
   // But for its nose, this head would be in the very middle of the picture.
   lean = head.x + head.width / 2.0 - (picture.x + picture.width / 2.0)
   expect (if facing == :right { lean } else { -lean }) > 0.3
+}
+
+test "the trim on a boubou's chest is turned the way that its owner faces" {
+  var look: u16 = 1
+  while wardrobe.Outfit(look).dress != :boubou { look += 1 }
+  facing = Side.all[each(0..4)]
+  tab = open_market([Figure { kind: :talker, cell: cell(0, 4), facing, look }])
+  expect tab.count(css(".bib")) == if facing == :far { 0 } else { 1 }
+  if facing == :far { return }
+
+  (bib, middle) = (measure(tab, ".bib")[0], middle_of(cell(0, 4)).x)
+  expect (bib.left < middle, bib.right > middle) == (facing != :right, facing != :left)
 }

@@ -82,6 +82,7 @@ view Torso(outfit: Outfit, facing: Side) {
     <path fill={outfit.trim} d="M-13 -47H13v5H-13Z"/>
   } else if facing != :far {
     <path
+      class="bib"
       fill={outfit.trim}
       d={
         if facing == :near {
