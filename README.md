@@ -39,21 +39,22 @@ steps. Each rule is followed by where its proof stops.
 5. **A new stall faces across the stroke's heading.** If just one of those two sides looks onto the
    front of another stall, that side is ranked first. Finding the heading, how far a seller looks,
    the lesser preferences and trying the sides in their order are only tested.
-6. **Painting never moves, turns or removes what's there,** and a group has two to five people. At
-   each cell that it's given, the eraser takes exactly the figures whose footprints come within one
-   cell. That a stroke paints anything at all, and visits each cell on its way, is only tested.
+6. **Painting never moves, turns or removes what's there,** and a new group has two to five people.
+   At each cell that it's given, the eraser takes exactly the figures whose footprints come within
+   one cell. That a stroke paints anything at all, and visits each cell on its way, is only tested.
 7. **Each step that goes into Undo's history is followed by a save,** and so is each Undo and Redo
    of one. That every change makes such a step, and what the save writes, are only tested. This
    proof rests on Stet's experimental model of a page.
 
 The first two are claims on the type `Market`, so they also hold after erasing, undoing and loading.
-No claim says what a view draws, or that a call ends without a panic.
+No claim says what a view draws, or that a call ends at all, or without a panic.
 
 ## What's only tested
 
 - **The picture,** which is read back from Chromium for two crowded markets and some small ones.
-  - Shadows and mats lie under everyone. No person, heap, pole or roof covers one in a nearer row, a
-    roof covers its own stall, and the near wall covers everything.
+  - Shadows and mats lie under everyone, and under the walls. No person, heap, pole or roof covers
+    one in a nearer row. A roof covers its own stall, a parasol is behind its seller, and the near
+    wall covers everything.
   - Everything stands on its own ground, at the scale of its distance.
   - Sellers and visitors are turned the way that they face, and wares are on the aisle's side.
   - The walls and gates are where the grid has them.
@@ -61,10 +62,13 @@ No claim says what a view draws, or that a call ends without a panic.
   That's a `tested claim`, which is tried after every event of every page test.
 - **Undo, Redo, Clear, reloads and two tabs,** which are compared with a plain model on generated
   steps.
+- **No save destroys a market that hasn't been shown,** whether it's another tab's or can't be
+  opened. That a save outlasts a killed browser was checked by hand.
+- A stroke follows the hand's own path, and a wobble of a cell to either side turns nobody.
 - Perspective, telling the paces apart, the plan, the captions, the keys and downloading.
 
-The drawings' outlines and colors, and the order of the pieces on one cell, were checked by eye. The
-side walls are part of the backdrop, so a shadow or an elbow can stray a little over a gatepost.
+The drawings' outlines and colors, and the order of the other pieces on one cell, were checked by
+eye. The side walls are behind every figure, so a hand or a pole can stray a little over a gatepost.
 
 ## What's checked as it runs
 
@@ -77,12 +81,13 @@ side walls are part of the backdrop, so a shadow or an elbow can stray a little 
   be reached itself. Nobody squeezes diagonally between two corners.
 - A stroke is quick from about 450 screen pixels a second, and slow up to about 400. In between, it
   may be either. Its first moments decide, and it then stays what it is. A pause at either end
-  doesn't count. One that's interrupted, or
-  dropped with Escape, leaves nothing. With the keyboard, leaving the easel lifts the brush.
+  doesn't count. One that's interrupted, or dropped with Escape or Undo, leaves nothing, and Redo is
+  ignored during one. With the keyboard, leaving the easel lifts the brush.
 - Stalls and walkers appear once a stroke's heading is clear, which takes three to six cells, or else
   when the brush is lifted.
 - A stall faces across its row. It prefers the front of another stall, then passing walkers and open
-  ground. Once it's open, it doesn't turn.
+  ground. If someone stands in front of the counter, it takes the other side, even if that turns
+  its back on the aisle. Once it's open, it doesn't turn.
 - A saved market that's damaged, or that breaks a rule, opens as an empty square. The page says so,
   and the next save keeps the old text under the key "market.unread".
 - Tabs share one market. A change in another tab drops this tab's Undo history, and any stroke

@@ -17,7 +17,7 @@ const for_showing_wares = 2
 pub fn facings(figures: [Figure], cell: Cell, heading: Side, neighbor: Side?) -> List<Side> {
   claim every side: Side { result.has(side) == is_across(side, heading) }
 
-  // A seller never turns their back on the front of a stall, unless it's to face another.
+  // A side that looks onto the front of a stall comes before one that doesn't.
   claim result.size == 2
   claim if sees_a_front(figures, cell, result[1]) { sees_a_front(figures, cell, result[0]) }
 

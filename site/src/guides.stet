@@ -15,7 +15,14 @@ pub view Guides() {
     if plan.shows_ways { <Ways/> }
     if @is_blank and brushes.chosen == :by_pace { <Hints/> }
     if studio.latest_stroke is some(stroke) { <Traces stroke={stroke}/> }
-    <ellipse class="tip" class.parked={studio.brush_at != keyboard.spot} class.down={studio.is_painting} transform={stand(F64(keyboard.spot.column), F64(keyboard.spot.row))} rx="56" ry="22"/>
+    <ellipse
+      class="tip"
+      class.parked={studio.brush_at != keyboard.spot}
+      class.down={studio.is_painting}
+      transform={stand(F64(keyboard.spot.column), F64(keyboard.spot.row))}
+      rx="56"
+      ry="22"
+    />
   </svg>
 }
 
