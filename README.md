@@ -83,8 +83,8 @@ eye. The side walls are behind every figure, so a hand or a pole can stray a lit
   may be either. Its first moments decide, and it then stays what it is. A pause at either end
   doesn't count. One that's interrupted, or dropped with Escape or Undo, leaves nothing, and Redo is
   ignored during one. With the keyboard, leaving the easel lifts the brush.
-- Stalls and walkers appear once a stroke's heading is clear, which takes three to six cells, or else
-  when the brush is lifted.
+- Stalls and walkers appear once a stroke's heading is clear, or else when the brush is lifted. That
+  takes three cells, and up to nine on a slant.
 - A stall faces across its row. It prefers the front of another stall, then passing walkers and open
   ground. If someone stands in front of the counter, it takes the other side, even if that turns
   its back on the aisle. Once it's open, it doesn't turn.

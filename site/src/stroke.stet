@@ -52,11 +52,11 @@ pub fn Stroke.sweep(edit self, edit market: Market, to: Cell) {
   if @heading is not none or @mark is :groups | :eraser { @catch_up(edit market) }
 }
 
-// Any shorter move may be the wobble of a hand. It takes three cells if it's straight, and up to
-// six on a slant.
+// Any shorter move may be the wobble of a hand. It takes three cells if it's straight, and more on
+// a slant. Rows look thin, so a hand strays over more of them than of columns.
 fn shows_heading(from: Cell, to: Cell) -> Bool {
   (across, deep) = ((to.column - from.column).abs(), (to.row - from.row).abs())
-  2 * max(across, deep) - min(across, deep) >= 6
+  if across >= deep { across >= 3 + deep / 2 } else { deep >= min(3 + 2 * across, 9) }
 }
 
 fn Stroke.catch_up(edit self, edit market: Market) {

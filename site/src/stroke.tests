@@ -180,3 +180,10 @@ test "whichever of a group's places are taken, everyone who joins it has someone
     expect group.all(a => group.any(b => 1 <= a.cell.distance_to(b.cell) <= 2))
   }
 }
+
+test "a distant row keeps its heading, though the hand strays over five thin rows" {
+  var market = Market()
+  _ = paint(edit market, :stalls, [cell(0, 30), cell(3, 30), cell(6, 35), cell(12, 35)])
+  expect stalls_of(market.figures).size >= 4
+  expect stalls_of(market.figures).all(it => it.facing is :near | :far)
+}
