@@ -21,11 +21,47 @@ pub fn facings(figures: [Figure], cell: Cell, heading: Side, neighbor: Side?) ->
   claim result.size == 2
   claim if sees_a_front(figures, cell, result[1]) { sees_a_front(figures, cell, result[0]) }
 
-  heading.across().sorted_by(side => {
-    matching = if neighbor == side { for_matching_neighbor } else { 0 }
-    showing = if shows_wares(cell, side) { for_showing_wares } else { 0 }
-    -(outlook(figures, cell, side) + matching + showing)
-  })
+  heading.across().sorted_by(side => -score(figures, cell, side, neighbor))
+}
+
+fn score(figures: [Figure], cell: Cell, side: Side, neighbor: Side?) -> Int {
+  matching = if neighbor == side { for_matching_neighbor } else { 0 }
+  showing = if shows_wares(cell, side) { for_showing_wares } else { 0 }
+  outlook(figures, cell, side) + matching + showing
+}
+
+// Of the sides that a stall here may face, none scores higher.
+pub spec fn is_best_side(
+  figures: [Figure],
+  cell: Cell,
+  side: Side,
+  heading: Side,
+  neighbor: Side?,
+) -> Bool {
+  opaque
+
+  may_face(figures, cell, side, heading) and every other: Side {
+    if may_face(figures, cell, other, heading) {
+      score(figures, cell, other, neighbor) <= score(figures, cell, side, neighbor)
+    }
+  }
+}
+
+// This side looks onto no stall's front, though one that the seller may face does.
+pub spec fn turns_from_a_front(figures: [Figure], cell: Cell, side: Side, heading: Side) -> Bool {
+  opaque
+
+  not sees_a_front(figures, cell, side) and any other: Side {
+    may_face(figures, cell, other, heading) and sees_a_front(figures, cell, other)
+  }
+}
+
+// Only a wall or another stall rules out a side that lies across the row. People never do.
+spec fn may_face(others: [Figure], cell: Cell, side: Side, heading: Side) -> Bool {
+  doorstep = cell.toward(side, steps: 2)
+  is_across(side, heading)
+    and doorstep.is_in_square()
+    and every other in others { not (other.kind == :stall and other.covers(doorstep)) }
 }
 
 pub spec fn is_across(side: Side, heading: Side) -> Bool {

@@ -34,6 +34,19 @@ spec fn only_adds(before: Stroke, after: Stroke, was: Market, now: Market) -> Bo
     and now.figures == was.figures + after.placed[before.placed.size..]
 }
 
+// Each stall that's new to the market faces its best side, as judged by the figures that came
+// before it. And whatever the scores say, none has turned from the front of another.
+spec fn faces_aisles(was: Market, now: Market, heading: Side, last_facing: Side?) -> Bool {
+  every i in was.figures.size..now.figures.size {
+    (others, figure) = (now.figures[..i], now.figures[i])
+    neighbor = if i == was.figures.size { last_facing } else { now.figures[i - 1].facing }
+    if figure.kind == :stall {
+      aisles.is_best_side(others, figure.cell, figure.facing, heading, neighbor)
+        and not aisles.turns_from_a_front(others, figure.cell, figure.facing, heading)
+    }
+  }
+}
+
 pub fn Stroke.new(mark: Mark, start: Cell, seed: Int) -> Stroke {
   Stroke { mark, trail: [start], rng: random.new(seed) }
 }
@@ -42,6 +55,7 @@ pub fn Stroke.new(mark: Mark, start: Cell, seed: Int) -> Stroke {
 // the stroke's heading, so the first of them wait until that's clear.
 pub fn Stroke.sweep(edit self, edit market: Market, to: Cell) {
   claim if old @mark != :eraser { only_adds(old self, self, old market, market) }
+  claim faces_aisles(old market, market, @course(), old @placed.last()?.facing)
 
   from = @trail[@trail.size - 1]
   @trail.extend(from.line_to(to))
@@ -59,16 +73,20 @@ fn shows_heading(from: Cell, to: Cell) -> Bool {
   if across >= deep { across >= 3 + deep / 2 } else { deep >= min(3 + 2 * across, 9) }
 }
 
+// A stroke that's too short to show a heading goes from its first cell to its last.
+fn Stroke.course(self) -> Side { @heading else @trail[0].heading_to(@trail[@trail.size - 1]) }
+
 fn Stroke.catch_up(edit self, edit market: Market) {
   claim if old @mark != :eraser { only_adds(old self, self, old market, market) }
 
-  heading = @heading else @trail[0].heading_to(@trail[@trail.size - 1])
+  heading = @course()
   for i in @painted..@trail.size { @paint(edit market, @trail[i], heading) }
   @painted = @trail.size
 }
 
 pub fn Stroke.finish(edit self, edit market: Market) {
   claim if old @mark != :eraser { only_adds(old self, self, old market, market) }
+  claim faces_aisles(old market, market, @course(), old @placed.last()?.facing)
 
   @catch_up(edit market)
 

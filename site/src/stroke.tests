@@ -104,6 +104,30 @@ test "a stall that couldn't be reached on one side turns round, and is skipped o
   expect skipped.placed.is_empty() and stalls_of(skipped.skipped) == [stall(0, 10)]
 }
 
+test "whoever is in the aisle, a row faces it, and has a stall wherever one can open" (
+  heading: Side,
+  seed: u16,
+) {
+  // In an empty square, a row from here faces the sketcher or the middle.
+  (start, aisle) = (cell(-6, 20), if heading is :left | :right { Side.near } else { Side.right })
+  line = List.filled_by(13, i => start.toward(heading, steps: i))
+  var rng = random.new(seed), market = Market()
+  for _ in 0..rng.below(16) {
+    spot = line[rng.below(line.size)].toward(aisle, steps: 1 + rng.below(3))
+    _ = market.place(Figure { kind: [Kind.walker, :talker, :shopper][rng.below(3)], cell: spot })
+  }
+
+  var model = copy market, skipped = List<Cell>()
+  for spot in line {
+    outcome = model.place(stall(spot.column, spot.row, facing: aisle))
+    if outcome == :blocks_way and skipped.all(it => it.distance_to(spot) > 2) { skipped.push(spot) }
+  }
+
+  row = paint(edit market, :stalls, line)
+  expect stalls_of(market.figures) == stalls_of(model.figures)
+  expect row.skipped.map(it => it.cell) == skipped
+}
+
 test "walkers go the stroke's way, whichever that is" {
   var market = Market()
   heading = each(Side.near, Side.far, Side.left, Side.right)
