@@ -36,9 +36,12 @@ steps. Each rule is followed by where its proof stops.
 4. **The green ways are real.** There's one from each entrance and each stall's front to the main
    gate, and it goes a step at a time over empty cells. Drawing them is only tested, and so is their
    being the shortest.
-5. **A new stall faces across the stroke's heading.** If just one of those two sides looks onto the
-   front of another stall, that side is ranked first. Finding the heading, how far a seller looks,
-   the lesser preferences and trying the sides in their order are only tested.
+5. **Every stall that a stroke opens faces its best side.** Of the two sides across the stroke's
+   heading, one is ruled out if the cell in front of the counter is outside the square, or under
+   another stall. The best side is the one that scores highest of those that are left. If just one
+   of those looks onto the front of another stall, the new stall faces that front or isn't opened.
+   Finding the heading, how far a seller looks, the scores of the lesser preferences and breaking a
+   tie are only tested. So are counting a skipped stall, and carrying the row on after it.
 6. **Painting never moves, turns or removes what's there,** and a new group has two to five people.
    At each cell that it's given, the eraser takes exactly the figures whose footprints come within
    one cell. That a stroke paints anything at all, and visits each cell on its way, is only tested.
@@ -85,9 +88,10 @@ eye. The side walls are behind every figure, so a hand or a pole can stray a lit
   ignored during one. With the keyboard, leaving the easel lifts the brush.
 - Stalls and walkers appear once a stroke's heading is clear, or else when the brush is lifted. That
   takes three cells, and up to nine on a slant.
-- A stall faces across its row. It prefers the front of another stall, then passing walkers and open
-  ground. If someone stands in front of the counter, it takes the other side, even if that turns
-  its back on the aisle. Once it's open, it doesn't turn.
+- A seller prefers the front of another stall, then passing walkers and open ground, and doesn't
+  turn away because someone is in the way. If someone stands at the counter on the best side, or no
+  walk leads there, the stall is skipped and the caption counts it. The row carries on at the next
+  cell where one can open. Once it's open, a stall doesn't turn, even when a saved market is loaded.
 - A saved market that's damaged, or that breaks a rule, opens as an empty square. The page says so,
   and the next save keeps the old text under the key "market.unread".
 - Tabs share one market. A change in another tab drops this tab's Undo history, and any stroke

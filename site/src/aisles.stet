@@ -12,16 +12,20 @@ const for_passers_by = 6
 const for_matching_neighbor = 3
 const for_showing_wares = 2
 
-// The two sides that lie across a row, the better one first. `neighbor` is the way that the row's
-// last stall faces.
-pub fn facings(figures: [Figure], cell: Cell, heading: Side, neighbor: Side?) -> List<Side> {
-  claim every side: Side { result.has(side) == is_across(side, heading) }
+// The side that a new stall should face, or none if both sides of the row are ruled out. `neighbor`
+// is the way that the row's last stall faces.
+pub fn best_side(figures: [Figure], cell: Cell, heading: Side, neighbor: Side?) -> Side? {
+  require cell.is_in_square()
+  claim (result is none) == every side: Side { not may_face(figures, cell, side, heading) }
+  claim if result is some(side) { is_best_side(figures, cell, side, heading, neighbor) }
+  claim if result is some(side) { not turns_from_a_front(figures, cell, side, heading) }
 
-  // A side that looks onto the front of a stall comes before one that doesn't.
-  claim result.size == 2
-  claim if sees_a_front(figures, cell, result[1]) { sees_a_front(figures, cell, result[0]) }
+  sides = heading.across().filter(side => {
+    doorstep = cell.toward(side, steps: 2)
+    doorstep.is_in_square() and stall_at(figures, doorstep) is none
+  })
 
-  heading.across().sorted_by(side => -score(figures, cell, side, neighbor))
+  sides.max_by(side => score(figures, cell, side, neighbor))
 }
 
 fn score(figures: [Figure], cell: Cell, side: Side, neighbor: Side?) -> Int {

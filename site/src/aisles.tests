@@ -1,13 +1,13 @@
 import ./helpers { cell, stall, walker }
 
-fn best(figures: [Figure], row: Int = 10, neighbor: Side? = none) -> Side {
-  facings(figures, cell(0, row), :right, neighbor)[0]
+fn best(figures: [Figure], row: Int = 10, neighbor: Side? = none) -> Side? {
+  best_side(figures, cell(0, row), :right, neighbor)
 }
 
 test "in the open, a stall faces the sketcher or the middle of the square" {
   expect best([]) == :near
-  expect facings([], cell(-6, 10), :far, none) == [Side.right, Side.left]
-  expect facings([], cell(6, 10), :near, none) == [Side.left, Side.right]
+  expect best_side([], cell(-6, 10), :far, none) == :right
+  expect best_side([], cell(6, 10), :near, none) == :left
 }
 
 test "a stall faces the front of another across an aisle, but not its back" {
@@ -33,4 +33,15 @@ test "the front of another stall counts for more than all else together" {
 test "a seller looks six cells ahead, and takes no notice of people who stand about" {
   expect best([stall(0, 18)]) == :far and best([stall(0, 19)]) == :near
   expect best([Figure { ..walker(1, 13), kind: each(:talker, :shopper) }]) == :near
+}
+
+test "a wall or a stall right at the counter rules a side out, though it scores higher" {
+  expect best([stall(0, 5, facing: :left)], row: 1) == :far
+  expect best([stall(each(-1..=1), 7), stall(0, 14, facing: :far)]) == :far
+  expect best([stall(0, 4, facing: :left)], row: 1) is none
+}
+
+test "a tie goes to the near side, or to the left" {
+  expect best([stall(0, 18, facing: :far)], neighbor: :far) == :near
+  expect best_side([stall(8, 10)], cell(0, 10), :far, :right) == :left
 }

@@ -77,7 +77,7 @@ pub fn Market.of(figures: [Figure]) -> Market? {
   Market { figures }
 }
 
-fn has_room(others: [Figure], figure: Figure) -> Bool {
+pub fn has_room(others: [Figure], figure: Figure) -> Bool {
   claim result == fits_among(others, figure)
 
   figure.footprint().all(cell => cell.is_in_square())

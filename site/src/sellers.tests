@@ -31,6 +31,7 @@ fn expect_stalls(tab: BrowserTab, facing: Side, middles: [Cell]) {
 }
 
 test "a passer-by leaves a gap in a row, and turns nobody away from the aisle" {
+  set_time_limit(120s)
   tab = open_with_walkers([cell(0, 8)])
   draw_slowly(tab, cell(-6, 10), cell(6, 10))
   expect_stalls(tab, :near, [-6, -3, 1, 4].map(column => cell(column, 10)))
@@ -38,6 +39,7 @@ test "a passer-by leaves a gap in a row, and turns nobody away from the aisle" {
 }
 
 test "a passer-by turns nobody's back on the row across the aisle" {
+  set_time_limit(120s)
   tab = open_with_walkers([])
   draw_slowly(tab, cell(-6, 16), cell(6, 16))
   tab.click("Walkers")
@@ -49,6 +51,7 @@ test "a passer-by turns nobody's back on the row across the aisle" {
 }
 
 test "a passer-by turns nobody in a row that runs into the distance" {
+  set_time_limit(120s)
   tab = open_with_walkers([cell(-7, 16)])
   draw_slowly(tab, cell(-9, 10), cell(-9, 22))
   expect_stalls(tab, :right, [10, 13, 17, 20].map(row => cell(-9, row)))

@@ -4,7 +4,7 @@ import random
 import ./aisles
 import ./figure { Figure, Kind }
 import ./ground { Cell, Side }
-import ./market { Market }
+import ./market { Market, has_room }
 
 const walker_density = 0.7
 const shopper_chance = 0.7
@@ -78,9 +78,21 @@ fn Stroke.course(self) -> Side { @heading else @trail[0].heading_to(@trail[@trai
 
 fn Stroke.catch_up(edit self, edit market: Market) {
   claim if old @mark != :eraser { only_adds(old self, self, old market, market) }
+  claim faces_aisles(old market, market, @course(), old @placed.last()?.facing)
 
   heading = @course()
-  for i in @painted..@trail.size { @paint(edit market, @trail[i], heading) }
+  for i in @painted..@trail.size {
+    invariant if old @mark != :eraser { only_adds(old self, self, old market, market) }
+    invariant if @mark == :eraser { market.figures.size <= old market.figures.size }
+    invariant faces_aisles(old market, market, heading, old @placed.last()?.facing)
+
+    spec so_far = market.figures
+    @paint(edit market, @trail[i], heading)
+    prove if @mark != :eraser {
+      every count in 0..=so_far.size { market.figures[..count] == so_far[..count] }
+    }
+  }
+
   @painted = @trail.size
 }
 
@@ -101,6 +113,7 @@ pub fn Stroke.finish(edit self, edit market: Market) {
 
 fn Stroke.paint(edit self, edit market: Market, cell: Cell, heading: Side) {
   claim if old @mark != :eraser { only_adds(old self, self, old market, market) }
+  claim faces_aisles(old market, market, heading, old @placed.last()?.facing)
 
   match @mark {
     :stalls => @lay_stall(edit market, cell, heading)
@@ -113,17 +126,15 @@ fn Stroke.paint(edit self, edit market: Market, cell: Cell, heading: Side) {
 fn Stroke.lay_stall(edit self, edit market: Market, brush: Cell, heading: Side) {
   claim only_adds(old self, self, old market, market)
   claim every stall in @placed[old @placed.size..] { aisles.is_across(stall.facing, heading) }
+  claim faces_aisles(old market, market, heading, old @placed.last()?.facing)
 
   cell = if @placed.last() is some(last) { lined_up(brush, last.cell, heading) } else { brush }
   stall = @cast(:stall, cell, :near) else return
-  for facing in aisles.facings(market.figures, cell, heading, @placed.last()?.facing) {
-    turned = Figure { ..stall, facing }
-    outcome = market.place(turned)
-    if outcome == :placed { @placed.push(turned) }
-    if outcome != :blocks_way { return }
+  if aisles.best_side(market.figures, cell, heading, @placed.last()?.facing) is some(facing) {
+    @offer(edit market, Figure { ..stall, facing })
+  } else if has_room(market.figures, stall) {
+    @skip(stall)
   }
-
-  @skip(stall)
 }
 
 // Pulls a stall into line with its neighbor, if it's only a cell out.

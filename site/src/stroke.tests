@@ -28,7 +28,7 @@ test "a row from wall to wall skips the stall that would close it" {
   var market = Market()
   stroke = paint(edit market, :stalls, [cell(-18, 10), cell(18, 10)])
   expect stalls_of(stroke.placed).size == 12
-  expect stalls_of(stroke.skipped) == [stall(18, 10)]
+  expect stalls_of(stroke.skipped) == [stall(18, 10, facing: :far)]
 }
 
 test "shoppers stand at the counters, and face them" {
@@ -93,15 +93,20 @@ test "a row goes on facing the way that its first stall does" {
   expect stalls_of(row.placed) == [0, 3, 6, 9].map(column => stall(column, 9, facing: :far))
 }
 
-test "a stall that couldn't be reached on one side turns round, and is skipped only if neither will do" {
+test "a stall that couldn't be reached on its best side is skipped, even if the other would do" {
   talkers = [8, 12].map(row => Figure { ..walker(0, row), kind: :talker })
-  var market = Market.of(talkers[..1]) else panic("the talker doesn't fit")
-  turned = paint(edit market, :stalls, [cell(0, 10)])
-  expect stalls_of(turned.placed) == [stall(0, 10, facing: :far)] and turned.skipped.is_empty()
-
-  market = Market.of(talkers) else panic("the talkers don't fit")
+  var market = Market.of(talkers[..each(1, 2)]) else panic("the talkers don't fit")
   skipped = paint(edit market, :stalls, [cell(0, 10)])
   expect skipped.placed.is_empty() and stalls_of(skipped.skipped) == [stall(0, 10)]
+}
+
+test "a stall with both sides ruled out counts as skipped only if there was room for it" {
+  stalls = [stall(0, 7), stall(0, 13, facing: :far)]
+  var market = Market.of(stalls) else panic("the stalls don't fit")
+  expect stalls_of(paint(edit market, :stalls, [cell(0, 10)]).skipped) == [stall(0, 10)]
+  expect market.place(walker(1, 10)) == :placed
+  expect paint(edit market, :stalls, [cell(0, 10)]).skipped.is_empty()
+  expect stalls_of(market.figures) == stalls
 }
 
 test "whoever is in the aisle, a row faces it, and has a stall wherever one can open" (
