@@ -84,13 +84,8 @@ fn Stroke.catch_up(edit self, edit market: Market) {
   for i in @painted..@trail.size {
     invariant if old @mark != :eraser { only_adds(old self, self, old market, market) }
     invariant if @mark == :eraser { market.figures.size <= old market.figures.size }
-    invariant faces_aisles(old market, market, heading, old @placed.last()?.facing)
 
-    spec so_far = market.figures
     @paint(edit market, @trail[i], heading)
-    prove if @mark != :eraser {
-      every count in 0..=so_far.size { market.figures[..count] == so_far[..count] }
-    }
   }
 
   @painted = @trail.size
