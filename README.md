@@ -84,19 +84,22 @@ eye. The side walls are behind every figure, so a hand or a pole can stray a lit
   be reached itself. Nobody squeezes diagonally between two corners.
 - A stroke is quick from about 450 screen pixels a second, and slow up to about 400. In between, it
   may be either. Its first moments decide, and it then stays what it is. A pause at either end
-  doesn't count. One that's interrupted, or dropped with Escape or Undo, leaves nothing, and Redo is
-  ignored during one. With the keyboard, leaving the easel lifts the brush.
+  doesn't count.
+- An interrupted pointer stroke is dropped, since it may have been a resting palm. Escape and Undo
+  drop a stroke too, and Redo is ignored during one. With the keyboard, leaving the easel lifts the
+  brush.
 - Stalls and walkers appear once a stroke's heading is clear, or else when the brush is lifted. That
   takes three cells, and up to nine on a slant.
 - A seller prefers the front of another stall, then passing walkers and open ground, and doesn't
   turn away because someone is in the way. If someone stands at the counter on the best side, or no
   walk leads there, the stall is skipped and the caption counts it. The row carries on at the next
   cell where one can open. Once it's open, a stall doesn't turn, even when a saved market is loaded.
-- A saved market that's damaged, or that breaks a rule, opens as an empty square. The page says so,
-  and the next save keeps the old text under the key "market.unread".
+- A saved market that's damaged, or that breaks a rule, is refused whole, and the square opens empty.
+  The page says so, and the next save keeps the old text aside, under the key "market.unread".
 - Tabs share one market. A change in another tab drops this tab's Undo history, and any stroke
   that's under way. A tab doesn't save over a market that it hasn't shown. If it has unsaved work,
-  it goes on showing that, and says that it can't save.
+  it goes on showing that, and says that it can't save. Two tabs' markets are never merged.
+- Clear doesn't ask first. Undo brings the market back, until a reload or a change in another tab.
 - "Paint for me" stops when you take over, or leave the window.
 - Undo goes back 200 changes. If the browser has no room to save, the page says so and goes on.
 - The browser asks before you leave in the middle of a stroke, or after a save has failed.
