@@ -19,6 +19,24 @@ market is kept in your browser, even through a crash.
 It's written in Stet, whose pages are experimental. It has only been tried in Chromium. Painting
 gets less smooth past about 500 figures, which is some three times a busy market.
 
+## Lanes
+
+**Lane** (key L) makes lane of every cell of the square within one cell of its path, and **Sand**
+(key N) turns the same cells back. Sand changes no figure, and the eraser changes no lane.
+
+- **Walkers and shoppers may stand on a lane.** A stall or a chatting person is skipped there, and
+  the Lane brush removes those that it touches. A stall's shoppers, who stand right at its counter
+  and face it, go with it.
+- **A side looks onto a lane** if one of the three cells straight ahead of the counter's middle is
+  lane, with no stall or wall before it. If just one of a new stall's sides does, that's its best.
+- **When the Lane brush lifts,** every seller with a lane behind and none in front turns right round.
+  Their shoppers leave, and so does anyone in front of the new counter. If even then no walk would
+  lead there, the seller doesn't turn, and nobody leaves. That goes on until nobody else can turn,
+  and then shoppers come to the turned stalls.
+- **Lanes are part of the market,** for Undo, Redo, Clear, reloads and other tabs. A saved market
+  with a lane outside the square, or under a stall or a chatting person, is refused whole. Loading
+  turns nobody.
+
 ## The rules, which are proved
 
 The ground is a grid. The four entrances are the main gate, a gate on each side, and the mosque's
