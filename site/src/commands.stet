@@ -58,7 +58,7 @@ pub view Toolbar() {
     >
       <Icon name={icons.redo_2}/>
     </button>
-    <button class="ghost" disabled={studio.sketch.figures.is_empty()} on.click={carry_out(:clear)}>
+    <button class="ghost" disabled={studio.sketch.is_empty()} on.click={carry_out(:clear)}>
       "Clear"
     </button>
     <button

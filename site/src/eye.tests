@@ -48,11 +48,15 @@ pub fn Thing.facing(self) -> Side {
   if @is_mirrored { :left } else { :right }
 }
 
-pub fn open_market(figures: List<Figure>, browser: Str = "tab") -> BrowserTab {
+pub fn open_market(
+  figures: List<Figure>,
+  lanes: List<Cell> = [],
+  browser: Str = "tab",
+) -> BrowserTab {
   tab = open_blank_tab(browser: browser)
   tab.set_reduced_motion(true)  // Otherwise a figure might be measured as it drops in.
   tab.visit("/")
-  tab.store(:unsent, "market", saved_text(figures))
+  tab.store(:unsent, "market", saved_text(figures, lanes: lanes))
   tab.reload()
   tab
 }

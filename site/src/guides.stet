@@ -9,7 +9,7 @@ import ./stroke { Stroke }
 import ./studio
 
 pub view Guides() {
-  live is_blank = studio.sketch.figures.is_empty() and not studio.is_painting
+  live is_blank = studio.sketch.is_empty() and not studio.is_painting
 
   <svg class="guides" viewBox="0 0 {width} {height}" aria-hidden="true">
     if plan.shows_ways { <Ways/> }

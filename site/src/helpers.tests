@@ -12,6 +12,22 @@ pub fn stall(column: Int, row: Int, facing: Side = :near) -> Figure {
 
 pub fn walker(column: Int, row: Int) -> Figure { Figure { kind: :walker, cell: cell(column, row) } }
 
+pub fn talker(column: Int, row: Int) -> Figure { Figure { kind: :talker, cell: cell(column, row) } }
+
+// The rectangle of cells with these corners, row by row. The first is its near left one.
+pub fn block(from: Cell, to: Cell) -> List<Cell> {
+  var cells = List<Cell>()
+  for row in from.row..=to.row {
+    for column in from.column..=to.column { cells.push(cell(column, row)) }
+  }
+
+  cells
+}
+
+pub fn market_of(figures: [Figure], lanes: [Cell] = []) -> Market {
+  Market.of(figures, lanes: Set.of(lanes)) else panic("that market breaks a rule")
+}
+
 // A busy market, with figures of every kind, look and facing, painted in no order.
 pub fn crowd(seed: Int, tries: Int = 150) -> Market {
   var rng = random.new(seed), market = Market()
@@ -25,5 +41,8 @@ pub fn crowd(seed: Int, tries: Int = 150) -> Market {
   market
 }
 
-// These figures, as the browser keeps them.
-pub fn saved_text(figures: List<Figure>) -> Text { `{"figures":` + json.encode(figures) + `}` }
+// A market, as the browser keeps it.
+pub fn saved_text(figures: List<Figure>, lanes: List<Cell> = []) -> Text {
+  cells = lanes.map(it => `{"column":` + "{it.column}" + `,"row":` + "{it.row}" + `}`)
+  `{"figures":` + json.encode(figures) + `,"lanes":[` + cells.join(",") + `]}`
+}

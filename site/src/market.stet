@@ -1,13 +1,15 @@
-// A Market is the figures that have been painted. Its claims are the rules of the square.
+// A Market is the figures and lanes that have been painted. Its claims are the rules of the square.
 import ./figure { Figure }
 import ./ground { Cell, entrances, main_gate }
 import ./ways { can_walk }
 
-pub type Outcome = placed | no_room | blocks_way
+pub type Outcome = placed | no_room | on_lane | blocks_way
 
-pub type Market { pub readonly figures: List<Figure> }
+pub type Market { pub readonly figures: List<Figure>, pub readonly lanes: Set<Cell> }
   claim all_fit(@figures)
   claim is_walkable(@figures)
+  claim every cell in @lanes { cell.is_in_square() }
+  claim every figure in @figures { keeps_off(@lanes, figure) }
 
 // Every footprint is inside the square, and no two share a cell.
 pub spec fn all_fit(figures: [Figure]) -> Bool {
@@ -29,6 +31,13 @@ pub spec fn are_apart(a: Figure, b: Figure) -> Bool {
 
 pub spec fn fits_among(others: [Figure], figure: Figure) -> Bool {
   is_inside(figure) and every other in others { are_apart(other, figure) }
+}
+
+// No stall and no chatting person has a cell on a lane.
+pub spec fn keeps_off(lanes: Set<Cell>, figure: Figure) -> Bool {
+  every cell: Cell {
+    if figure.kind is :stall | :talker and figure.covers(cell) { not lanes.has(cell) }
+  }
 }
 
 // There's a walk from the main gate to each of the other entrances, and to the front of each stall.
@@ -64,24 +73,37 @@ pub proof fn no_stall_is_cut_off(market: Market, entrance: Cell, stall: Figure) 
 
 pub fn Market.new() -> Market { Market.of([]) else panic("the empty square isn't walkable") }
 
-// Returns none if these figures would break a rule.
-pub fn Market.of(figures: [Figure]) -> Market? {
-  claim (result is not none) == (all_fit(figures) and is_walkable(figures))
-  claim if result is some(market) { market.figures == figures }
+// Returns none if these figures and lanes would break a rule.
+pub fn Market.of(figures: [Figure], lanes: Set<Cell> = Set()) -> Market? {
+  claim (result is not none)
+    == (all_fit(figures)
+      and is_walkable(figures)
+      and (every cell in lanes { cell.is_in_square() })
+      and (every figure in figures { keeps_off(lanes, figure) }))
+  claim if result is some(market) { market.figures == figures and market.lanes == lanes }
 
   for i, figure in figures {
     if not has_room(figures[..i], figure) { return none }
   }
 
-  if not leaves_a_way(figures) { return none }
-  Market { figures }
+  if not leaves_a_way(figures) or not lanes.all(cell => cell.is_in_square()) { return none }
+  if figures.any(figure => blocks_a_lane(lanes, figure)) { return none }
+  Market { figures, lanes }
 }
+
+pub fn Market.is_empty(self) -> Bool { @figures.is_empty() and @lanes.is_empty() }
 
 pub fn has_room(others: [Figure], figure: Figure) -> Bool {
   claim result == fits_among(others, figure)
 
   figure.footprint().all(cell => cell.is_in_square())
     and not others.any(other => other.overlaps(figure))
+}
+
+fn blocks_a_lane(lanes: Set<Cell>, figure: Figure) -> Bool {
+  claim result == not keeps_off(lanes, figure)
+
+  figure.kind is :stall | :talker and figure.footprint().any(cell => lanes.has(cell))
 }
 
 fn leaves_a_way(figures: [Figure]) -> Bool {
@@ -96,10 +118,13 @@ fn leaves_a_way(figures: [Figure]) -> Bool {
 pub fn Market.place(edit self, figure: Figure) -> Outcome {
   spec fits = fits_among(old @figures, figure)
   claim (result == :no_room) == not fits
-  claim (result == :placed) == (fits and is_walkable(old @figures + [figure]))
+  claim (result == :placed)
+    == (fits and keeps_off(@lanes, figure) and is_walkable(old @figures + [figure]))
   claim @figures == if result == :placed { old @figures + [figure] } else { old @figures }
+  claim identical(@lanes, old @lanes)
 
   if not has_room(@figures, figure) { return :no_room }
+  if blocks_a_lane(@lanes, figure) { return :on_lane }
   proposed = @figures + [figure]
   if not leaves_a_way(proposed) { return :blocks_way }
   @figures = proposed
@@ -109,6 +134,7 @@ pub fn Market.place(edit self, figure: Figure) -> Outcome {
 pub fn Market.remove(edit self, index: Size) {
   require index < @figures.size
   claim @figures == (old @figures)[..index] + (old @figures)[index + 1..]
+  claim identical(@lanes, old @lanes)
 
   spec before = @figures
   _ = @figures.remove(index)

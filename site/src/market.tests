@@ -1,4 +1,4 @@
-import ./helpers { stall, walker }
+import ./helpers { cell, market_of, stall, talker, walker }
 
 test "a figure is skipped if any of its cells is taken" {
   var market = Market()
@@ -57,4 +57,14 @@ test "a list that breaks a rule makes no market" {
   expect Market.of([stall(0, 5), walker(1, 5)]) is none
   expect Market.of([stall(0, 5), walker(0, 3)]) is none
   expect Market.of([stall(0, 5), walker(1, 3)]) is not none
+}
+
+test "walkers and shoppers may stand on a lane, but no stall or chatting person" {
+  var market = market_of([], lanes: [cell(0, 5), cell(1, 5)])
+  expect market.place(stall(each(-1..=2), each(4..=6))) == :on_lane
+  expect market.place(talker(0, 5)) == :on_lane
+  expect market.place(walker(0, 5)) == :placed
+  expect market.place(Figure { kind: :shopper, cell: cell(1, 5) }) == :placed
+  expect market.place(talker(0, 5)) == :no_room
+  expect market.place(stall(0, 7)) == :blocks_way and market.place(stall(3, 5)) == :placed
 }

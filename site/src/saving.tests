@@ -3,7 +3,7 @@ import ./app
 import ./eye { markup_of, open_market }
 import ./figure { Figure, Kind }
 import ./hand { dab, draw_slowly, flick, open_page }
-import ./helpers { cell, saved_text, stall, walker }
+import ./helpers { cell, saved_text, stall, talker, walker }
 
 with test_tabs
 
@@ -208,4 +208,46 @@ test "whatever a tab was doing, it saves nothing more once it's been left" {
   on_leaving = tab.stored(:unsent, "market")
   wait(20s)
   expect tab.stored(:unsent, "market") == on_leaving
+}
+
+test "a market that was saved before there were lanes opens as it was" {
+  tab = open_tab("/")
+  text = `{"figures":[{"kind":"stall","cell":{"column":0,"row":10},"facing":"near","look":0}]}`
+  tab.store(:unsent, "market", text)
+  tab.reload()
+  for key in ["w", "enter", "ctrl+z"] { tab.press_in(css("#easel"), key) }
+  expect tab.stored(:unsent, "market") == saved_text([stall(0, 10)])
+}
+
+test "loading turns nobody to a lane behind them, and the next save keeps it" {
+  tab = open_market([stall(0, 10)], lanes: [cell(0, 12)])
+  expect tab.count(css(".stall.facing-near")) == 3
+  for key in ["w", "enter", "ctrl+z"] { tab.press_in(css("#easel"), key) }
+  expect tab.texts(css("#remark")) == ["Undone."]
+  expect tab.stored(:unsent, "market") == saved_text([stall(0, 10)], lanes: [cell(0, 12)])
+}
+
+test "a saved market is refused whole for a lane under a stall or a talker, or outside the square" {
+  figures: List<Figure> = [stall(0, 10), talker(5, 5)]
+  lane = each(cell(1, 11), cell(5, 5), cell(17, 0), cell(0, -1), cell(0, 42))
+  tab = open_market(figures, lanes: [cell(0, 20), lane])
+  expect tab.texts(css("#tally")) == ["0 stalls · 0 visitors"] and tab.is_disabled("Clear")
+  expect tab.has_text(css("#remark"), "couldn't be opened")
+  tab.press_in(css("#easel"), "enter")
+  expect tab.stored(:unsent, "market.unread") == saved_text(figures, lanes: [cell(0, 20), lane])
+}
+
+test "a saved lane whose number is too large for the browser does no harm" {
+  text = `{"lanes":[{"row":5,"column":` + each("9223372036854775807", "9007199254740991") + `}]}`
+  expect_shown_or_kept(text, 1)
+}
+
+test "Clear removes lanes, even when there's nothing else" {
+  tab = open_market([], lanes: [cell(0, 12)])
+  expect tab.count(css(".hints")) == 0
+  tab.click("Clear")
+  expect tab.is_disabled("Clear") and tab.count(css(".hints")) == 1
+  tab.click("Undo")
+  tab.reload()
+  expect not tab.is_disabled("Clear")
 }

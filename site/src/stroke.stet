@@ -17,7 +17,7 @@ pub type Stroke {
   pub readonly mark: Mark,
   pub readonly trail: List<Cell>,
   pub readonly placed: List<Figure> = [],
-  // The figures that there was room for, but that would have blocked a way.
+  // The figures that there was room for, but that would have blocked a way or a lane.
   pub readonly skipped: List<Figure> = [],
   pub readonly erased: Int = 0,
   // How many cells of the trail have been painted.
@@ -27,11 +27,12 @@ pub type Stroke {
   rng: random.Rng,
 }
 
-// The figures that were there stay just as they were, and the stroke lists each new one.
+// The figures and lanes stay just as they were, and the stroke lists each new figure.
 spec fn only_adds(before: Stroke, after: Stroke, was: Market, now: Market) -> Bool {
   after.mark == before.mark
     and after.placed.starts_with(before.placed)
     and now.figures == was.figures + after.placed[before.placed.size..]
+    and identical(now.lanes, was.lanes)
 }
 
 // Each stall that's new to the market faces its best side, as judged by the figures that came
@@ -187,6 +188,7 @@ fn Stroke.gather(edit self, edit market: Market, middle: Cell) {
 // The eraser is three cells wide, and takes every figure that it touches.
 fn Stroke.erase(edit self, edit market: Market, middle: Cell) {
   claim market.figures == (old market.figures).filter(figure => not is_touched(figure, middle))
+  claim identical(market.lanes, old market.lanes)
 
   spec before = market.figures
   for i in reverse 0..market.figures.size {
@@ -215,7 +217,7 @@ fn Stroke.cast(edit self, kind: Kind, cell: Cell, facing: Side) -> Figure? {
 fn Stroke.offer(edit self, edit market: Market, figure: Figure) {
   match market.place(figure) {
     :placed => @placed.push(figure)
-    :blocks_way => @skip(figure)
+    :on_lane | :blocks_way => @skip(figure)
     :no_room => {}
   }
 }

@@ -1,4 +1,4 @@
-import ./helpers { cell, stall, walker }
+import ./helpers { block, cell, market_of, stall, walker }
 
 fn paint(edit market: Market, mark: Mark, cells: [Cell], seed: Int = 1) -> Stroke {
   var stroke = Stroke(mark, cells[0], seed)
@@ -215,4 +215,17 @@ test "a distant row keeps its heading, though the hand strays over five thin row
   _ = paint(edit market, :stalls, [cell(0, 30), cell(3, 30), cell(6, 35), cell(12, 35)])
   expect stalls_of(market.figures).size >= 4
   expect stalls_of(market.figures).all(it => it.facing is :near | :far)
+}
+
+test "a row skips the stall that would stand on a lane, and carries on beyond it" {
+  var market = market_of([], lanes: block(cell(-1, 0), cell(1, 41)))
+  row = paint(edit market, :stalls, [cell(-9, 10), cell(9, 10)])
+  expect stalls_of(market.figures) == [-9, -6, -3, 3, 6, 9].map(column => stall(column, 10))
+  expect row.skipped.map(it => it.cell) == [cell(0, 10)]
+}
+
+test "a group leaves out whoever would stand on a lane, and counts them" {
+  var market = market_of([], lanes: [cell(1, 20)])
+  group = paint(edit market, :groups, [cell(0, 20)])
+  expect group.placed.size >= 2 and group.skipped.map(it => it.cell) == [cell(1, 20)]
 }

@@ -9,8 +9,10 @@ import ./market { Market }
 import ./remarks
 import ./stroke { Mark, Stroke }
 
-data Saved { figures: List<Figure> = [] }
+data Saved { figures: List<Figure> = [], lanes: List<Cell> = [] }
 Saved is Json
+
+fn Saved.market(self) -> Market? { Market.of(@figures, lanes: Set.of(@lanes)) }
 
 // Only :unsent outlasts a crash. Until something is saved there, the page opens any market that an
 // earlier version left in :local.
@@ -142,7 +144,7 @@ fn save() {
     return
   }
 
-  @saved.set(Saved { figures: @sketch.figures })
+  @saved.set(Saved { figures: @sketch.figures, lanes: @sketch.lanes.keys() })
   if not @saved.has_failed { @last_seen = @saved.found }
 }
 
@@ -152,12 +154,12 @@ fn in_storage() -> Saved? { read_saved(try Storage.get(:unsent, "market")) }
 // keeps a copy of any text that's refused here.
 fn read_saved(text: Str) -> Saved? {
   found = try json.try_decode<Saved>(text)
-  if Market.of(found.figures) is none { none } else { found }
+  if found.market() is none { none } else { found }
 }
 
 fn saved_market() -> Market {
   latest = if @has_saved { @saved.value } else { @left_over.value }
-  Market.of(latest.figures) else panic("a market that breaks a rule was read or saved")
+  latest.market() else panic("a market that breaks a rule was read or saved")
 }
 
 // Takes up what another tab has saved, or what has come back after a crash. The history is dropped,
