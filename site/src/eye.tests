@@ -4,13 +4,14 @@ import html { Tag }
 import test_tabs { BrowserTab, css, open_blank_tab }
 import ./figure { Figure }
 import ./ground { Cell, Side }
-import ./helpers { saved_text }
-import ./perspective { cell_under }
+import ./helpers { saved_text, whole_square }
+import ./perspective { cell_under, middle_of }
 import ./shapes { Point }
 
 // A shape that has none of these classes, and isn't inside one, counts as scenery.
 pub type Name =
   | scenery
+  | lanes
   | shadow
   | mat
   | side_wall
@@ -115,7 +116,7 @@ fn name_of(tag: Tag) -> Name? {
 
 // `tags` go from the picture's own to the thing's.
 fn read_thing(name: Name, tags: [Tag]) -> Thing {
-  if name is :scenery | :side_wall | :wall { return Thing { name } }
+  if name is :scenery | :lanes | :side_wall | :wall { return Thing { name } }
 
   (tag, frame) = (tags[tags.size - 1], frame_of(tags))
 
@@ -169,6 +170,37 @@ fn frame_of(tags: [Tag]) -> Frame {
   }
 
   frame
+}
+
+// The cells whose middles are painted as lane, row by row.
+pub fn lanes_in_picture(tab: BrowserTab) -> List<Cell> {
+  if tab.count(css("#picture .earth")) == 0 { return [] }
+  loops = lines_of(tab.attribute(css("#picture .earth"), "d"))
+  whole_square().filter(cell => is_filled(loops, middle_of(cell)))
+}
+
+pub fn lanes_in_plan(tab: BrowserTab, among: [Cell] = whole_square()) -> List<Cell> {
+  loops = lines_of(tab.attribute(css(".plan .lanes"), "d"))
+  among.filter(cell => is_filled(loops, Point { x: F64(cell.column), y: F64(-cell.row) }))
+}
+
+// A browser fills a point if the loops wind round it.
+pub fn is_filled(loops: [List<Point>], point: Point) -> Bool {
+  var winding = 0
+  for points in loops {
+    for i, from in points {
+      to = points[(i + 1) % points.size]
+      if (from.y <= point.y) == (to.y <= point.y) { continue }
+      crossing = from.x + (to.x - from.x) * (point.y - from.y) / (to.y - from.y)
+      if crossing > point.x { winding += if to.y > from.y { 1 } else { -1 } }
+    }
+  }
+
+  winding != 0
+}
+
+pub fn lines_of(path: Text?) -> List<List<Point>> {
+  (path else "").split('M').list()[1..].map(line => corners(line))
 }
 
 // The points of a path that's made of straight lines.

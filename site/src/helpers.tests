@@ -24,6 +24,15 @@ pub fn block(from: Cell, to: Cell) -> List<Cell> {
   cells
 }
 
+// The cells of the square that are within one cell of this path, row by row.
+pub fn reach_of(path: [Cell]) -> List<Cell> {
+  whole_square().filter(it => path.any(step => step.distance_to(it) <= 1))
+}
+
+pub fn whole_square() -> List<Cell> {
+  block(cell(-30, 0), cell(30, 41)).filter(it => it.is_in_square())
+}
+
 pub fn market_of(figures: [Figure], lanes: [Cell] = []) -> Market {
   Market.of(figures, lanes: Set.of(lanes)) else panic("that market breaks a rule")
 }

@@ -9,6 +9,9 @@ pub data Light {
   town: Literal,
   sand: Literal,
   scuff: Literal,
+  earth: Literal,
+  rut: Literal,
+  // The ground shows through this, so that a shadow darkens sand and lane alike.
   shadow: Literal,
   lit: Literal,
   mud: Literal,
@@ -26,7 +29,9 @@ const clear = Light {
   town: "#d9b896",
   sand: "#f1d7a4",
   scuff: "#e9c98f",
-  shadow: "#d9b37c",
+  earth: "#d6a878",
+  rut: "#c4925f",
+  shadow: "#a15f1f",
   lit: "#e3a869",
   mud: "#cf8c52",
   shade: "#a8653c",
@@ -44,7 +49,9 @@ const dusty = Light {
   town: "#e6cb9f",
   sand: "#f5e2b8",
   scuff: "#eed6a4",
-  shadow: "#e2c593",
+  earth: "#dcb98c",
+  rut: "#caa371",
+  shadow: "#b6813d",
   lit: "#e0b984",
   mud: "#d0a26b",
   shade: "#b38355",
@@ -61,7 +68,9 @@ const glowing = Light {
   town: "#b4666a",
   sand: "#e8ad7c",
   scuff: "#df9e70",
-  shadow: "#c58468",
+  earth: "#c68862",
+  rut: "#b27254",
+  shadow: "#732439",
   lit: "#c0704f",
   mud: "#9e5345",
   shade: "#743a3f",

@@ -15,12 +15,15 @@ pub view Picture(market: Market, light: Light) {
     role="img"
     aria-label="The square in front of the Great Mosque of Djenné"
   >
-    <Scenery light={light}/>
+    <Scenery lanes={market.lanes} light={light}/>
     <g fill="none" stroke-linecap="round" stroke-linejoin="round">
-      // What lies flat comes first, so that it covers nobody's feet.
-      for figure in market.figures key (figure.cell.column, figure.cell.row) {
-        <Shadow figure={figure} light={light}/>
-      }
+      // What lies flat comes first, so that it covers nobody's feet. With `opacity` here, Chromium
+      // would blur the figures.
+      <g fill-opacity="0.3">
+        for figure in market.figures key (figure.cell.column, figure.cell.row) {
+          <Shadow figure={figure} light={light}/>
+        }
+      </g>
       for figure in market.figures key (figure.cell.column, figure.cell.row) {
         if figure.kind == :stall { <Mat stall={figure} light={light}/> }
       }

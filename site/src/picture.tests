@@ -1,14 +1,16 @@
 import test_tabs { BrowserTab }
 import ./eye { Name, look_at, markup_of, open_market }
 import ./figure { Figure }
+import ./ground { entrances }
 import ./helpers { crowd, saved_text, stall, walker }
 
 with test_tabs
 
-type Pass = backdrop | shadows | mats | sides | upright | foreground
+type Pass = backdrop | lanes | shadows | mats | sides | upright | foreground
 
 table pass_of(name: Name) -> Pass {
   :scenery   => :backdrop
+  :lanes     => :lanes
   :shadow    => :shadows
   :mat       => :mats
   :side_wall => :sides
@@ -17,7 +19,7 @@ table pass_of(name: Name) -> Pass {
 }
 
 test "what lies flat covers only the ground, and the near wall covers everyone" {
-  things = look_at(open_market(crowd(1).figures))
+  things = look_at(open_market(crowd(1).figures, lanes: entrances))
   expect Name.all.all(name => things.any(thing => thing.name == name))
 
   var passes = List<Pass>()
@@ -25,7 +27,9 @@ test "what lies flat covers only the ground, and the near wall covers everyone" 
     if passes.last() != pass_of(thing.name) { passes.push(pass_of(thing.name)) }
   }
 
-  expect passes == [Pass.backdrop, :shadows, :mats, :sides, :upright, :foreground]
+  // Lanes lie on the sand, and under the houses and the mosque.
+  expect passes
+    == [Pass.backdrop, :lanes, :backdrop, :shadows, :mats, :sides, :upright, :foreground]
 }
 
 test "no person, heap, pole or roof is drawn over one that stands nearer" {

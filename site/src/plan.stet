@@ -3,6 +3,7 @@ import ./figure { Figure }
 import ./ground { Cell, entrances, half_width, rows }
 import ./shapes { Point, line, polygon }
 import ./studio
+import ./verges
 import ./ways
 
 pub var shows_ways = false
@@ -31,6 +32,7 @@ pub view Plan() {
       aria-label="A plan of the square, with the ways from its four entrances to every stall"
     >
       <path class="square" d={outline}/>
+      <Lanes cells={studio.sketch.lanes}/>
       <path class="ways" d={@routes.map(route => line(route.map(from_above))).join("")}/>
       for figure in studio.sketch.figures key (figure.cell.column, figure.cell.row) {
         <Footprint figure={figure}/>
@@ -45,6 +47,12 @@ pub view Plan() {
       "Show the ways in the picture"
     </label>
   </section>
+}
+
+view Lanes(cells: Set<Cell>) {
+  loops = verges.trace(cells).map(verge => verge.map(spot => Point { ..spot, y: -spot.y }))
+
+  <path class="lanes" d={loops.map(polygon).join("")}/>
 }
 
 view Footprint(figure: Figure) {

@@ -1,5 +1,5 @@
 import test_tabs { css }
-import ./eye { corners, open_market }
+import ./eye { lines_of, open_market }
 import ./hand { dab, open_page }
 import ./helpers { cell, crowd }
 import ./perspective { cell_under }
@@ -24,10 +24,6 @@ test "the plan shows a person where they stand" {
   tab.click("Walkers")
   dab(tab, cell(-7, 12))
   expect tab.count(css(".visitor[cx='-7'][cy='-12']")) == 1
-}
-
-fn lines_of(path: Text?) -> List<List<Point>> {
-  (path else "").split('M').list()[1..].map(line => corners(line))
 }
 
 test "the plan and the picture show every footprint and every route, cell for cell" {

@@ -1,13 +1,16 @@
 // Everything that lies behind the figures.
+import ../ground { Cell }
 import ../light { Light }
 import ../perspective { height, stand, width }
+import ./lanes { Lanes }
 import ./mosque { Mosque }
 import ./town { Flank, Skyline }
 
-pub view Scenery(light: Light) {
+pub view Scenery(lanes: Set<Cell>, light: Light) {
   <Sky light={light}/>
   <Skyline light={light}/>
   <Sand light={light}/>
+  if not lanes.is_empty() { <Lanes cells={lanes} light={light}/> }
   <Flank side={-1.0} light={light}/>
   <Flank side={1.0} light={light}/>
   <Mosque light={light}/>
