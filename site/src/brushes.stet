@@ -9,6 +9,8 @@ pub table Brush | label: Str | mark: Mark? {
   walkers       | "Walkers"  | :walkers
   groups        | "Groups"   | :groups
   eraser        | "Eraser"   | :eraser
+  lane          | "Lane"     | :lane
+  sand          | "Sand"     | :sand
 }
 
 pub var chosen = Brush.by_pace
@@ -42,6 +44,8 @@ pub view BrushPicker() {
             :walkers => icons.footprints
             :groups => icons.users
             :eraser => icons.eraser
+            :lane => icons.route
+            :sand => icons.brush_cleaning
           }}
         />
         {brush.label}

@@ -21,6 +21,8 @@ const keys: List<Command<Order>> = [
   Command { id: :choose(:walkers), label: "Paint walkers", keys: "w" },
   Command { id: :choose(:groups), label: "Paint groups", keys: "g" },
   Command { id: :choose(:eraser), label: "Erase", keys: "e" },
+  Command { id: :choose(:lane), label: "Paint lanes", keys: "l" },
+  Command { id: :choose(:sand), label: "Turn lanes back to sand", keys: "n" },
 ]
 
 var listener = shortcuts.Listener()

@@ -41,6 +41,18 @@ pub fn Cell.distance_to(self, other: Cell) -> Int {
   max((@column - other.column).abs(), (@row - other.row).abs())
 }
 
+// This cell and the eight around it, as far as they're in the square.
+pub fn Cell.surroundings(self) -> Set<Cell> {
+  claim every cell: Cell { result.has(cell) == is_in_reach(cell, self) }
+
+  block = [@toward(:near), self, @toward(:far)].flat_map(it => [it.toward(:left), it, it.toward(:right)])
+  Set.of(block.filter(cell => cell.is_in_square()))
+}
+
+pub spec fn is_in_reach(cell: Cell, brush: Cell) -> Bool {
+  cell.is_in_square() and -1 <= cell.column - brush.column <= 1 and -1 <= cell.row - brush.row <= 1
+}
+
 // The side that `other` mostly lies on.
 pub fn Cell.heading_to(self, other: Cell) -> Side {
   (across, deep) = (other.column - @column, other.row - @row)

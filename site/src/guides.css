@@ -14,7 +14,8 @@
 .stalls { stroke: #c9372c }
 .walkers { stroke: #24407e }
 .groups { stroke: #12807a }
-.eraser { stroke: white }
+.eraser, .sand { stroke: white }
+.lane { stroke: #6b3f24 }
 
 .hints path { opacity: 0.5 }
 .hints text { fill: #6b3f24; font: italic 36px var(--font-heading); text-anchor: middle }

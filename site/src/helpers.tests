@@ -14,6 +14,10 @@ pub fn walker(column: Int, row: Int) -> Figure { Figure { kind: :walker, cell: c
 
 pub fn talker(column: Int, row: Int) -> Figure { Figure { kind: :talker, cell: cell(column, row) } }
 
+pub fn shopper(column: Int, row: Int, facing: Side) -> Figure {
+  Figure { kind: :shopper, cell: cell(column, row), facing }
+}
+
 // The rectangle of cells with these corners, row by row. The first is its near left one.
 pub fn block(from: Cell, to: Cell) -> List<Cell> {
   var cells = List<Cell>()

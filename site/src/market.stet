@@ -140,3 +140,41 @@ pub fn Market.remove(edit self, index: Size) {
   _ = @figures.remove(index)
   proof ways.walks_stay_open(before, @figures)
 }
+
+fn Market.dismiss(edit self, leaving: [Figure]) {
+  claim @figures == (old @figures).filter(figure => not leaving.has(figure))
+  claim identical(@lanes, old @lanes)
+
+  spec before = @figures
+  for i in reverse 0..@figures.size {
+    invariant @figures == before[..i] + before[i..].filter(figure => not leaving.has(figure))
+
+    if leaving.has(@figures[i]) { @remove(i) }
+  }
+}
+
+// A new lane on these cells takes each stall and chatting person on it, and those stalls' shoppers.
+pub spec fn gives_way(figures: [Figure], cells: Set<Cell>, figure: Figure) -> Bool {
+  not keeps_off(cells, figure) or any stall in figures {
+    figure.shops_at(stall) and not keeps_off(cells, stall)
+  }
+}
+
+// Returns how many stalls were cleared away.
+pub fn Market.lay_lane(edit self, cells: Set<Cell>) -> Int {
+  require every cell in cells { cell.is_in_square() }
+  claim every cell: Cell { @lanes.has(cell) == ((old @lanes).has(cell) or cells.has(cell)) }
+  claim @figures == (old @figures).filter(figure => not gives_way(old @figures, cells, figure))
+
+  touched = @figures.filter(figure => blocks_a_lane(cells, figure))
+  @dismiss(touched + @figures.filter(figure => touched.any(stall => figure.shops_at(stall))))
+  @lanes.add_all(cells)
+  touched.count(figure => figure.kind == :stall)
+}
+
+pub fn Market.rub_out_lane(edit self, cells: Set<Cell>) {
+  claim every cell: Cell { @lanes.has(cell) == ((old @lanes).has(cell) and not cells.has(cell)) }
+  claim @figures == old @figures
+
+  @lanes.remove_all(cells)
+}

@@ -20,14 +20,20 @@ pub fn about(stroke: Stroke) -> Text {
 }
 
 fn what_changed(stroke: Stroke) -> Text? {
-  count = stroke.placed.count(figure => figure.kind != :shopper) + stroke.erased
+  count = stroke.placed.count(figure => figure.kind != :shopper) + stroke.erased + stroke.resurfaced
   if count == 0 { return none }
   match stroke.mark {
     :stalls => "{count.with_noun("stall", "stalls")} opened."
     :walkers => "{count.with_noun("walker", "walkers")} set off."
     :groups => "{count} people stopped to chat."
     :eraser => "Rubbed out {count.with_noun("figure", "figures")}."
+    :lane => "Lane laid." + also("Cleared", stroke.cleared, "stall", "stalls")
+    :sand => "Lane rubbed out."
   }
+}
+
+fn also(verb: Str, count: Int, one: Str, many: Str) -> Text {
+  if count == 0 { "" } else { " {verb} {count.with_noun(one, many)}." }
 }
 
 fn what_was_skipped(stroke: Stroke) -> Text? {
@@ -44,6 +50,11 @@ fn what_was_skipped(stroke: Stroke) -> Text? {
 
 fn why_nothing_changed(stroke: Stroke) -> Text {
   if stroke.mark == :eraser { return "There's nothing there to rub out. Aim for the feet." }
+  if stroke.mark == :sand { return "There's no lane there to rub out." }
+  if stroke.mark == :lane and stroke.trail.any(cell => not cell.surroundings().is_empty()) {
+    return "There's a lane there already."
+  }
+
   if stroke.trail.any(cell => cell.is_in_square()) { return "There's no room there." }
   "That's outside the square. Paint on the sand between the walls."
 }

@@ -20,7 +20,7 @@ fn open_with_walkers(spots: [Cell]) -> BrowserTab {
 
 // These are all the stalls that face this way. The picture draws each in three rows, and the plan
 // shows its column.
-fn expect_stalls(tab: BrowserTab, facing: Side, middles: [Cell]) {
+pub fn expect_stalls(tab: BrowserTab, facing: Side, middles: [Cell]) {
   expect tab.count(css(".stall.facing-{facing.name}")) == 3 * middles.size
   for middle in middles {
     (x, y) = (F64(middle.column) - 1.25, F64(-middle.row) - 1.25)

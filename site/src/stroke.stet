@@ -3,7 +3,7 @@
 import random
 import ./aisles
 import ./figure { Figure, Kind }
-import ./ground { Cell, Side }
+import ./ground { Cell, Side, is_in_reach }
 import ./market { Market, has_room }
 
 const walker_density = 0.7
@@ -11,7 +11,7 @@ const shopper_chance = 0.7
 const group_spacing = 6
 const earshot = 2
 
-pub type Mark = stalls | walkers | groups | eraser
+pub type Mark = stalls | walkers | groups | eraser | lane | sand
 
 pub type Stroke {
   pub readonly mark: Mark,
@@ -20,6 +20,9 @@ pub type Stroke {
   // The figures that there was room for, but that would have blocked a way or a lane.
   pub readonly skipped: List<Figure> = [],
   pub readonly erased: Int = 0,
+  // How many cells have turned from sand to lane or back, and how many stalls a lane has taken.
+  pub readonly resurfaced: Int = 0,
+  pub readonly cleared: Int = 0,
   // How many cells of the trail have been painted.
   painted: Size = 0,
   heading: Side? = none,
@@ -33,6 +36,17 @@ spec fn only_adds(before: Stroke, after: Stroke, was: Market, now: Market) -> Bo
     and after.placed.starts_with(before.placed)
     and now.figures == was.figures + after.placed[before.placed.size..]
     and identical(now.lanes, was.lanes)
+}
+
+// The eraser only takes figures, and Sand only lanes. Under the Lane brush, every lane stays.
+spec fn keeps_to_its_mark(before: Stroke, after: Stroke, was: Market, now: Market) -> Bool {
+  after.mark == before.mark and match before.mark {
+    :stalls | :walkers | :groups => only_adds(before, after, was, now)
+    :eraser => identical(now.lanes, was.lanes)
+      and every figure in now.figures { was.figures.has(figure) }
+    :lane => every cell in was.lanes { now.lanes.has(cell) }
+    :sand => now.figures == was.figures and every cell in now.lanes { was.lanes.has(cell) }
+  }
 }
 
 // Each stall that's new to the market faces its best side, as judged by the figures that came
@@ -55,7 +69,7 @@ pub fn Stroke.new(mark: Mark, start: Cell, seed: Int) -> Stroke {
 // Paints each cell on the way, however far the pointer has jumped. Stalls and walkers are turned by
 // the stroke's heading, so the first of them wait until that's clear.
 pub fn Stroke.sweep(edit self, edit market: Market, to: Cell) {
-  claim if old @mark != :eraser { only_adds(old self, self, old market, market) }
+  claim keeps_to_its_mark(old self, self, old market, market)
   claim faces_aisles(old market, market, @course(), old @placed.last()?.facing)
 
   from = @trail[@trail.size - 1]
@@ -64,7 +78,7 @@ pub fn Stroke.sweep(edit self, edit market: Market, to: Cell) {
     @heading = behind.heading_to(to)
   }
 
-  if @heading is not none or @mark is :groups | :eraser { @catch_up(edit market) }
+  if @heading is not none or @mark is not :stalls | :walkers { @catch_up(edit market) }
 }
 
 // Any shorter move may be the wobble of a hand. It takes three cells if it's straight, and more on
@@ -78,13 +92,13 @@ fn shows_heading(from: Cell, to: Cell) -> Bool {
 fn Stroke.course(self) -> Side { @heading else @trail[0].heading_to(@trail[@trail.size - 1]) }
 
 fn Stroke.catch_up(edit self, edit market: Market) {
-  claim if old @mark != :eraser { only_adds(old self, self, old market, market) }
+  claim keeps_to_its_mark(old self, self, old market, market)
   claim faces_aisles(old market, market, @course(), old @placed.last()?.facing)
 
   heading = @course()
   for i in @painted..@trail.size {
-    invariant if old @mark != :eraser { only_adds(old self, self, old market, market) }
-    invariant if @mark == :eraser { market.figures.size <= old market.figures.size }
+    invariant keeps_to_its_mark(old self, self, old market, market)
+    invariant if @mark is :eraser | :lane | :sand { market.figures.size <= old market.figures.size }
 
     @paint(edit market, @trail[i], heading)
   }
@@ -93,7 +107,7 @@ fn Stroke.catch_up(edit self, edit market: Market) {
 }
 
 pub fn Stroke.finish(edit self, edit market: Market) {
-  claim if old @mark != :eraser { only_adds(old self, self, old market, market) }
+  claim keeps_to_its_mark(old self, self, old market, market)
   claim faces_aisles(old market, market, @course(), old @placed.last()?.facing)
 
   @catch_up(edit market)
@@ -108,7 +122,7 @@ pub fn Stroke.finish(edit self, edit market: Market) {
 }
 
 fn Stroke.paint(edit self, edit market: Market, cell: Cell, heading: Side) {
-  claim if old @mark != :eraser { only_adds(old self, self, old market, market) }
+  claim keeps_to_its_mark(old self, self, old market, market)
   claim faces_aisles(old market, market, heading, old @placed.last()?.facing)
 
   match @mark {
@@ -116,6 +130,8 @@ fn Stroke.paint(edit self, edit market: Market, cell: Cell, heading: Side) {
     :walkers => @send_walker(edit market, cell, heading)
     :groups => @gather(edit market, cell)
     :eraser => @erase(edit market, cell)
+    :lane => @tread(edit market, cell)
+    :sand => @strew(edit market, cell)
   }
 }
 
@@ -206,6 +222,26 @@ spec fn is_touched(figure: Figure, middle: Cell) -> Bool {
   any cell in figure.footprint() {
     -1 <= cell.column - middle.column <= 1 and -1 <= cell.row - middle.row <= 1
   }
+}
+
+fn Stroke.tread(edit self, edit market: Market, middle: Cell) {
+  claim every cell: Cell {
+    market.lanes.has(cell) == ((old market.lanes).has(cell) or is_in_reach(cell, middle))
+  }
+
+  cells = middle.surroundings()
+  @resurfaced += cells.count(cell => not market.lanes.has(cell))
+  @cleared += market.lay_lane(cells)
+}
+
+fn Stroke.strew(edit self, edit market: Market, middle: Cell) {
+  claim every cell: Cell {
+    market.lanes.has(cell) == ((old market.lanes).has(cell) and not is_in_reach(cell, middle))
+  }
+
+  cells = middle.surroundings()
+  @resurfaced += cells.count(cell => market.lanes.has(cell))
+  market.rub_out_lane(cells)
 }
 
 // Makes a figure with a look of its own, unless the cell is outside the square.

@@ -1,4 +1,4 @@
-import ./helpers { block, cell, market_of, stall, walker }
+import ./helpers { block, cell, market_of, reach_of, shopper, stall, talker, walker }
 
 fn paint(edit market: Market, mark: Mark, cells: [Cell], seed: Int = 1) -> Stroke {
   var stroke = Stroke(mark, cells[0], seed)
@@ -228,4 +228,43 @@ test "a group leaves out whoever would stand on a lane, and counts them" {
   var market = market_of([], lanes: [cell(1, 20)])
   group = paint(edit market, :groups, [cell(0, 20)])
   expect group.placed.size >= 2 and group.skipped.map(it => it.cell) == [cell(1, 20)]
+}
+
+test "Lane and Sand reach one cell from their path, wherever it goes" (a: (i8, i8), b: (i8, i8)) {
+  [from, to] = [a, b].map(((column, row)) => cell(column / 4, row / 3)) else return
+  var market = Market()
+  laid = paint(edit market, :lane, [from, to])
+  expect market.lanes == Set.of(reach_of([from] + from.line_to(to)))
+  expect laid.resurfaced == market.lanes.size
+
+  left = market.lanes.filter(it => it.distance_to(to) > 1)
+  _ = paint(edit market, :sand, [to])
+  expect market.lanes == left
+}
+
+test "a cleared stall takes just the shoppers who stand right at its counter and face it" {
+  facing = Side.all[each(0..4)]
+  doomed = stall(0, 20, facing: facing)
+  (front, sideways) = (doomed.doorstep(), facing.across()[0])
+  own = Figure { kind: :shopper, cell: front.toward(sideways), facing: facing.opposite() }
+  at_counter = Figure { ..own, cell: front.toward(sideways, steps: -1) }
+  bystander = each(
+    Figure { ..at_counter, kind: :walker },
+    Figure { ..at_counter, kind: :talker },
+    Figure { ..at_counter, facing },
+    Figure { ..own, cell: front.toward(sideways, steps: 2) },
+    Figure { ..own, cell: own.cell.toward(facing) },
+    Figure { ..own, cell: doomed.cell.toward(facing, steps: -2), facing },
+  )
+
+  var market = market_of([own, doomed, bystander])
+  expect paint(edit market, :lane, [doomed.cell.toward(facing, steps: -2)]).cleared == 1
+  expect market.figures == [bystander]
+}
+
+test "a lane takes only the people of a group whom it touches, and no shopper or walker" {
+  figures = [talker(-1, 7), talker(1, 7), stall(-3, 10), shopper(-2, 8, :far), walker(-3, 6)]
+  var market = market_of(figures)
+  expect paint(edit market, :lane, [cell(-2, 7)]).cleared == 0
+  expect market.figures == figures[1..]
 }

@@ -1,0 +1,128 @@
+// The Lane and Sand brushes, as they're read back from the page.
+import test_tabs { BrowserTab, css, open_tab }
+import ./app
+import ./eye { lanes_in_picture, lanes_in_plan, markup_of }
+import ./ground { Cell }
+import ./hand { dab, drag, draw_slowly, flick, open_page }
+import ./helpers { block, cell }
+import ./sellers { expect_stalls }
+
+with test_tabs
+
+fn caption(tab: BrowserTab) -> Text { tab.texts(css("#remark"))[0] }
+
+fn draw(tab: BrowserTab, brush: Str, from: Cell, to: Cell) {
+  tab.click(brush)
+  flick(tab, from, to)
+}
+
+fn dab_with(tab: BrowserTab, brush: Str, spot: Cell) {
+  tab.click(brush)
+  dab(tab, spot)
+}
+
+test "a lane outlasts a reload, and a row of stalls leaves it clear" {
+  set_time_limit(120s)
+  tab = open_page()
+  draw(tab, "Lane", cell(0, 0), cell(0, 41))
+  street = block(cell(-1, 0), cell(1, 41))
+  expect street.size == 126 and lanes_in_picture(tab) == street
+  expect caption(tab) == "Lane laid." and not tab.is_disabled("Clear")
+
+  tab.reload()
+  draw(tab, "Stalls", cell(-9, 10), cell(9, 10))
+  expect_stalls(tab, :near, [-9, -6, -3, 3, 6, 9].map(column => cell(column, 10)))
+  expect caption(tab) == "6 stalls opened. Skipped 1 stall to leave a way through."
+}
+
+test "a lane clears the stall and the group that it touches, and everyone else stays" {
+  set_time_limit(120s)
+  tab = open_page()
+  draw(tab, "Stalls", cell(-6, 10), cell(6, 10))
+  dab_with(tab, "Walkers", cell(0, 20))
+  dab_with(tab, "Groups", cell(0, 30))
+  (shoppers, own) = (tab.count(css(".shopper")), css(".visitor[cy='-8']:is([cx='-1'], [cx='1'])"))
+  others = shoppers - tab.count(own)
+  expect others > 0 and tab.count(css(".talker")) > 0
+
+  draw(tab, "Lane", cell(0, 12), cell(0, 41))
+  expect_stalls(tab, :near, [-6, -3, 3, 6].map(column => cell(column, 10)))
+  expect tab.count(own) == 0 and tab.count(css(".shopper")) == others
+  expect tab.count(css(".talker")) == 0 and tab.count(css(".walker[data-row='20']")) == 1
+  expect caption(tab) == "Lane laid. Cleared 1 stall."
+}
+
+test "the eraser leaves a lane, and Sand makes room for a stall" {
+  set_time_limit(120s)
+  tab = open_page()
+  draw(tab, "Lane", cell(0, 0), cell(0, 41))
+  dab_with(tab, "Walkers", cell(0, 20))
+  expect tab.count(css(".walker")) == 1
+  dab_with(tab, "Eraser", cell(0, 20))
+  expect tab.count(css(".walker")) == 0 and lanes_in_picture(tab).size == 126
+
+  dab_with(tab, "Sand", cell(0, 20))
+  expect lanes_in_picture(tab).size == 117 and caption(tab) == "Lane rubbed out."
+  dab_with(tab, "Stalls", cell(0, 20))
+  expect_stalls(tab, :near, [cell(0, 20)])
+}
+
+test "Lane and Sand ignore the pace, and Sand changes no figure" {
+  set_time_limit(120s)
+  tab = open_page()
+  dab_with(tab, "Walkers", cell(0, 10))
+  before = markup_of(tab)
+  tab.click("Lane")
+  draw_slowly(tab, cell(-2, 10), cell(2, 10))
+  expect lanes_in_plan(tab) == block(cell(-3, 9), cell(3, 11))
+  draw(tab, "Sand", cell(2, 10), cell(-2, 10))
+  expect markup_of(tab) == before
+}
+
+test "the keys lay a lane and rub it out" {
+  tab = open_tab("/")
+  for key in ["l", "space", "right", "right", "space"] { tab.press_in(css("#easel"), key) }
+  expect lanes_in_plan(tab) == block(cell(-1, 11), cell(3, 13))
+  for key in ["n", "enter"] { tab.press(key) }
+  expect lanes_in_plan(tab) == block(cell(-1, 11), cell(0, 13))
+}
+
+test "a stroke that changes nothing says why, and leaves nothing to undo" {
+  set_time_limit(120s)
+  tab = open_page()
+
+  // From just outside the wall, the brush still reaches in.
+  dab_with(tab, "Lane", cell(20, 10))
+  expect lanes_in_plan(tab) == block(cell(19, 9), cell(19, 11))
+  dab(tab, cell(20, 10))
+  expect caption(tab) == "There's a lane there already."
+  dab(tab, cell(0, 80))
+  expect caption(tab) == "That's outside the square. Paint on the sand between the walls."
+  dab_with(tab, "Sand", cell(0, 10))
+  expect caption(tab) == "There's no lane there to rub out."
+  tab.click("Undo")
+  expect tab.is_disabled("Undo") and tab.is_disabled("Clear")
+}
+
+test "a group on a lane is skipped, and the caption counts its people" {
+  tab = open_tab("/")
+  for key in ["l", "space", "up", "down", "down", "up", "space", "g", "enter"] {
+    tab.press_in(css("#easel"), key)
+  }
+
+  expect tab.count(css(".talker")) == 0
+  expect [2, 3, 4, 5].any(n => caption(tab) == "Skipped {n} people to leave a way through.")
+}
+
+test "dropping a Lane stroke brings back what it had cleared" {
+  set_time_limit(120s)
+  tab = open_page()
+  draw(tab, "Stalls", cell(-3, 10), cell(3, 10))
+  before = markup_of(tab)
+  tab.click("Lane")
+  drag(tab, cell(-5, 10), cell(0, 10), 10ms)
+  expect tab.count(css(".pitch")) == 1
+  tab.press(each("escape", "ctrl+z"))
+  tab.pointer_up()
+  expect markup_of(tab) == before
+}
