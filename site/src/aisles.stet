@@ -1,12 +1,14 @@
 // Chooses which way a new stall faces, so that sellers are turned toward the aisles.
 import ./figure { Figure }
 import ./ground { Cell, Side }
+import ./market { Market, fits_among }
 
 // How many cells a seller looks ahead, from the doorstep on.
 const sight = 6
 
-// A side scores a point for each clear cell in sight, and these on top. The first is worth more
-// than all the rest together.
+// A side scores a point for each clear cell in sight, and these on top. Each of the first two is
+// worth more than all that follow it, and the clear cells too.
+const for_facing_lane = 36
 const for_facing_stall = 18
 const for_passers_by = 6
 const for_matching_neighbor = 3
@@ -14,29 +16,38 @@ const for_showing_wares = 2
 
 // The side that a new stall should face, or none if both sides of the row are ruled out. `neighbor`
 // is the way that the row's last stall faces.
-pub fn best_side(figures: [Figure], cell: Cell, heading: Side, neighbor: Side?) -> Side? {
+pub fn best_side(
+  figures: [Figure],
+  lanes: Set<Cell>,
+  cell: Cell,
+  heading: Side,
+  neighbor: Side?,
+) -> Side? {
   require cell.is_in_square()
   claim (result is none) == every side: Side { not may_face(figures, cell, side, heading) }
-  claim if result is some(side) { is_best_side(figures, cell, side, heading, neighbor) }
-  claim if result is some(side) { not turns_from_a_front(figures, cell, side, heading) }
+  claim if result is some(side) { is_best_side(figures, lanes, cell, side, heading, neighbor) }
+  claim if result is some(side) { not turns_from_a_front(figures, lanes, cell, side, heading) }
+  claim if result is some(side) { not turns_from_a_lane(figures, lanes, cell, side, heading) }
 
   sides = heading.across().filter(side => {
     doorstep = cell.toward(side, steps: 2)
     doorstep.is_in_square() and stall_at(figures, doorstep) is none
   })
 
-  sides.max_by(side => score(figures, cell, side, neighbor))
+  sides.max_by(side => score(figures, lanes, cell, side, neighbor))
 }
 
-fn score(figures: [Figure], cell: Cell, side: Side, neighbor: Side?) -> Int {
+fn score(figures: [Figure], lanes: Set<Cell>, cell: Cell, side: Side, neighbor: Side?) -> Int {
+  lane = if looks_onto_lane(lanes, cell, side) { for_facing_lane } else { 0 }
   matching = if neighbor == side { for_matching_neighbor } else { 0 }
   showing = if shows_wares(cell, side) { for_showing_wares } else { 0 }
-  outlook(figures, cell, side) + matching + showing
+  lane + outlook(figures, cell, side) + matching + showing
 }
 
 // Of the sides that a stall here may face, none scores higher.
 pub spec fn is_best_side(
   figures: [Figure],
+  lanes: Set<Cell>,
   cell: Cell,
   side: Side,
   heading: Side,
@@ -46,17 +57,41 @@ pub spec fn is_best_side(
 
   may_face(figures, cell, side, heading) and every other: Side {
     if may_face(figures, cell, other, heading) {
-      score(figures, cell, other, neighbor) <= score(figures, cell, side, neighbor)
+      score(figures, lanes, cell, other, neighbor) <= score(figures, lanes, cell, side, neighbor)
     }
   }
 }
 
-// This side looks onto no stall's front, though one that the seller may face does.
-pub spec fn turns_from_a_front(figures: [Figure], cell: Cell, side: Side, heading: Side) -> Bool {
+// This side looks onto no lane, though one that the seller may face does.
+pub spec fn turns_from_a_lane(
+  figures: [Figure],
+  lanes: Set<Cell>,
+  cell: Cell,
+  side: Side,
+  heading: Side,
+) -> Bool {
+  opaque
+
+  not looks_onto_lane(lanes, cell, side) and any other: Side {
+    may_face(figures, cell, other, heading) and looks_onto_lane(lanes, cell, other)
+  }
+}
+
+// This side looks onto no stall's front, though one that the seller may face does, and no lane
+// makes up for that.
+pub spec fn turns_from_a_front(
+  figures: [Figure],
+  lanes: Set<Cell>,
+  cell: Cell,
+  side: Side,
+  heading: Side,
+) -> Bool {
   opaque
 
   not sees_a_front(figures, cell, side) and any other: Side {
-    may_face(figures, cell, other, heading) and sees_a_front(figures, cell, other)
+    may_face(figures, cell, other, heading)
+      and sees_a_front(figures, cell, other)
+      and (looks_onto_lane(lanes, cell, other) or not looks_onto_lane(lanes, cell, side))
   }
 }
 
@@ -70,6 +105,31 @@ spec fn may_face(others: [Figure], cell: Cell, side: Side, heading: Side) -> Boo
 
 pub spec fn is_across(side: Side, heading: Side) -> Bool {
   (side is :left | :right) != (heading is :left | :right)
+}
+
+// Whether one of the three cells straight ahead of the counter's middle is lane. `cell` is the
+// middle of the stall.
+pub fn looks_onto_lane(lanes: Set<Cell>, cell: Cell, side: Side) -> Bool {
+  lanes.has(cell.toward(side, steps: 2))
+    or lanes.has(cell.toward(side, steps: 3))
+    or lanes.has(cell.toward(side, steps: 4))
+}
+
+// No stall or wall can come before a lane that's so close, which is why none is looked for. Such a
+// stall would reach onto the lane, and a straight line that leaves the square never comes back.
+pub proof fn nothing_hides_a_lane(
+  market: Market,
+  stall: Figure,
+  side: Side,
+  nearer: Int,
+  steps: Int,
+) {
+  require stall.kind == :stall and (market.figures.has(stall) or fits_among(market.figures, stall))
+  require 2 <= nearer <= steps <= 4 and market.lanes.has(stall.cell.toward(side, steps: steps))
+  claim stall.cell.toward(side, steps: nearer).is_in_square()
+  claim every other in market.figures {
+    not (other.kind == :stall and other.covers(stall.cell.toward(side, steps: nearer)))
+  }
 }
 
 // Whether the first stall in sight on this side faces back this way.
@@ -94,9 +154,9 @@ fn stall_at(figures: [Figure], cell: Cell) -> Figure? {
 
 fn outlook(figures: [Figure], cell: Cell, side: Side) -> Int {
   claim if sees_a_front(figures, cell, side) {
-    result >= for_facing_stall
+    for_facing_stall <= result < sight + for_passers_by + for_facing_stall
   } else {
-    result <= sight + for_passers_by
+    0 <= result <= sight + for_passers_by
   }
 
   var traffic = 0

@@ -1,13 +1,13 @@
 import ./helpers { cell, stall, walker }
 
-fn best(figures: [Figure], row: Int = 10, neighbor: Side? = none) -> Side? {
-  best_side(figures, cell(0, row), :right, neighbor)
+fn best(figures: [Figure], row: Int = 10, neighbor: Side? = none, lanes: [Cell] = []) -> Side? {
+  best_side(figures, Set.of(lanes), cell(0, row), :right, neighbor)
 }
 
 test "in the open, a stall faces the sketcher or the middle of the square" {
   expect best([]) == :near
-  expect best_side([], cell(-6, 10), :far, none) == :right
-  expect best_side([], cell(6, 10), :near, none) == :left
+  expect best_side([], Set(), cell(-6, 10), :far, none) == :right
+  expect best_side([], Set(), cell(6, 10), :near, none) == :left
 }
 
 test "a stall faces the front of another across an aisle, but not its back" {
@@ -43,5 +43,22 @@ test "a wall or a stall right at the counter rules a side out, though it scores 
 
 test "a tie goes to the near side, or to the left" {
   expect best([stall(0, 18, facing: :far)], neighbor: :far) == :near
-  expect best_side([stall(8, 10)], cell(0, 10), :far, :right) == :left
+  expect best_side([stall(8, 10)], Set(), cell(0, 10), :far, :right) == :left
+}
+
+test "a seller sees a lane in the three cells straight ahead of the counter's middle, and no other" {
+  expect best([], lanes: [cell(0, each(12..=14))]) == :far
+  expect best([], lanes: [cell(0, 15), cell(-1, 12), cell(1, 12), cell(2, 10)]) == :near
+  expect best_side([], Set.of([cell(-10, 10)]), cell(-6, 10), :far, none) == :left
+}
+
+test "a lane counts for more than all else together, even the front of another stall" {
+  // The near side has a stall's front, walkers, open ground, the neighbor's lead and the sketcher.
+  expect best([stall(0, 2, facing: :far), walker(1, 7)], neighbor: :near, lanes: [cell(0, 12)])
+    == :far
+}
+
+test "with a lane on both sides, the other preferences decide" {
+  lanes = [cell(0, 6), cell(0, 12)]
+  expect best([], lanes: lanes) == :near and best([stall(0, 16)], lanes: lanes) == :far
 }

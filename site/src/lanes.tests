@@ -21,6 +21,9 @@ fn dab_with(tab: BrowserTab, brush: Str, spot: Cell) {
   dab(tab, spot)
 }
 
+// The middles of five stalls, from column -6 to column 6.
+fn row_of_five(row: Int) -> List<Cell> { [-6, -3, 0, 3, 6].map(column => cell(column, row)) }
+
 test "a lane outlasts a reload, and a row of stalls leaves it clear" {
   set_time_limit(120s)
   tab = open_page()
@@ -33,6 +36,28 @@ test "a lane outlasts a reload, and a row of stalls leaves it clear" {
   draw(tab, "Stalls", cell(-9, 10), cell(9, 10))
   expect_stalls(tab, :near, [-9, -6, -3, 3, 6, 9].map(column => cell(column, 10)))
   expect caption(tab) == "6 stalls opened. Skipped 1 stall to leave a way through."
+}
+
+test "a new row faces a lane that's within three cells of its counters, and no farther" {
+  set_time_limit(120s)
+  tab = open_page()
+  draw(tab, "Lane", cell(-12, 13), cell(12, 13))
+  draw(tab, "Stalls", cell(-6, 8), cell(6, 8))
+  expect_stalls(tab, :far, row_of_five(8))
+  tab.click("Undo")
+  draw(tab, "Stalls", cell(-6, 7), cell(6, 7))
+  expect_stalls(tab, :near, row_of_five(7))
+}
+
+test "a new row faces a lane, sooner than the row across the aisle" {
+  set_time_limit(120s)
+  tab = open_page()
+  has_lane = each(true, false)
+  draw(tab, "Stalls", cell(-6, 16), cell(6, 16))
+  if has_lane { draw(tab, "Lane", cell(-12, 6), cell(12, 6)) }
+  draw(tab, "Stalls", cell(-6, 9), cell(6, 9))
+  expect_stalls(tab, :near, row_of_five(16) + if has_lane { row_of_five(9) } else { [] })
+  expect_stalls(tab, :far, if has_lane { [] } else { row_of_five(9) })
 }
 
 test "a lane clears the stall and the group that it touches, and everyone else stays" {

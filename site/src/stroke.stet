@@ -50,14 +50,16 @@ spec fn keeps_to_its_mark(before: Stroke, after: Stroke, was: Market, now: Marke
 }
 
 // Each stall that's new to the market faces its best side, as judged by the figures that came
-// before it. And whatever the scores say, none has turned from the front of another.
+// before it. And whatever the scores say, none has turned from a lane, or else from the front of
+// another.
 spec fn faces_aisles(was: Market, now: Market, heading: Side, last_facing: Side?) -> Bool {
   every i in was.figures.size..now.figures.size {
     (others, figure) = (now.figures[..i], now.figures[i])
     neighbor = if i == was.figures.size { last_facing } else { now.figures[i - 1].facing }
     if figure.kind == :stall {
-      aisles.is_best_side(others, figure.cell, figure.facing, heading, neighbor)
-        and not aisles.turns_from_a_front(others, figure.cell, figure.facing, heading)
+      aisles.is_best_side(others, now.lanes, figure.cell, figure.facing, heading, neighbor)
+        and not aisles.turns_from_a_lane(others, now.lanes, figure.cell, figure.facing, heading)
+        and not aisles.turns_from_a_front(others, now.lanes, figure.cell, figure.facing, heading)
     }
   }
 }
@@ -142,7 +144,8 @@ fn Stroke.lay_stall(edit self, edit market: Market, brush: Cell, heading: Side) 
 
   cell = if @placed.last() is some(last) { lined_up(brush, last.cell, heading) } else { brush }
   stall = @cast(:stall, cell, :near) else return
-  if aisles.best_side(market.figures, cell, heading, @placed.last()?.facing) is some(facing) {
+  neighbor = @placed.last()?.facing
+  if aisles.best_side(market.figures, market.lanes, cell, heading, neighbor) is some(facing) {
     @offer(edit market, Figure { ..stall, facing })
   } else if has_room(market.figures, stall) {
     @skip(stall)
