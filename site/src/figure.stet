@@ -82,3 +82,10 @@ pub fn Figure.shops_at(self, stall: Figure) -> Bool {
     and not stall.covers(@cell)
     and stall.covers(@cell.toward(@facing))
 }
+
+pub fn Figure.turned(self) -> Figure { Figure { ..self, facing: @facing.opposite() } }
+
+// For a seller to turn round, their shoppers leave, and so does anyone on the new doorstep.
+pub fn Figure.makes_way_for(self, stall: Figure) -> Bool {
+  @shops_at(stall) or (@kind != :stall and @cell == stall.turned().doorstep())
+}

@@ -1,10 +1,10 @@
 // The Lane and Sand brushes, as they're read back from the page.
 import test_tabs { BrowserTab, css, open_tab }
 import ./app
-import ./eye { lanes_in_picture, lanes_in_plan, markup_of }
+import ./eye { lanes_in_picture, lanes_in_plan, markup_of, open_market }
 import ./ground { Cell }
 import ./hand { dab, drag, draw_slowly, flick, open_page }
-import ./helpers { block, cell }
+import ./helpers { block, cell, stall, walker }
 import ./sellers { expect_stalls }
 
 with test_tabs
@@ -58,6 +58,65 @@ test "a new row faces a lane, sooner than the row across the aisle" {
   draw(tab, "Stalls", cell(-6, 9), cell(6, 9))
   expect_stalls(tab, :near, row_of_five(16) + if has_lane { row_of_five(9) } else { [] })
   expect_stalls(tab, :far, if has_lane { [] } else { row_of_five(9) })
+}
+
+test "rows that stand back to back turn to a lane between them, and one Undo takes it all back" {
+  set_time_limit(120s)
+  tab = open_page()
+  for row in [10, 16] { draw(tab, "Stalls", cell(-6, row), cell(6, row)) }
+  expect_stalls(tab, :near, row_of_five(10))
+  expect_stalls(tab, :far, row_of_five(16))
+  (before, behind) = (markup_of(tab), css(".figure:is([data-row='8'], [data-row='18'])"))
+  expect tab.count(behind) > 0
+
+  tab.click("Lane")
+  drag(tab, cell(-12, 13), cell(12, 13), 10ms)
+  expect_stalls(tab, :near, row_of_five(10))
+  tab.pointer_up()
+  expect_stalls(tab, :far, row_of_five(10))
+  expect_stalls(tab, :near, row_of_five(16))
+  expect tab.count(behind) == 0 and tab.count(css(".shopper")) > 0
+  expect caption(tab) == "Lane laid. Turned 10 sellers."
+
+  after = markup_of(tab)
+  tab.click("Undo")
+  expect markup_of(tab) == before
+  tab.click("Redo")
+  tab.reload()
+  expect markup_of(tab) == after
+}
+
+test "a walker makes way for a seller to turn, unless the new counter would be shut in" {
+  set_time_limit(120s)
+  tab = open_page()
+  is_shut_in = each(false, true)
+  dab_with(tab, "Stalls", cell(0, 10))
+  for spot in [cell(0, 12), cell(-1, 12), cell(1, 12), cell(0, 13)][..if is_shut_in {
+    4
+  } else {
+    1
+  }] {
+    dab_with(tab, "Walkers", spot)
+  }
+
+  dab_with(tab, "Lane", cell(0, 15))
+  expect_stalls(tab, if is_shut_in { :near } else { :far }, [cell(0, 10)])
+  expect tab.count(css(".walker")) == if is_shut_in { 4 } else { 0 }
+  expect caption(tab) == if is_shut_in { "Lane laid." } else { "Lane laid. Turned 1 seller." }
+}
+
+test "the caption counts the stalls that were cleared, and then the sellers who turned" {
+  tab = open_market([stall(0, 10), stall(3, 13), stall(-3, 13, facing: :far)])
+  draw(tab, "Lane", cell(-3, 14), cell(3, 14))
+  expect caption(tab) == "Lane laid. Cleared 2 stalls. Turned 1 seller."
+}
+
+test "Sand and the eraser turn nobody" {
+  tab = open_market([stall(0, 10), walker(0, 12)], lanes: [cell(0, 8), cell(0, 14)])
+  dab_with(tab, "Sand", cell(0, 7))
+  dab_with(tab, "Eraser", cell(0, 13))
+  expect lanes_in_plan(tab) == [cell(0, 14)] and tab.count(css(".visitor")) == 0
+  expect_stalls(tab, :near, [cell(0, 10)])
 }
 
 test "a lane clears the stall and the group that it touches, and everyone else stays" {

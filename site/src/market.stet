@@ -178,3 +178,29 @@ pub fn Market.rub_out_lane(edit self, cells: Set<Cell>) {
 
   @lanes.remove_all(cells)
 }
+
+// A walk would lead to the back of this stall, once people had made way.
+pub spec fn could_turn(figures: [Figure], stall: Figure) -> Bool {
+  can_walk(figures.filter(it => not it.makes_way_for(stall)), main_gate, stall.turned().doorstep())
+}
+
+pub fn Market.turn_round(edit self, stall: Figure) -> Bool {
+  require stall.kind == :stall and @figures.has(stall)
+  claim result == could_turn(old @figures, stall)
+  claim if not result { identical(self, old self) }
+  claim if result {
+    every figure: Figure {
+      stays = (old @figures).has(figure) and figure != stall and not figure.makes_way_for(stall)
+      @figures.has(figure) == (stays or figure == stall.turned())
+    }
+  }
+  claim identical(@lanes, old @lanes)
+
+  staying = @figures.filter(figure => not figure.makes_way_for(stall))
+  if not ways.explore(staying).has(stall.turned().doorstep()) { return false }
+
+  @dismiss(@figures.filter(figure => figure.makes_way_for(stall)))
+  index = @figures.find(stall) else panic("a stall made way for itself")
+  @figures[index] = stall.turned()
+  true
+}

@@ -5,6 +5,7 @@ import ./aisles
 import ./figure { Figure, Kind }
 import ./ground { Cell, Side, is_in_reach }
 import ./market { Market, has_room }
+import ./turning
 
 const walker_density = 0.7
 const shopper_chance = 0.7
@@ -23,6 +24,8 @@ pub type Stroke {
   // How many cells have turned from sand to lane or back, and how many stalls a lane has taken.
   pub readonly resurfaced: Int = 0,
   pub readonly cleared: Int = 0,
+  // The stalls that turned to a lane, as they now face.
+  pub readonly turned: List<Figure> = [],
   // How many cells of the trail have been painted.
   painted: Size = 0,
   heading: Side? = none,
@@ -111,11 +114,15 @@ fn Stroke.catch_up(edit self, edit market: Market) {
 pub fn Stroke.finish(edit self, edit market: Market) {
   claim keeps_to_its_mark(old self, self, old market, market)
   claim faces_aisles(old market, market, @course(), old @placed.last()?.facing)
+  claim if old @mark == :lane { turning.is_settled(market) }
 
   @catch_up(edit market)
+  if @mark == :lane {
+    @turned = turning.turn_sellers(edit market).map(stall => stall.turned())
+  }
 
   // Shoppers come last, so that they never take the place of the row's next stall.
-  for stall in @placed.filter(figure => figure.kind == :stall) {
+  for stall in @placed.filter(figure => figure.kind == :stall) + @turned {
     if not @rng.chance(shopper_chance) { continue }
     spot = stall.doorstep().toward(stall.facing.across()[@rng.below(2)])
     shopper = @cast(:shopper, spot, stall.facing.opposite()) else continue
