@@ -1,4 +1,6 @@
 import test_tabs { css, open_tab, wait }
+import ./eye { lanes_in_plan }
+import ./helpers { block, cell, saved_text }
 
 with test_tabs
 
@@ -46,4 +48,17 @@ test "a key on the easel takes over only if it does something there" {
   tab.click("Paint for me")
   tab.press_in(css("#easel"), key)
   expect tab.is_visible("Stop") == idle.has(key)
+}
+
+test "the demonstration leaves a lane clear, and faces its sellers to it" {
+  set_time_limit(120s)
+
+  // The first stroke goes along row 36 from column -25, where its sellers would face near.
+  lanes = block(cell(-20, 35), cell(-18, 37)) + block(cell(-25, 39), cell(-4, 41))
+  tab = open_tab("/")
+  tab.store(:unsent, "market", saved_text([], lanes: lanes))
+  tab.click("Paint for me")
+  wait(1100ms)
+  expect tab.texts(css("#remark")) == ["7 stalls opened. Skipped 1 stall to leave a way through."]
+  expect tab.count(css(".stall.facing-far[data-row='36']")) == 7 and lanes_in_plan(tab) == lanes
 }

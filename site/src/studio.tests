@@ -1,15 +1,28 @@
 // Two tabs take turns with the keys, and are compared with a plain model after every step.
 import test_tabs { BrowserTab, css, open_tab }
+import ./eye { lanes_in_plan }
+import ./helpers { block, cell }
 
 with test_tabs
 
-type Step = paint | start_erasing | lift | escape | undo | redo | clear | reload | switch_tabs
+type Step =
+  | paint
+  | start_erasing
+  | lay_lane
+  | start_sanding
+  | lift
+  | escape
+  | undo
+  | redo
+  | clear
+  | reload
+  | switch_tabs
 
 // With no more steps than this, the brush never reaches a wall.
 type Steps = List<Step> where it.size <= 16
 
-// The brush keeps to one row, so a market is just the columns that its walkers stand in.
-type Columns = List<Int>
+// The brush keeps to one row, so a market is just the columns of its walkers and of its lanes.
+data Columns { walkers: List<Int> = [], lanes: Set<Int> = Set() }
 
 data Desk {
   brush: Int = 0,
@@ -18,7 +31,7 @@ data Desk {
   future: List<Columns> = [],
 }
 
-data Model { kept: Columns = [], here: Desk = Desk {}, there: Desk = Desk {} }
+data Model { kept: Columns = Columns {}, here: Desk = Desk {}, there: Desk = Desk {} }
 
 fn Model.keep(edit self, columns: Columns) {
   @kept = columns
@@ -34,15 +47,32 @@ fn Model.change(edit self, columns: Columns) {
 
 fn Model.follow(edit self, step: Step) {
   // Clicking Clear takes the focus from the easel, which lifts the brush.
-  if step is :paint | :lift | :clear and @here.wet.take() is some(wet) { @change(wet) }
+  if step is :paint | :lay_lane | :lift | :clear and @here.wet.take() is some(wet) { @change(wet) }
   brush = @here.brush
   match step {
     :paint => {
-      if not @kept.has(brush) { @change(@kept + [brush]) }
+      if not @kept.walkers.has(brush) {
+        @change(Columns { ..@kept, walkers: @kept.walkers + [brush] })
+      }
+
       @here.brush += 1
     }
     :start_erasing => {
-      @here.wet = @kept.filter(column => column < brush - 2 or column > brush + 1)
+      @here.wet = Columns {
+        ..@kept,
+        walkers: @kept.walkers.filter(it => it < brush - 2 or it > brush + 1),
+      }
+
+      @here.brush -= 1
+    }
+    :lay_lane =>
+      @change(Columns { ..@kept, lanes: @kept.lanes.union(Set.of([brush - 1, brush, brush + 1])) })
+    :start_sanding => {
+      @here.wet = Columns {
+        ..@kept,
+        lanes: @kept.lanes.filter(it => it < brush - 2 or it > brush + 1),
+      }
+
       @here.brush -= 1
     }
     :lift | :escape => @here.wet = none
@@ -54,7 +84,7 @@ fn Model.follow(edit self, step: Step) {
       @here.past.push(@kept)
       @keep(later)
     }
-    :clear => @change([])
+    :clear => @change(Columns {})
     :reload => @here = Desk {}
     :switch_tabs => (@here, @there) = (@there, @here)
   }
@@ -63,9 +93,9 @@ fn Model.follow(edit self, step: Step) {
 // Space does one thing or the other, and Clear is disabled while the square looks empty.
 fn Model.allows(self, step: Step) -> Bool {
   match step {
-    :start_erasing => @here.wet is none
+    :start_erasing | :start_sanding => @here.wet is none
     :lift => @here.wet is not none
-    :clear => not (@here.wet else @kept).is_empty()
+    :clear => (@here.wet else @kept) != Columns {}
     else => true
   }
 }
@@ -73,6 +103,8 @@ fn Model.allows(self, step: Step) -> Bool {
 table keys_for(step: Step) -> List<Text> {
   :paint         => ["w", "enter", "right"]
   :start_erasing => ["e", "space", "left"]
+  :lay_lane      => ["l", "enter"]
+  :start_sanding => ["n", "space", "left"]
   :lift          => ["space"]
   :escape        => ["escape"]
   :undo          => ["ctrl+z"]
@@ -82,8 +114,10 @@ table keys_for(step: Step) -> List<Text> {
 
 fn expect_to_show(tab: BrowserTab, desk: Desk, kept: Columns) {
   shown = desk.wet else kept
-  expect tab.count(css(".walker")) == shown.size
-  expect shown.all(column => tab.count(css(".visitor[cx='{column}']")) == 1)
+  expect tab.count(css(".walker")) == shown.walkers.size
+  expect shown.walkers.all(column => tab.count(css(".visitor[cx='{column}']")) == 1)
+  lanes = lanes_in_plan(tab, among: block(cell(-20, 12), cell(20, 12)))
+  expect Set.of(lanes.map(it => it.column)) == shown.lanes
   expect tab.is_disabled("Undo") == desk.past.is_empty()
   expect tab.is_disabled("Redo") == desk.future.is_empty()
 }
@@ -105,8 +139,8 @@ fn play(steps: [Step]) {
   }
 }
 
-// After these, there's something to erase, something to undo and something to redo.
-const opening: List<Step> = [:paint, :paint, :paint, :paint, :undo]
+// After these, there's something to erase, to turn back to sand, to undo and to redo.
+const opening: List<Step> = [:paint, :paint, :lay_lane, :paint, :paint, :undo]
 
 test "painting, Undo, Redo, Clear and reloads in two tabs agree with a plain model" (steps: Steps) {
   set_time_limit(120s)
