@@ -192,7 +192,9 @@ pub fn is_filled(loops: [List<Point>], point: Point) -> Bool {
       to = points[(i + 1) % points.size]
       if (from.y <= point.y) == (to.y <= point.y) { continue }
       crossing = from.x + (to.x - from.x) * (point.y - from.y) / (to.y - from.y)
-      if crossing > point.x { winding += if to.y > from.y { 1 } else { -1 } }
+      if crossing > point.x {
+        winding += if to.y > from.y { 1 } else { -1 }
+      }
     }
   }
 

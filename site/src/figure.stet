@@ -65,16 +65,15 @@ pub fn Figure.doorstep(self) -> Cell {
 
 // A stall's own shoppers stand right at its counter, and face it.
 pub fn Figure.shops_at(self, stall: Figure) -> Bool {
-  claim result == (
-    @kind == :shopper
+  claim result
+    == (@kind == :shopper
       and stall.kind == :stall
       and @facing == stall.facing.opposite()
       and if stall.facing is :near | :far {
         @cell.row == stall.doorstep().row and -1 <= @cell.column - stall.cell.column <= 1
       } else {
         @cell.column == stall.doorstep().column and -1 <= @cell.row - stall.cell.row <= 1
-      }
-  )
+      })
 
   @kind == :shopper
     and stall.kind == :stall

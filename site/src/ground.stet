@@ -45,7 +45,8 @@ pub fn Cell.distance_to(self, other: Cell) -> Int {
 pub fn Cell.surroundings(self) -> Set<Cell> {
   claim every cell: Cell { result.has(cell) == is_in_reach(cell, self) }
 
-  block = [@toward(:near), self, @toward(:far)].flat_map(it => [it.toward(:left), it, it.toward(:right)])
+  block =
+    [@toward(:near), self, @toward(:far)].flat_map(it => [it.toward(:left), it, it.toward(:right)])
   Set.of(block.filter(cell => cell.is_in_square()))
 }
 

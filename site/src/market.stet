@@ -155,25 +155,40 @@ fn Market.dismiss(edit self, leaving: [Figure]) {
 
 // A new lane on these cells takes each stall and chatting person on it, and those stalls' shoppers.
 pub spec fn gives_way(figures: [Figure], cells: Set<Cell>, figure: Figure) -> Bool {
-  not keeps_off(cells, figure) or any stall in figures {
-    figure.shops_at(stall) and not keeps_off(cells, stall)
-  }
+  not keeps_off(cells, figure)
+    or any stall in figures { figure.shops_at(stall) and not keeps_off(cells, stall) }
 }
 
 // Returns how many stalls were cleared away.
 pub fn Market.lay_lane(edit self, cells: Set<Cell>) -> Int {
   require every cell in cells { cell.is_in_square() }
-  claim every cell: Cell { @lanes.has(cell) == ((old @lanes).has(cell) or cells.has(cell)) }
+  claim every cell: Cell {
+    @lanes.has(cell) == ((old @lanes).has(cell) or cells.has(cell))
+  }
+
   claim @figures == (old @figures).filter(figure => not gives_way(old @figures, cells, figure))
 
+  // Whatever the rule says, no walker is lost, and no stall or talker who's clear of these cells.
+  claim every figure in old @figures {
+    if figure.kind == :walker
+        or (figure.kind != :shopper and not figure.footprint().any(cell => cells.has(cell))) {
+      @figures.has(figure)
+    }
+  }
+
   touched = @figures.filter(figure => blocks_a_lane(cells, figure))
-  @dismiss(touched + @figures.filter(figure => touched.any(stall => figure.shops_at(stall))))
+  leaving = touched + @figures.filter(figure => touched.any(stall => figure.shops_at(stall)))
+  prove every figure in @figures { leaving.has(figure) == gives_way(@figures, cells, figure) }
+  @dismiss(leaving)
   @lanes.add_all(cells)
   touched.count(figure => figure.kind == :stall)
 }
 
 pub fn Market.rub_out_lane(edit self, cells: Set<Cell>) {
-  claim every cell: Cell { @lanes.has(cell) == ((old @lanes).has(cell) and not cells.has(cell)) }
+  claim every cell: Cell {
+    @lanes.has(cell) == ((old @lanes).has(cell) and not cells.has(cell))
+  }
+
   claim @figures == old @figures
 
   @lanes.remove_all(cells)
@@ -194,13 +209,17 @@ pub fn Market.turn_round(edit self, stall: Figure) -> Bool {
       @figures.has(figure) == (stays or figure == stall.turned())
     }
   }
-  claim identical(@lanes, old @lanes)
+
+  claim identical(@lanes, old @lanes) and @figures.size <= old @figures.size
 
   staying = @figures.filter(figure => not figure.makes_way_for(stall))
   if not ways.explore(staying).has(stall.turned().doorstep()) { return false }
 
   @dismiss(@figures.filter(figure => figure.makes_way_for(stall)))
   index = @figures.find(stall) else panic("a stall made way for itself")
+  prove @figures == staying
   @figures[index] = stall.turned()
+  prove every cell: Cell { stall.turned().covers(cell) == stall.covers(cell) }
+  proof ways.walks_go_by_cells(staying, @figures)
   true
 }

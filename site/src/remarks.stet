@@ -20,14 +20,19 @@ pub fn about(stroke: Stroke) -> Text {
 }
 
 fn what_changed(stroke: Stroke) -> Text? {
-  count = stroke.placed.count(figure => figure.kind != :shopper) + stroke.erased + stroke.resurfaced + stroke.turned.size
+  count = stroke.placed.count(figure => figure.kind != :shopper)
+    + stroke.erased
+    + stroke.resurfaced
+    + stroke.turned.size
   if count == 0 { return none }
   match stroke.mark {
     :stalls => "{count.with_noun("stall", "stalls")} opened."
     :walkers => "{count.with_noun("walker", "walkers")} set off."
     :groups => "{count} people stopped to chat."
     :eraser => "Rubbed out {count.with_noun("figure", "figures")}."
-    :lane => "Lane laid." + also("Cleared", stroke.cleared, "stall", "stalls") + also("Turned", stroke.turned.size, "seller", "sellers")
+    :lane => "Lane laid."
+      + also("Cleared", stroke.cleared, "stall", "stalls")
+      + also("Turned", stroke.turned.size, "seller", "sellers")
     :sand => "Lane rubbed out."
   }
 }

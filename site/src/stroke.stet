@@ -4,7 +4,7 @@ import random
 import ./aisles
 import ./figure { Figure, Kind }
 import ./ground { Cell, Side, is_in_reach }
-import ./market { Market, has_room }
+import ./market { Market, gives_way, has_room }
 import ./turning
 
 const walker_density = 0.7
@@ -99,6 +99,7 @@ fn Stroke.course(self) -> Side { @heading else @trail[0].heading_to(@trail[@trai
 fn Stroke.catch_up(edit self, edit market: Market) {
   claim keeps_to_its_mark(old self, self, old market, market)
   claim faces_aisles(old market, market, @course(), old @placed.last()?.facing)
+  claim if @mark == :lane { market.figures.size <= old market.figures.size }
 
   heading = @course()
   for i in @painted..@trail.size {
@@ -117,17 +118,30 @@ pub fn Stroke.finish(edit self, edit market: Market) {
   claim if old @mark == :lane { turning.is_settled(market) }
 
   @catch_up(edit market)
-  if @mark == :lane {
-    @turned = turning.turn_sellers(edit market).map(stall => stall.turned())
+  if @mark == :stalls {
+    @bring_shoppers(edit market, @placed.filter(figure => figure.kind == :stall))
+  } else if @mark == :lane {
+    turned = turning.turn_sellers(edit market).map(stall => stall.turned())
+    @bring_shoppers(edit market, turned)
+    @turned = turned
   }
+}
 
-  // Shoppers come last, so that they never take the place of the row's next stall.
-  for stall in @placed.filter(figure => figure.kind == :stall) + @turned {
+// Shoppers come last, so that they never take the place of the row's next stall, or keep a seller
+// from turning.
+fn Stroke.bring_shoppers(edit self, edit market: Market, stalls: [Figure]) {
+  claim only_adds(old self, self, old market, market)
+  claim every figure in @placed[old @placed.size..] { figure.kind == :shopper }
+  claim if turning.is_settled(old market) { turning.is_settled(market) }
+
+  for stall in stalls {
     if not @rng.chance(shopper_chance) { continue }
     spot = stall.doorstep().toward(stall.facing.across()[@rng.below(2)])
     shopper = @cast(:shopper, spot, stall.facing.opposite()) else continue
     if market.place(shopper) == :placed { @placed.push(shopper) }
   }
+
+  proof turning.newcomers_free_nobody(old market, market)
 }
 
 fn Stroke.paint(edit self, edit market: Market, cell: Cell, heading: Side) {
@@ -238,6 +252,10 @@ fn Stroke.tread(edit self, edit market: Market, middle: Cell) {
   claim every cell: Cell {
     market.lanes.has(cell) == ((old market.lanes).has(cell) or is_in_reach(cell, middle))
   }
+
+  claim market.figures == (old market.figures).filter(
+    figure => not gives_way(old market.figures, middle.surroundings(), figure)
+  )
 
   cells = middle.surroundings()
   @resurfaced += cells.count(cell => not market.lanes.has(cell))

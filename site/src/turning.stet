@@ -3,6 +3,7 @@ import ./aisles { looks_onto_lane }
 import ./figure { Figure }
 import ./ground { Cell }
 import ./market { Market, could_turn }
+import ./ways
 
 fn backs_onto_lane(lanes: Set<Cell>, figure: Figure) -> Bool {
   figure.kind == :stall
@@ -14,6 +15,23 @@ fn backs_onto_lane(lanes: Set<Cell>, figure: Figure) -> Bool {
 pub spec fn is_settled(market: Market) -> Bool {
   every stall in market.figures {
     if backs_onto_lane(market.lanes, stall) { not could_turn(market.figures, stall) }
+  }
+}
+
+// More people never open a way.
+pub proof fn newcomers_free_nobody(was: Market, now: Market) {
+  require identical(was.lanes, now.lanes)
+    and every figure in was.figures { now.figures.has(figure) }
+  require every figure in now.figures { figure.kind != :stall or was.figures.has(figure) }
+  claim if is_settled(was) { is_settled(now) }
+
+  prove every stall in now.figures {
+    if could_turn(now.figures, stall) { could_turn(was.figures, stall) }
+  } by {
+    ways.walks_stay_open(
+      now.figures.filter(it => not it.makes_way_for(stall)),
+      was.figures.filter(it => not it.makes_way_for(stall)),
+    )
   }
 }
 
@@ -35,13 +53,44 @@ pub fn turn_sellers(edit market: Market) -> List<Figure> {
   }
 
   claim differs_by(old market.figures, market.figures, result)
-  claim identical(market.lanes, old market.lanes)
+  claim identical(market.lanes, old market.lanes) and market.figures.size <= old market.figures.size
+
+  // Whatever the rule says, no stall is lost, and no seller is turned away from a lane.
+  claim every stall in old market.figures {
+    if stall.kind == :stall {
+      market.figures.has(stall)
+        or (market.figures.has(stall.turned())
+          and not looks_onto_lane(market.lanes, stall.cell, stall.facing))
+    }
+  }
 
   // Those who leave for one seller may open the way for another, who has been tried already.
   var turned = List<Figure>()
   loop {
+    invariant identical(market.lanes, old market.lanes)
+    invariant every stall in turned {
+      (old market.figures).has(stall) and backs_onto_lane(market.lanes, stall)
+    }
+
+    invariant differs_by(old market.figures, market.figures, turned)
+
     so_far = turned.size
-    for stall in market.figures.filter(figure => backs_onto_lane(market.lanes, figure)) {
+    waiting = market.figures.filter(figure => backs_onto_lane(market.lanes, figure))
+    spec before = market
+    prove every stall in waiting { (old market.figures).has(stall) }
+    for tried, stall in waiting {
+      invariant identical(market.lanes, old market.lanes)
+      invariant every other in turned {
+        (old market.figures).has(other) and backs_onto_lane(market.lanes, other)
+      }
+
+      invariant differs_by(old market.figures, market.figures, turned)
+      invariant turned.size >= so_far
+      invariant if turned.size == so_far {
+        identical(market, before)
+          and every other in waiting[..tried] { not could_turn(before.figures, other) }
+      }
+
       if market.turn_round(stall) { turned.push(stall) }
     }
 

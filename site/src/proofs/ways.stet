@@ -84,3 +84,14 @@ pub proof fn walks_stay_open(figures: [Figure], fewer: [Figure]) {
     if can_walk(figures, main_gate, to) { can_walk(fewer, main_gate, to) }
   }
 }
+
+// Nor does turning them where they stand.
+pub proof fn walks_go_by_cells(before: [Figure], after: [Figure]) {
+  require every cell: Cell {
+    if is_open(before, cell) { is_open(after, cell) }
+  }
+
+  claim every to: Cell {
+    if can_walk(before, main_gate, to) { can_walk(after, main_gate, to) }
+  }
+}
