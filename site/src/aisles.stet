@@ -132,11 +132,6 @@ pub proof fn nothing_hides_a_lane(
   }
 
   prove every other in market.figures { other == stall or not other.overlaps(stall) }
-  prove every other in market.figures {
-    other.kind != :stall or not other.covers(stall.cell.toward(side, steps: steps))
-  }
-
-  prove stall.covers(stall.cell.toward(side))
 }
 
 // Whether the first stall in sight on this side faces back this way.

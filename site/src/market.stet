@@ -219,7 +219,6 @@ pub fn Market.turn_round(edit self, stall: Figure) -> Bool {
   index = @figures.find(stall) else panic("a stall made way for itself")
   prove @figures == staying
   @figures[index] = stall.turned()
-  prove every cell: Cell { stall.turned().covers(cell) == stall.covers(cell) }
   proof ways.walks_go_by_cells(staying, @figures)
   true
 }

@@ -104,6 +104,7 @@ fn Stroke.catch_up(edit self, edit market: Market) {
   heading = @course()
   for i in @painted..@trail.size {
     invariant keeps_to_its_mark(old self, self, old market, market)
+    invariant faces_aisles(old market, market, heading, old @placed.last()?.facing)
     invariant if @mark is :eraser | :lane | :sand { market.figures.size <= old market.figures.size }
 
     @paint(edit market, @trail[i], heading)
