@@ -7,10 +7,10 @@ fills it, in perspective and in flat colors.
 - **A quick stroke** sends a stream of walkers, with the odd goat.
 - **A dab** makes a chatting group.
 
-There's also a brush for each that ignores your pace, an eraser, Undo, three skies, and a plan that
-shows the ways through. "Paint for me" shows how it's done, and "Save picture" downloads an SVG.
-With the keyboard, the arrows move the brush, Space puts it down or lifts it, and Enter dabs. The
-market is kept in your browser, even through a crash.
+There's also a brush for each that ignores your pace, an eraser, two brushes for lanes, Undo, three
+skies, and a plan that shows the ways through. "Paint for me" shows how it's done, and "Save
+picture" downloads an SVG. With the keyboard, the arrows move the brush, Space puts it down or lifts
+it, and Enter dabs. The market is kept in your browser, even through a crash.
 
     stet run --watch                  # serves the page
     stet prove --thorough             # proves the rules
@@ -29,10 +29,10 @@ gets less smooth past about 500 figures, which is some three times a busy market
   and face it, go with it.
 - **A side looks onto a lane** if one of the three cells straight ahead of the counter's middle is
   lane, with no stall or wall before it. If just one of a new stall's sides does, that's its best.
-- **When the Lane brush lifts,** every seller with a lane behind and none in front turns right round.
-  Their shoppers leave, and so does anyone in front of the new counter. If even then no walk would
-  lead there, the seller doesn't turn, and nobody leaves. That goes on until nobody else can turn,
-  and then shoppers come to the turned stalls.
+- **When the Lane brush lifts,** every seller with a lane behind and none in front turns right
+  round. Their shoppers leave, and so does anyone in front of the new counter. If even then no walk
+  would lead there, the seller doesn't turn, and nobody leaves. That goes on until nobody else can
+  turn, and then shoppers come to the turned stalls.
 - **Lanes are part of the market,** for Undo, Redo, Clear, reloads and other tabs. A saved market
   with a lane outside the square, or under a stall or a chatting person, is refused whole. Loading
   turns nobody.
@@ -46,8 +46,8 @@ steps. Each rule is followed by where its proof stops.
    stall takes three by three. The square's shape and the places of its entrances are only tested.
 2. **There's always a way through.** From every entrance, a walk over empty cells leads to each
    other entrance, and to the cell in front of every stall's counter. The market checks each figure
-   that's proposed, and skips it exactly when it would break this rule or the first. Which figures a
-   stroke proposes is only tested.
+   that's proposed, and skips it exactly when it would break this rule, the first or the eighth.
+   Which figures a stroke proposes is only tested.
 3. **Nearer figures come later in the order of drawing,** which has every figure once in each row
    that it stands in, and nothing else. It's the same whichever figures were painted first. That
    the page draws in this order is only tested.
@@ -57,18 +57,29 @@ steps. Each rule is followed by where its proof stops.
 5. **Every stall that a stroke opens faces its best side.** Of the two sides across the stroke's
    heading, one is ruled out if the cell in front of the counter is outside the square, or under
    another stall. The best side is the one that scores highest of those that are left. If just one
-   of those looks onto the front of another stall, the new stall faces that front or isn't opened.
-   Finding the heading, how far a seller looks, the scores of the lesser preferences and breaking a
-   tie are only tested. So are counting a skipped stall, and carrying the row on after it.
-6. **Painting never moves, turns or removes what's there,** and a new group has two to five people.
-   At each cell that it's given, the eraser takes exactly the figures whose footprints come within
-   one cell. That a stroke paints anything at all, and visits each cell on its way, is only tested.
+   of those looks onto a lane, the new stall faces that lane or isn't opened. Failing that, the same
+   goes for the front of another stall. Finding the heading, how far a seller looks, the scores of
+   the lesser preferences and breaking a tie are only tested. So are counting a skipped stall, and
+   carrying the row on after it.
+6. **Painting figures never moves, turns or removes what's there,** and a new group has two to five
+   people. Only Lane and Sand change a lane, and Sand changes no figure. At each cell that it's
+   given, the eraser takes exactly the figures whose footprints come within one cell, and Lane and
+   Sand change exactly the square's cells within one. There Lane removes exactly the stalls and
+   chatting people on those cells, and those stalls' shoppers. That a stroke paints anything at all,
+   and visits each cell on its way, is only tested.
 7. **Each step that goes into Undo's history is followed by a save,** and so is each Undo and Redo
    of one. That every change makes such a step, and what the save writes, are only tested. This
    proof rests on Stet's experimental model of a page.
+8. **No stall and no chatting person has a cell on a lane,** and no lane leaves the square.
+9. **After a Lane stroke, no seller who could turn has a lane behind and none in front,** even once
+   the new shoppers have come. The step that turns sellers loses no stall, turns only those with a
+   lane behind and none in front, and sends away only those who make way for one who did turn. The
+   claims share with the code which three cells a seller looks at, and who has to make way, so those
+   are only tested. So is the stroke as a whole, against a plain model, with where shoppers come.
 
-The first two are claims on the type `Market`, so they also hold after erasing, undoing and loading.
-No claim says what a view draws, or that a call ends at all, or without a panic.
+The first two and the eighth are claims on the type `Market`, so they also hold after turning,
+erasing, undoing and loading. No claim says what a view draws, or that a call ends at all, or
+without a panic.
 
 ## What's only tested
 
@@ -78,6 +89,8 @@ No claim says what a view draws, or that a call ends at all, or without a panic.
     wall covers everything.
   - Everything stands on its own ground, at the scale of its distance.
   - Sellers and visitors are turned the way that they face, and wares are on the aisle's side.
+  - Lanes lie on their own cells, in the plan too, and under the shadows and the mosque. They're
+    darker than the sand under each sky.
   - The walls and gates are where the grid has them.
 - **What's shown is what's saved,** apart from a stroke that's under way, or after a save has failed.
   That's a `tested claim`, which is tried after every event of every page test.
@@ -85,6 +98,7 @@ No claim says what a view draws, or that a call ends at all, or without a panic.
   steps.
 - **No save destroys a market that hasn't been shown,** whether it's another tab's or can't be
   opened. That a save outlasts a killed browser was checked by hand.
+- Lanes that meet have one edge, and a straight lane's edges follow its slant to within 15 degrees.
 - A stroke follows the hand's own path, and a wobble of a cell to either side turns nobody.
 - Perspective, telling the paces apart, the plan, the captions, the keys and downloading.
 
@@ -93,7 +107,7 @@ eye. The side walls are behind every figure, so a hand or a pole can stray a lit
 
 ## What's checked as it runs
 
-- A saved market is held to the first two rules each time that it's loaded.
+- A saved market is held to the first two rules and the eighth each time that it's loaded.
 - An index or a sum that isn't proved safe has a guard. If one fails, that event is undone.
 
 ## Where the brief was silent
@@ -111,7 +125,12 @@ eye. The side walls are behind every figure, so a hand or a pole can stray a lit
 - A seller prefers the front of another stall, then passing walkers and open ground, and doesn't
   turn away because someone is in the way. If someone stands at the counter on the best side, or no
   walk leads there, the stall is skipped and the caption counts it. The row carries on at the next
-  cell where one can open. Once it's open, a stall doesn't turn, even when a saved market is loaded.
+  cell where one can open. Once it's open, a stall turns only when the Lane brush lifts.
+- That turns every seller in the square who can, however far from the stroke, and even if it laid no
+  new lane. The caption is then "Lane laid. Turned 1 seller."
+- A lane takes only the people of a group whom it touches, so it can leave one of them alone.
+- A lane's edge is smoothed, so it can stray half a cell from the grid, or a little more at a bend.
+  Lanes that touch only at a corner are drawn as one. A square with just a lane shows no hints.
 - A saved market that's damaged, or that breaks a rule, is refused whole, and the square opens empty.
   The page says so, and the next save keeps the old text aside, under the key "market.unread".
 - Tabs share one market. A change in another tab drops this tab's Undo history, and any stroke
@@ -128,11 +147,11 @@ It's all in site/src.
 
 | | |
 |-|-|
-| The rules | ground, figure, market, ways (with lemmas in proofs/) and layers |
+| The rules | ground, figure, market, ways (with lemmas in proofs/), turning and layers |
 | From a hand to figures | gesture, perspective, stroke and aisles |
 | The state | studio |
 | Input | easel, keyboard, commands, brushes, skies and demonstration |
-| What's shown | picture, art/, light, shapes, guides, plan, remarks and download |
+| What's shown | picture, art/, light, shapes, verges, guides, plan, remarks and download |
 
 The page tests paint with hand.tests, and read the picture back with eye.tests. The eye knows a part
 of a drawing by its class, so a new part needs a class, and a place in the eye's `Name`.
