@@ -7,10 +7,10 @@ fills it, in perspective and in flat colors.
 - **A quick stroke** sends a stream of walkers, with the odd goat.
 - **A dab** makes a chatting group.
 
-There's also a brush for each that ignores your pace, an eraser, two brushes for lanes, Undo, three
-skies, and a plan that shows the ways through. "Paint for me" shows how it's done, and "Save
-picture" downloads an SVG. With the keyboard, the arrows move the brush, Space puts it down or lifts
-it, and Enter dabs. The market is kept in your browser, even through a crash.
+There's also a brush for each that ignores your pace, an eraser, two brushes for lanes, one that
+turns a stall, Undo, three skies, and a plan that shows the ways through. "Paint for me" shows how
+it's done, and "Save picture" downloads an SVG. With the keyboard, the arrows move the brush, Space
+puts it down or lifts it, and Enter dabs. The market is kept in your browser, even through a crash.
 
     stet run --watch                  # serves the page
     stet prove --thorough             # proves the rules
@@ -36,6 +36,23 @@ gets less smooth past about 500 figures, which is some three times a busy market
 - **Lanes are part of the market,** for Undo, Redo, Clear, reloads and other tabs. A saved market
   with a lane outside the square, or under a stall or a chatting person, is refused whole. Loading
   turns nobody.
+
+## Turning a stall
+
+A dab of **Turn** (key T) on any of a stall's nine cells turns it a quarter clockwise, as the plan
+shows it: near, left, far, right. It turns when the brush lifts, and a longer stroke counts as a dab
+where it began. Each turn is one step for Undo.
+
+- **The stall keeps its place, wares and colors.** Its shoppers go round with it, and stand at the
+  new counter as they stood at the old one. Nobody comes or leaves, and nothing else changes.
+- **It passes over a side with a wall or another stall at the counter.**
+- **It also passes over a side that would break rule 1 or 2 below.** That's when a person stands in
+  front of the counter's middle, when no walk would lead there, or when one of its shoppers would
+  have no room or would close a way. The ticket doesn't name these, but nobody else may be moved.
+- **If every other side is passed over,** or the dab is on no stall, the caption says so, and
+  there's nothing to undo.
+- **Lanes don't sway it,** so it can turn a seller away from one. The next Lane stroke treats that
+  seller like any other.
 
 ## The rules, which are proved
 
@@ -125,8 +142,8 @@ eye. The side walls are behind every figure, so a hand or a pole can stray a lit
 - A seller prefers the front of another stall, then passing walkers and open ground, and doesn't
   turn away because someone is in the way. If someone stands at the counter on the best side, or no
   walk leads there, the stall is skipped and the caption counts it. The row carries on at the next
-  cell where one can open. Once it's open, a stall turns only when the Lane brush lifts.
-- That turns every seller in the square who can, however far from the stroke, and even if it laid no
+  cell where one can open. Once it's open, a stall turns only when Turn or Lane lifts.
+- Lane turns every seller in the square who can, however far from the stroke, and even if it laid no
   new lane. The caption is then "Lane laid. Turned 1 seller."
 - A lane takes only the people of a group whom it touches, so it can leave one of them alone.
 - A lane's edge is smoothed, so it can stray half a cell from the grid, or a little more at a bend.
