@@ -15,6 +15,14 @@ pub table Side.opposite(self) -> Side {
   :right => :left
 }
 
+// A quarter turn, as the plan shows it.
+pub table Side.clockwise(self) -> Side {
+  :near  => :left
+  :left  => :far
+  :far   => :right
+  :right => :near
+}
+
 // The two sides at right angles to this one.
 pub fn Side.across(self) -> List<Side> {
   if self is :left | :right { [:near, :far] } else { [:left, :right] }

@@ -69,7 +69,7 @@ test "shoppers come to the turned stalls, and to no others" {
 
 fn ahead(stall: Figure, steps: Int) -> Cell { stall.cell.toward(stall.facing, steps: steps) }
 
-fn is_own_shopper(person: Figure, stall: Figure) -> Bool {
+pub fn is_own_shopper(person: Figure, stall: Figure) -> Bool {
   counter = ahead(stall, 2)
   spots = [counter] + stall.facing.across().map(side => counter.toward(side))
   person.kind == :shopper and spots.has(person.cell) and person.facing == stall.facing.opposite()
@@ -85,7 +85,7 @@ fn sees_lane(figures: [Figure], lanes: [Cell], stall: Figure) -> Bool {
   false
 }
 
-fn is_reached(figures: [Figure], goal: Cell) -> Bool {
+pub fn is_reached(figures: [Figure], goal: Cell) -> Bool {
   var seen = Set.of(figures.flat_map(it => it.footprint())), todo: List<Cell> = [goal]
   while todo.pop() is some(here) {
     if here == cell(0, 0) { return true }
@@ -112,7 +112,7 @@ fn turn_one(figures: [Figure], lanes: [Cell]) -> List<Figure>? {
 }
 
 // Stalls with their shoppers, and a crowd, in the corner by the main gate.
-fn packed_corner(edit rng: random.Rng) -> Market {
+pub fn packed_corner(edit rng: random.Rng) -> Market {
   corner = block(cell(2, 0), cell(19, 14)).filter(it => it.is_in_square())
   var market = market_of([], lanes: corner.filter(_ => rng.chance(0.03)))
   for tries in 0..60 + rng.below(120) {
