@@ -145,7 +145,7 @@ pub spec fn sees_a_front(figures: [Figure], cell: Cell, side: Side) -> Bool {
   }
 }
 
-fn stall_at(figures: [Figure], cell: Cell) -> Figure? {
+pub fn stall_at(figures: [Figure], cell: Cell) -> Figure? {
   claim (result is none) == not figures.any(other => other.kind == :stall and other.covers(cell))
   claim if result is some(stall) {
     figures.has(stall) and stall.kind == :stall and stall.covers(cell)

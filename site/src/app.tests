@@ -141,7 +141,7 @@ test "every control shows, whatever the size of the window" {
   tab = open_page()
   controls = css("main button, main label")
   at_full_size = tab.texts(controls)
-  expect at_full_size.size == 17
+  expect at_full_size.size == 18
   tab.resize(each(320, 640, 900), each(360, 900))
   expect tab.texts(controls) == at_full_size
 }

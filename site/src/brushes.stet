@@ -11,6 +11,7 @@ pub table Brush | label: Str | mark: Mark? {
   eraser        | "Eraser"   | :eraser
   lane          | "Lane"     | :lane
   sand          | "Sand"     | :sand
+  turn          | "Turn"     | :turn
 }
 
 pub var chosen = Brush.by_pace
@@ -46,6 +47,7 @@ pub view BrushPicker() {
             :eraser => icons.eraser
             :lane => icons.route
             :sand => icons.brush_cleaning
+            :turn => icons.rotate_cw
           }}
         />
         {brush.label}

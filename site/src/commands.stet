@@ -23,6 +23,7 @@ const keys: List<Command<Order>> = [
   Command { id: :choose(:eraser), label: "Erase", keys: "e" },
   Command { id: :choose(:lane), label: "Paint lanes", keys: "l" },
   Command { id: :choose(:sand), label: "Turn lanes back to sand", keys: "n" },
+  Command { id: :choose(:turn), label: "Turn a stall", keys: "t" },
 ]
 
 var listener = shortcuts.Listener()

@@ -14,7 +14,7 @@
 .stalls { stroke: #c9372c }
 .walkers { stroke: #24407e }
 .groups { stroke: #12807a }
-.eraser, .sand { stroke: white }
+.eraser, .sand, .turn { stroke: white }
 .lane { stroke: #6b3f24 }
 
 .hints path { opacity: 0.5 }

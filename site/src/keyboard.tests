@@ -53,8 +53,8 @@ test "each arrow moves the brush its own way, as far as the wall" {
 test "every brush has its letter" {
   tab = open_tab("/")
   tab.focus(css("#easel"))
-  for i, label in ["Stalls", "Walkers", "Groups", "Eraser", "Lane", "Sand", "By pace"] {
-    tab.press(["s", "w", "g", "e", "l", "n", "b"][i])
+  for i, label in ["Stalls", "Walkers", "Groups", "Eraser", "Lane", "Sand", "Turn", "By pace"] {
+    tab.press(["s", "w", "g", "e", "l", "n", "t", "b"][i])
     expect tab.is_checked(label)
   }
 }

@@ -9,14 +9,14 @@ import ./sellers { expect_stalls }
 
 with test_tabs
 
-fn caption(tab: BrowserTab) -> Text { tab.texts(css("#remark"))[0] }
+pub fn caption(tab: BrowserTab) -> Text { tab.texts(css("#remark"))[0] }
 
-fn draw(tab: BrowserTab, brush: Str, from: Cell, to: Cell) {
+pub fn draw(tab: BrowserTab, brush: Str, from: Cell, to: Cell) {
   tab.click(brush)
   flick(tab, from, to)
 }
 
-fn dab_with(tab: BrowserTab, brush: Str, spot: Cell) {
+pub fn dab_with(tab: BrowserTab, brush: Str, spot: Cell) {
   tab.click(brush)
   dab(tab, spot)
 }

@@ -34,6 +34,7 @@ fn what_changed(stroke: Stroke) -> Text? {
       + also("Cleared", stroke.cleared, "stall", "stalls")
       + also("Turned", stroke.turned.size, "seller", "sellers")
     :sand => "Lane rubbed out."
+    :turn => "Turned 1 seller."
   }
 }
 
@@ -56,6 +57,8 @@ fn what_was_skipped(stroke: Stroke) -> Text? {
 fn why_nothing_changed(stroke: Stroke) -> Text {
   if stroke.mark == :eraser { return "There's nothing there to rub out. Aim for the feet." }
   if stroke.mark == :sand { return "There's no lane there to rub out." }
+  if stroke.is_stuck { return "That stall has no other side to face." }
+  if stroke.mark == :turn { return "There's no stall there to turn. Aim for the mat." }
   if stroke.mark == :lane and stroke.trail.any(cell => not cell.surroundings().is_empty()) {
     return "There's a lane there already."
   }

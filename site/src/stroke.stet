@@ -5,6 +5,7 @@ import ./aisles
 import ./figure { Figure, Kind }
 import ./ground { Cell, Side, is_in_reach }
 import ./market { Market, gives_way, has_room }
+import ./swivel
 import ./turning
 
 const walker_density = 0.7
@@ -12,7 +13,7 @@ const shopper_chance = 0.7
 const group_spacing = 6
 const earshot = 2
 
-pub type Mark = stalls | walkers | groups | eraser | lane | sand
+pub type Mark = stalls | walkers | groups | eraser | lane | sand | turn
 
 pub type Stroke {
   pub readonly mark: Mark,
@@ -24,8 +25,10 @@ pub type Stroke {
   // How many cells have turned from sand to lane or back, and how many stalls a lane has taken.
   pub readonly resurfaced: Int = 0,
   pub readonly cleared: Int = 0,
-  // The stalls that turned to a lane, as they now face.
+  // The stalls that turned, as they now face.
   pub readonly turned: List<Figure> = [],
+  // Whether Turn found a stall, but no other side for it to face.
+  pub readonly is_stuck: Bool = false,
   // How many cells of the trail have been painted.
   painted: Size = 0,
   heading: Side? = none,
@@ -49,6 +52,7 @@ spec fn keeps_to_its_mark(before: Stroke, after: Stroke, was: Market, now: Marke
       and every figure in now.figures { was.figures.has(figure) }
     :lane => every cell in was.lanes { now.lanes.has(cell) }
     :sand => now.figures == was.figures and every cell in now.lanes { was.lanes.has(cell) }
+    :turn => identical(now.lanes, was.lanes) and now.figures.size == was.figures.size
   }
 }
 
@@ -125,6 +129,17 @@ pub fn Stroke.finish(edit self, edit market: Market) {
     turned = turning.turn_sellers(edit market).map(stall => stall.turned())
     @bring_shoppers(edit market, turned)
     @turned = turned
+  } else if @mark == :turn {
+    @turn_stall(edit market, @trail[0])
+  }
+}
+
+fn Stroke.turn_stall(edit self, edit market: Market, cell: Cell) {
+  stall = aisles.stall_at(market.figures, cell) else return
+  if swivel.turn_clockwise(edit market, stall) is some(turned) {
+    @turned = [turned]
+  } else {
+    @is_stuck = true
   }
 }
 
@@ -156,6 +171,7 @@ fn Stroke.paint(edit self, edit market: Market, cell: Cell, heading: Side) {
     :eraser => @erase(edit market, cell)
     :lane => @tread(edit market, cell)
     :sand => @strew(edit market, cell)
+    :turn => {}  // It waits for the brush to lift.
   }
 }
 

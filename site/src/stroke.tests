@@ -268,3 +268,11 @@ test "a lane takes only the people of a group whom it touches, and no shopper or
   expect paint(edit market, :lane, [cell(-2, 7)]).cleared == 0
   expect market.figures == figures[1..]
 }
+
+test "Turn takes any of a stall's nine cells, and none around them" {
+  spot = cell(each(-2..=2), each(8..=12))
+  var market = market_of([shopper(-1, 8, :far), stall(0, 10)])
+  is_on_mat = spot.distance_to(cell(0, 10)) <= 1
+  expect paint(edit market, :turn, [spot]).turned.size == if is_on_mat { 1 } else { 0 }
+  expect market.figures[1].facing == if is_on_mat { Side.left } else { :near }
+}

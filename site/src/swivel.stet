@@ -12,7 +12,7 @@ pub fn turn_clockwise(edit market: Market, stall: Figure) -> Figure? {
   for side in [next, stall.facing.opposite(), next.opposite()] {
     // The market's own rules refuse a wall or a stall at the counter, and anyone in the way.
     figures = all_carried_round(market.figures, stall, side) else continue
-    market = Market.of(figures, lanes: market.lanes) else continue
+    market = Market.of(figures, lanes: copy market.lanes) else continue
     return Figure { ..stall, facing: side }
   }
 
