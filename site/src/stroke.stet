@@ -44,7 +44,8 @@ spec fn only_adds(before: Stroke, after: Stroke, was: Market, now: Market) -> Bo
     and identical(now.lanes, was.lanes)
 }
 
-// The eraser only takes figures, and Sand only lanes. Under the Lane brush, every lane stays.
+// The eraser only takes figures, and Sand only lanes. Under the Lane brush, every lane stays. Turn
+// changes nothing while it's down.
 spec fn keeps_to_its_mark(before: Stroke, after: Stroke, was: Market, now: Market) -> Bool {
   after.mark == before.mark and match before.mark {
     :stalls | :walkers | :groups => only_adds(before, after, was, now)
@@ -52,7 +53,7 @@ spec fn keeps_to_its_mark(before: Stroke, after: Stroke, was: Market, now: Marke
       and every figure in now.figures { was.figures.has(figure) }
     :lane => every cell in was.lanes { now.lanes.has(cell) }
     :sand => now.figures == was.figures and every cell in now.lanes { was.lanes.has(cell) }
-    :turn => identical(now.lanes, was.lanes) and now.figures.size == was.figures.size
+    :turn => identical(now, was)
   }
 }
 
@@ -118,10 +119,16 @@ fn Stroke.catch_up(edit self, edit market: Market) {
 }
 
 pub fn Stroke.finish(edit self, edit market: Market) {
-  claim keeps_to_its_mark(old self, self, old market, market)
+  claim if old @mark == :turn {
+    swivel.only_turns(old market, market, (old @trail)[0])
+  } else {
+    keeps_to_its_mark(old self, self, old market, market)
+  }
+
   claim faces_aisles(old market, market, @course(), old @placed.last()?.facing)
   claim if old @mark == :lane { turning.is_settled(market) }
 
+  start = @trail[0]
   @catch_up(edit market)
   if @mark == :stalls {
     @bring_shoppers(edit market, @placed.filter(figure => figure.kind == :stall))
@@ -130,11 +137,13 @@ pub fn Stroke.finish(edit self, edit market: Market) {
     @bring_shoppers(edit market, turned)
     @turned = turned
   } else if @mark == :turn {
-    @turn_stall(edit market, @trail[0])
+    @turn_stall(edit market, start)
   }
 }
 
 fn Stroke.turn_stall(edit self, edit market: Market, cell: Cell) {
+  claim swivel.only_turns(old market, market, cell)
+
   stall = aisles.stall_at(market.figures, cell) else return
   if swivel.turn_clockwise(edit market, stall) is some(turned) {
     @turned = [turned]
