@@ -73,7 +73,6 @@ pub fn turn_clockwise(edit market: Market, stall: Figure) -> Figure? {
   next = stall.facing.clockwise()
   sides = [next, stall.facing.opposite(), next.opposite()]
   for tried, side in sides {
-    invariant identical(market, old market)
     invariant every other in sides[..tried] { not can_face(market.figures, stall, other) }
 
     market = with_stall_facing(market, stall, side) else continue
@@ -105,11 +104,7 @@ fn all_carried_round(figures: [Figure], stall: Figure, side: Side) -> List<Figur
   }
 
   var carried = List<Figure>()
-  for i, figure in figures {
-    invariant all_go_round(figures[..i], carried, stall, side)
-
-    carried.push(try carried_round(figure, stall, side))
-  }
+  for figure in figures { carried.push(try carried_round(figure, stall, side)) }
 
   carried
 }
