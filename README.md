@@ -44,7 +44,8 @@ shows it: near, left, far, right. It turns when the brush lifts, and a longer st
 where it began. Each turn is one step for Undo.
 
 - **The stall keeps its place, wares and colors.** Its shoppers go round with it, and stand at the
-  new counter as they stood at the old one. Nobody comes or leaves, and nothing else changes.
+  new counter as they stood at the old one. Nobody comes or leaves, and nothing else changes. As
+  after a Lane stroke, the three heaps may change places, and the counter may hide or show a sack.
 - **It passes over a side with a wall or another stall at the counter.**
 - **It also passes over a side that would break rule 1 or 2 below.** That's when a person stands in
   front of the counter's middle, when no walk would lead there, or when one of its shoppers would
@@ -93,6 +94,12 @@ steps. Each rule is followed by where its proof stops.
    lane behind and none in front, and sends away only those who make way for one who did turn. The
    claims share with the code which three cells a seller looks at, and who has to make way, so those
    are only tested. So is the stroke as a whole, against a plain model, with where shoppers come.
+10. **Turn changes nothing but the side that one stall faces, and its own shoppers,** and nothing at
+    all until it lifts. The stall keeps its place and its `look`, which gives its wares and colors,
+    and the shoppers keep theirs. The step that turns a stall takes the first side clockwise where
+    rules 1 and 2 would hold, with each shopper at the same end of the counter, or changes nothing
+    if there's none. Which way is clockwise is only tested. So is that lifting the brush takes that
+    step, for the stall where the stroke began, and that the same wares are then drawn.
 
 The first two and the eighth are claims on the type `Market`, so they also hold after turning,
 erasing, undoing and loading. No claim says what a view draws, or that a call ends at all, or
@@ -164,7 +171,7 @@ It's all in site/src.
 
 | | |
 |-|-|
-| The rules | ground, figure, market, ways (with lemmas in proofs/), turning and layers |
+| The rules | ground, figure, market, ways (with lemmas in proofs/), turning, swivel and layers |
 | From a hand to figures | gesture, perspective, stroke and aisles |
 | The state | studio |
 | Input | easel, keyboard, commands, brushes, skies and demonstration |
