@@ -58,52 +58,52 @@ where it began. Each turn is one step for Undo.
 ## The rules, which are proved
 
 The ground is a grid. The four entrances are the main gate, a gate on each side, and the mosque's
-steps. Each rule is followed by where its proof stops.
+steps.
+
+The proofs are about the market, and what a brush does to it at a given cell. **For every rule, the
+page around that is only tested:** which brush you chose, which cells your stroke visits, that it
+paints anything at all, the captions, and what's drawn. Nor is it proved that the page never hangs
+or meets an error. Any other gap follows its rule.
 
 1. **No two footprints share a cell,** and none leaves the square. A person takes one cell, and a
    stall takes three by three. The square's shape and the places of its entrances are only tested.
 2. **There's always a way through.** From every entrance, a walk over empty cells leads to each
-   other entrance, and to the cell in front of every stall's counter. The market checks each figure
-   that's proposed, and skips it exactly when it would break this rule, the first or the eighth.
-   Which figures a stroke proposes is only tested.
-3. **Nearer figures come later in the order of drawing,** which has every figure once in each row
-   that it stands in, and nothing else. It's the same whichever figures were painted first. That
-   the page draws in this order is only tested.
-4. **The green ways are real.** There's one from each entrance and each stall's front to the main
-   gate, and it goes a step at a time over empty cells. Drawing them is only tested, and so is their
-   being the shortest.
-5. **Every stall that a stroke opens faces its best side.** Of the two sides across the stroke's
-   heading, one is ruled out if the cell in front of the counter is outside the square, or under
-   another stall. The best side is the one that scores highest of those that are left. If just one
-   of those looks onto a lane, the new stall faces that lane or isn't opened. Failing that, the same
-   goes for the front of another stall. Finding the heading, how far a seller looks, the scores of
-   the lesser preferences and breaking a tie are only tested. So are counting a skipped stall, and
-   carrying the row on after it.
-6. **Painting figures never moves, turns or removes what's there,** and a new group has two to five
-   people. Only Lane and Sand change a lane, and Sand changes no figure. At each cell that it's
-   given, the eraser takes exactly the figures whose footprints come within one cell, and Lane and
-   Sand change exactly the square's cells within one. There Lane removes exactly the stalls and
-   chatting people on those cells, and those stalls' shoppers. That a stroke paints anything at all,
-   and visits each cell on its way, is only tested.
-7. **Each step that goes into Undo's history is followed by a save,** and so is each Undo and Redo
-   of one. That every change makes such a step, and what the save writes, are only tested. This
-   proof rests on Stet's experimental model of a page.
+   other entrance, and to the cell in front of every stall's counter. The market refuses a new
+   figure exactly when it would break rule 1, 2 or 8. Which figures a stroke offers it is only
+   tested.
+3. **Nearer figures come later in the order of drawing,** whichever were painted first. Each figure
+   comes once for each row that it stands in. That the page follows this order is only tested.
+4. **The green ways are real.** One leads to the main gate from each entrance and each stall's
+   front, a step at a time over empty cells. That they're the shortest is only tested.
+5. **Every new stall faces its best side.** It picks from the two sides across the stroke, but never
+   one with a wall or a stall in front of the counter's middle. If just one of those left looks onto
+   a lane, it faces that lane or isn't opened. Failing that, the same goes for another stall's
+   front. The rest of the choice is only tested: the stroke's heading, which cells a seller looks
+   at, the lesser preferences and ties. So is carrying a row on after a skipped stall.
+6. **Each brush keeps to its own job.**
+   - Painting figures never moves, turns or removes what's there. A new group has two to five
+     people.
+   - The eraser takes exactly the figures that come within one cell of it.
+   - Only Lane and Sand change lanes, and they change exactly the square's cells within one cell.
+   - Sand changes no figure. While Lane is down, it removes exactly the stalls and chatting people
+     on its cells, and those stalls' shoppers.
+7. **The page tries to save after each change that Undo can take back,** and after each Undo and
+   Redo of one. That the market is then stored is only tested. So are that every change can be
+   undone, and what Undo and Redo bring back. This proof rests on Stet's experimental model of a
+   page.
 8. **No stall and no chatting person has a cell on a lane,** and no lane leaves the square.
-9. **After a Lane stroke, no seller who could turn has a lane behind and none in front,** even once
-   the new shoppers have come. The step that turns sellers loses no stall, turns only those with a
-   lane behind and none in front, and sends away only those who make way for one who did turn. The
-   claims share with the code which three cells a seller looks at, and who has to make way, so those
-   are only tested. So is the stroke as a whole, against a plain model, with where shoppers come.
-10. **Turn changes nothing but the side that one stall faces, and its own shoppers,** and nothing at
-    all until it lifts. The stall keeps its place and its `look`, which gives its wares and colors,
-    and the shoppers keep theirs. The step that turns a stall takes the first side clockwise where
-    rules 1 and 2 would hold, with each shopper at the same end of the counter, or changes nothing
-    if there's none. Which way is clockwise is only tested. So is that lifting the brush takes that
-    step, for the stall where the stroke began, and that the same wares are then drawn.
+9. **After a Lane stroke, no seller who could turn has a lane behind and none in front.** Turning
+   them loses no stall, turns no other seller, and sends away only people who make way for a turn.
+   Only tested: which cells a seller looks at, who has to make way, that these stalls keep their
+   places, wares and colors, and that lifting the brush does nothing more but bring their shoppers.
+10. **Turn changes nothing but the way one stall faces, and its own shoppers,** and only when it
+    lifts. The stall keeps its place, wares and colors, and the shoppers keep their clothes. A turn
+    takes the first side clockwise where rules 1 and 2 would hold, with each shopper at the same end
+    of the counter. If there's no such side, nothing changes. Only tested: which way is clockwise,
+    and that lifting the brush makes exactly one such turn.
 
-The first two and the eighth are claims on the type `Market`, so they also hold after turning,
-erasing, undoing and loading. No claim says what a view draws, or that a call ends at all, or
-without a panic.
+Rules 1, 2 and 8 hold for every market, so they also hold after turning, erasing, undoing and
+loading.
 
 ## What's only tested
 
