@@ -2,6 +2,7 @@ import test_tabs { css, open_tab }
 import ./app
 import ./hand { dab, drag, flick, open_page, point_to }
 import ./helpers { cell }
+import ./sellers { expect_stalls }
 
 with test_tabs
 
@@ -64,4 +65,25 @@ test "Redo in the middle of a stroke leaves it alone, whether or not there's any
 
   for key in ["space", "right", "right", "right", "ctrl+shift+z", "space"] { tab.press(key) }
   expect tab.count(css(".pitch")) == 2 and tab.count(css(".talker")) == 0
+}
+
+test "with the pointer held still, Undo drops just that stroke, and Redo is ignored" {
+  set_time_limit(120s)
+  tab = open_page()
+  tab.click("Stalls")
+  for column in [0, 8] { dab(tab, cell(column, 10)) }
+  tab.click("Turn")
+  point_to(tab, cell(0, 10))
+  tab.pointer_down()
+  tab.press("ctrl+z")
+  tab.pointer_up()
+  expect_stalls(tab, :near, [cell(0, 10), cell(8, 10)])
+
+  tab.press("ctrl+z")
+  expect_stalls(tab, :near, [cell(0, 10)])
+  tab.pointer_down()
+  tab.press("ctrl+shift+z")
+  tab.pointer_up()
+  expect_stalls(tab, :left, [cell(0, 10)])
+  expect tab.count(css(".pitch")) == 1
 }
