@@ -1,6 +1,7 @@
 import test_tabs { css, open_tab }
-import ./hand { open_page, point_to }
+import ./hand { open_page, pixel_of, point_to }
 import ./helpers { cell }
+import ./sellers { expect_stalls }
 
 with test_tabs
 
@@ -104,4 +105,23 @@ test "tabbing past the easel to the skies doesn't stop the demonstration" {
   tab.press_in("Paint for me", "enter")
   for _ in 0..4 { tab.press("tab") }
   expect tab.is_focused("Morning") and tab.is_visible("Stop")
+}
+
+test "a resting palm keeps the stroke that was being made with the keys, as a step of its own" {
+  set_time_limit(120s)
+  tab = open_page()
+  for key in ["s", "space"] { tab.press_in(css("#easel"), key) }
+  for _ in 0..12 { tab.press("right") }
+  palm = pixel_of(tab, cell(-8, 20))
+  tab.finger_down(css("#easel"), palm.x, palm.y)
+  tab.cancel_touch()
+
+  row = [0, 3, 6, 9, 12].map(column => cell(column, 12))
+  expect_stalls(tab, :near, row)
+  tab.click("Undo")
+  expect tab.count(css(".figure")) == 0
+  tab.click("Redo")
+  expect_stalls(tab, :near, row)
+  tab.reload()
+  expect_stalls(tab, :near, row)
 }
