@@ -2,9 +2,9 @@
 import test_tabs { BrowserTab, css }
 import ./app
 import ./brushes { Brush }
-import ./eye { markup_of }
-import ./hand { dab, drag, open_page, point_to }
-import ./helpers { cell, saved_text, stall, walker }
+import ./eye { lanes_in_plan, markup_of }
+import ./hand { dab, drag, open_page, pixel_of, point_to }
+import ./helpers { block, cell, saved_text, stall, walker }
 
 with test_tabs
 
@@ -83,4 +83,37 @@ test "a pointer whose stroke is over neither drags nor lifts the next one" {
   tab.press_in("Paint for me", "enter")
   move_on_and_lift(tab)
   expect tab.count(css(".figure:not([data-row^='3'])")) == 0 and tab.count(css(".tip.down")) == 1
+}
+
+type Ending = cancelled_touch | undo | escape | left_window | right_button | lifted
+
+test "however a press ends, it has first lifted the brush that the keys put down" {
+  set_time_limit(120s)
+  ending = Ending.all[each(0..Ending.all.size)]
+  tab = open_page()
+  for key in ["l", "space", "right"] { tab.press_in(css("#easel"), key) }
+  spot = pixel_of(tab, cell(-8, 20))
+  point_to(tab, cell(-8, 20))
+  match ending {
+    :cancelled_touch => tab.finger_down(css("#easel"), spot.x, spot.y)
+    :right_button => tab.right_click(css("#easel"))
+    else => tab.pointer_down()
+  }
+
+  by_keys = tab.stored(:unsent, "market")
+  expect by_keys is not none and lanes_in_plan(tab) == block(cell(-1, 11), cell(2, 13))
+  match ending {
+    :cancelled_touch => tab.cancel_touch()
+    :undo => tab.press("ctrl+z")
+    :escape => tab.press("escape")
+    :left_window => tab.hide()
+    :right_button => {}
+    :lifted => {
+      tab.pointer_up()
+      tab.click("Undo")
+    }
+  }
+
+  expect tab.stored(:unsent, "market") == by_keys and tab.count(css(".tip.down")) == 0
+  expect lanes_in_plan(tab) == block(cell(-1, 11), cell(2, 13))
 }
