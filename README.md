@@ -120,6 +120,8 @@ loading.
   That's a `tested claim`, which is tried after every event of every page test.
 - **Undo, Redo, Clear, reloads and two tabs,** which are compared with a plain model on generated
   steps.
+- **Dropping a stroke takes back that stroke, and nothing else.** Every brush is tried with the
+  pointer still, slipped and well on its way.
 - **No save destroys a market that hasn't been shown,** whether it's another tab's or can't be
   opened. That a save outlasts a killed browser was checked by hand.
 - Lanes that meet have one edge, and a straight lane's edges follow its slant to within 15 degrees.
@@ -141,9 +143,11 @@ eye. The side walls are behind every figure, so a hand or a pole can stray a lit
 - A stroke is quick from about 450 screen pixels a second, and slow up to about 400. In between, it
   may be either. Its first moments decide, and it then stays what it is. A pause at either end
   doesn't count.
-- An interrupted pointer stroke is dropped, since it may have been a resting palm. Escape and Undo
-  drop a stroke too, and Redo is ignored during one. With the keyboard, leaving the easel lifts the
-  brush.
+- A stroke is under way from the moment of a press, and keeps the brush that it began with. Escape
+  and Undo drop just that stroke, and Redo is ignored during it. An interrupted pointer stroke is
+  dropped too, since it may have been a resting palm.
+- A brush that the keys put down is lifted by any press on the picture, or by leaving the easel. Its
+  stroke is kept, as a step of its own.
 - Stalls and walkers appear once a stroke's heading is clear, or else when the brush is lifted. That
   takes three cells, and up to nine on a slant.
 - A seller prefers the front of another stall, then passing walkers and open ground, and doesn't

@@ -18,7 +18,7 @@ pub var chosen = Brush.by_pace
 
 pub fn choose(brush: Brush) { @chosen = brush }
 
-pub fn mark_for(pace: Pace) -> Mark { @chosen.mark else mark_by_pace(pace) }
+pub fn Brush.mark_for(self, pace: Pace) -> Mark { @mark else mark_by_pace(pace) }
 
 table mark_by_pace(pace: Pace) -> Mark {
   :slow  => :stalls

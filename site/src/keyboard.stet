@@ -44,12 +44,12 @@ fn put_down_or_lift() {
   if studio.is_painting {
     studio.finish_stroke()
   } else {
-    studio.begin_stroke(brushes.mark_for(:slow), @spot)
+    studio.begin_stroke(brushes.chosen.mark_for(:slow), @spot)
   }
 }
 
 fn dab() {
   demonstration.stop()
-  studio.begin_stroke(brushes.mark_for(:dab), @spot)
+  studio.begin_stroke(brushes.chosen.mark_for(:dab), @spot)
   studio.finish_stroke()
 }

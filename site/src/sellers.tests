@@ -1,6 +1,5 @@
 // Which way the sellers face, as it's read back from the page.
 import test_tabs { BrowserTab, css }
-import ./app
 import ./eye { open_market }
 import ./ground { Cell, Side }
 import ./hand { dab, draw_slowly, open_page }

@@ -76,6 +76,13 @@ pub fn Stroke.new(mark: Mark, start: Cell, seed: Int) -> Stroke {
   Stroke { mark, trail: [start], rng: random.new(seed) }
 }
 
+// A stroke begins before the pace of the hand is known, and that may decide what it paints.
+pub fn Stroke.change_mark(edit self, mark: Mark) {
+  require @painted == 0
+
+  @mark = mark
+}
+
 // Paints each cell on the way, however far the pointer has jumped. Stalls and walkers are turned by
 // the stroke's heading, so the first of them wait until that's clear.
 pub fn Stroke.sweep(edit self, edit market: Market, to: Cell) {

@@ -38,13 +38,15 @@ pub var brush_at: Cell? = none
 // The stroke that has just been finished, for as long as its traces show.
 var drying: Stroke? = none
 
-// `before` is the sketch as it was when the stroke began.
-data WetPaint { stroke: Stroke, before: Market }
+// `before` is the sketch as it was when the stroke began. `pointer` is the one that's making it, if
+// any, so whatever ends a stroke ends its press too.
+data WetPaint { stroke: Stroke, before: Market, pointer: Int? }
 
 var wet: WetPaint? = none
 var history = History<Market>.new(max_steps: 200)
 
 pub live is_painting = @wet is not none
+pub live pointer = @wet?.pointer
 pub live latest_stroke: Stroke? = if @wet is some(wet) { wet.stroke } else { @drying }
 pub live can_undo = @history.can_undo()
 pub live can_redo = @history.can_redo()
@@ -61,9 +63,14 @@ task guard_unsaved_work {
 
 pub fn point_at(cell: Cell?) { @brush_at = cell }
 
-pub fn begin_stroke(mark: Mark, start: Cell) {
+pub fn begin_stroke(mark: Mark, start: Cell, by_pointer: Int? = none) {
   finish_stroke()
-  @wet = WetPaint { stroke: Stroke(mark, start, Random.below(1 << 30)), before: @sketch }
+  stroke = Stroke(mark, start, Random.below(1 << 30))
+  @wet = WetPaint { stroke, before: @sketch, pointer: by_pointer }
+}
+
+pub fn change_mark(mark: Mark) {
+  if edit @wet is some(wet) { wet.stroke.change_mark(mark) }
 }
 
 pub fn sweep(to: Cell) {
