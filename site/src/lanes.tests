@@ -4,7 +4,7 @@ import ./app
 import ./eye { lanes_in_picture, lanes_in_plan, markup_of, open_market }
 import ./ground { Cell }
 import ./hand { dab, drag, draw_slowly, flick, open_page }
-import ./helpers { block, cell, stall, walker }
+import ./helpers { block, cell, saved_text, stall, walker }
 import ./sellers { expect_stalls }
 
 with test_tabs
@@ -209,4 +209,27 @@ test "dropping a Lane stroke brings back what it had cleared" {
   tab.press(each("escape", "ctrl+z"))
   tab.pointer_up()
   expect markup_of(tab) == before
+}
+
+test "a short flick of Lane or the eraser acts all along its path" {
+  set_time_limit(120s)
+  tab = open_page()
+  draw(tab, "Lane", cell(0, 33), cell(0, 39))
+  expect lanes_in_plan(tab) == block(cell(-1, 32), cell(1, 40))
+
+  tab.store(:unsent, "market", saved_text(List.filled_by(7, i => walker(0, 33 + i))))
+  tab.reload()
+  draw(tab, "Eraser", cell(0, 33), cell(0, 39))
+  expect caption(tab) == "Rubbed out 7 figures."
+}
+
+test "on a phone, Lane and Sand follow a stroke that's only a few pixels long" {
+  set_time_limit(120s)
+  tab = open_page()
+  tab.resize(390, 800)
+  draw(tab, "Lane", cell(0, 25), cell(0, 41))
+  expect lanes_in_plan(tab) == block(cell(-1, 24), cell(1, 41))
+  tab.click("Sand")
+  draw_slowly(tab, cell(0, 30), cell(0, 41))
+  expect lanes_in_plan(tab) == block(cell(-1, 24), cell(1, 28))
 }
