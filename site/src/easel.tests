@@ -1,9 +1,9 @@
 import test_tabs { BrowserTab, css, wait }
-import ./eye { open_market }
+import ./eye { lanes_in_plan, open_market }
 import ./figure { Figure }
 import ./ground { Side }
 import ./hand { open_page, pixel_of, point_to }
-import ./helpers { cell, saved_text, walker }
+import ./helpers { block, cell, reach_of, saved_text, walker }
 
 with test_tabs
 
@@ -100,4 +100,45 @@ test "a short flick sends walkers, though the hand rests before it lets go" {
   wait(200ms)
   tab.pointer_up()
   expect tab.count(css(".stall")) == 0 and tab.count(css(".walker")) > 0
+}
+
+// Far from the sketcher, these go from a pixel or two to a few dozen.
+const short_paths: List<List<Cell>> = [
+  [Cell { column: 0, row: 36 }, Cell { column: 0, row: 37 }],
+  [Cell { column: 0, row: 36 }, Cell { column: -1, row: 36 }, Cell { column: 0, row: 36 }],
+  [Cell { column: 0, row: 33 }, Cell { column: 0, row: 39 }, Cell { column: 2, row: 39 }],
+]
+
+test "Lane, Sand and the eraser reach the same cells at any pace, and in any size of window" {
+  set_time_limit(180s)
+  (brush, width) = (each("Lane", "Sand", "Eraser"), each(390, 1440))
+  field = block(cell(-3, 31), cell(4, 40))
+  figures = if brush == "Eraser" { field.map(it => walker(it.column, it.row)) } else { [] }
+  tab = open_market(figures, lanes: if brush == "Sand" { field } else { [] })
+  tab.resize(width, 900)
+  tab.set_frame_rate(4)
+  tab.click(brush)
+  for path in short_paths {
+    visited = [path[0]] + List.filled_by(path.size - 1, i => path[i].line_to(path[i + 1])).flatten()
+    reach = reach_of(visited)
+    missed = field.filter(it => not reach.has(it))
+    for time_per_cell in [0ms, 10ms, 200ms] {
+      point_to(tab, path[0])
+      tab.pointer_down()
+      for next in visited[1..] {
+        wait(time_per_cell)
+        point_to(tab, next)
+      }
+
+      tab.pointer_up()
+      if brush == "Eraser" {
+        expect tab.stored(:unsent, "market")
+          == saved_text(figures.filter(it => missed.has(it.cell)))
+      } else {
+        expect lanes_in_plan(tab, among: field) == if brush == "Lane" { reach } else { missed }
+      }
+
+      tab.press("ctrl+z")
+    }
+  }
 }
