@@ -122,6 +122,9 @@ loading.
   steps.
 - **Dropping a stroke takes back that stroke, and nothing else.** Every brush is tried with the
   pointer still, slipped and well on its way.
+- **Lane, Sand and the eraser do the same along the same cells,** at three paces and in two sizes of
+  window. A bend counts even if the browser merges its moves into one event, so long as the page is
+  served by HTTPS or from your own machine.
 - **No save destroys a market that hasn't been shown,** whether it's another tab's or can't be
   opened. That a save outlasts a killed browser was checked by hand.
 - Lanes that meet have one edge, and a straight lane's edges follow its slant to within 15 degrees.
@@ -143,6 +146,9 @@ eye. The side walls are behind every figure, so a hand or a pole can stray a lit
 - A stroke is quick from about 450 screen pixels a second, and slow up to about 400. In between, it
   may be either. Its first moments decide, and it then stays what it is. A pause at either end
   doesn't count.
+- Lane, Sand and the eraser follow the pointer's whole path, however short or quick. For the other
+  brushes, a small slip counts as a dab where it landed. That's any press that stays within 12 screen
+  pixels, or that moves less than about 24 in all and takes under 0.15 seconds over the second 12.
 - A stroke is under way from the moment of a press, and keeps the brush that it began with. Escape
   and Undo drop just that stroke, and Redo is ignored during it. An interrupted pointer stroke is
   dropped too, since it may have been a resting palm.

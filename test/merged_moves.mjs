@@ -33,4 +33,8 @@ await withPage(async (tab) => {
   const slow = await laneAlongBend(false);
   assert.ok(slow, "no lane was laid");
   assert.ok((await laneAlongBend(true)) === slow, "the quick stroke laid a different lane");
+
+  // A page that isn't served securely has no such method, and still has to paint.
+  await tab.run("delete PointerEvent.prototype.getCoalescedEvents");
+  assert.ok((await laneAlongBend(false)) === slow, "an insecure page laid a different lane");
 });

@@ -20,6 +20,9 @@ pub fn choose(brush: Brush) { @chosen = brush }
 
 pub fn Brush.mark_for(self, pace: Pace) -> Mark { @mark else mark_by_pace(pace) }
 
+// For the other brushes, a small slip counts as a dab.
+pub fn Brush.follows_every_move(self) -> Bool { self is :eraser | :lane | :sand }
+
 table mark_by_pace(pace: Pace) -> Mark {
   :slow  => :stalls
   :quick => :walkers

@@ -1,4 +1,5 @@
 // The picture, as a surface to paint on.
+import browser
 import ./brushes { Brush }
 import ./demonstration
 import ./gesture { Gesture, Pace }
@@ -25,13 +26,28 @@ fn on_ground(event: PointerEvent) -> Cell {
   perspective.cell_under(on_screen(event) * (perspective.width / event.width))
 }
 
+// A browser merges the moves within a frame into one event. It lists them only for a page that's
+// served securely.
+fn cells_passed(event: PointerEvent) -> List<Cell> {
+  merged = browser.event_of(event.handle)?.as<browser.PointerEvent>() else return [on_ground(event)]
+  moves = merged.get_coalesced_events() catch _ { return [on_ground(event)] }
+  (left, top) = (event.client_x - event.x, event.client_y - event.y)
+  moves.map(it => on_ground(PointerEvent { ..event, x: it.client_x - left, y: it.client_y - top }))
+    + [on_ground(event)]
+}
+
 // Other fingers are ignored while one is down.
 fn put_down(event: PointerEvent) {
   lift_keys_brush()
   if event.button != 0 or @is_pressed { return }
   demonstration.stop()
-  studio.begin_stroke(brushes.chosen.mark_for(:dab), on_ground(event), by_pointer: event.id)
-  @unjudged = Unjudged { brush: brushes.chosen, gesture: Gesture(on_screen(event)) }
+  brush = brushes.chosen
+  studio.begin_stroke(brush.mark_for(:dab), on_ground(event), by_pointer: event.id)
+  @unjudged = if brush.follows_every_move() {
+    none
+  } else {
+    Unjudged { brush, gesture: Gesture(on_screen(event)) }
+  }
 }
 
 fn lift_keys_brush() {
@@ -47,11 +63,11 @@ fn drag(event: PointerEvent) {
   hover(on_ground(event))
   if studio.pointer != event.id { return }
   var press = @unjudged.take() else {
-    studio.sweep(on_ground(event))
+    for cell in cells_passed(event) { studio.sweep(cell) }
     return
   }
 
-  press.path.push(on_ground(event))
+  press.path.extend(cells_passed(event))
   match press.gesture.move_to(on_screen(event), event.time_stamp) {
     some(pace) => catch_up(press.brush, pace, press.path)
     none => @unjudged = press
@@ -69,6 +85,8 @@ fn lift(event: PointerEvent) {
   if studio.pointer != event.id { return }
   if @unjudged.take() is some(press) {
     catch_up(press.brush, press.gesture.lift(), press.path + [on_ground(event)])
+  } else {
+    studio.sweep(on_ground(event))
   }
 
   studio.finish_stroke()
