@@ -1,9 +1,10 @@
 // Which way the sellers face, as it's read back from the page.
-import test_tabs { BrowserTab, css }
+import test_tabs { BrowserTab, css, wait }
 import ./eye { open_market }
 import ./ground { Cell, Side }
-import ./hand { dab, draw_slowly, open_page }
+import ./hand { dab, draw_slowly, open_page, pixel_of, point_to }
 import ./helpers { cell, stall, walker }
+import ./shapes
 
 with test_tabs
 
@@ -85,4 +86,40 @@ test "a saved seller isn't turned, even with their back to the aisle" {
   tab = open_market([walker(0, 8), stall(0, 10, facing: :far)])
   expect tab.texts(css("#tally")) == ["1 stall · 1 visitor"]
   expect_stalls(tab, :far, [cell(0, 10)])
+}
+
+test "a slanting row faces near all along, though the hand wobbles" {
+  set_time_limit(120s)
+  tab = open_with_walkers([])
+  wobbles = each(true, false)
+  point_to(tab, cell(-15, 10))
+  tab.pointer_down()
+  for next in cell(-15, 10).line_to(cell(15, 30)) {
+    point_to(tab, if wobbles and next == cell(-12, 12) { cell(-12, 11) } else { next })
+  }
+
+  tab.pointer_up()
+  stalls = tab.count(css(".pitch"))
+  expect stalls >= 10 and tab.count(css(".stall.facing-near")) == 3 * stalls
+  if not wobbles {
+    expect_stalls(tab, :near, List.filled_by(11, i => cell(3 * i - 15, 2 * i + 10)))
+  }
+}
+
+test "a stroke that's dead straight on the screen faces one side of itself" {
+  set_time_limit(120s)
+  tab = open_page()
+  (from, to) = (pixel_of(tab, cell(9, 13)), pixel_of(tab, cell(-22, 33)))
+  moves = ((to - from).length() / 4.0).to_int_clamped(2, 999)
+  point_to(tab, cell(9, 13))
+  tab.pointer_down()
+  for share in shapes.spaced(0.0, 1.0, moves + 1)[1..] {
+    wait(20ms)
+    pixel = from + (to - from) * share
+    tab.point_at(css("#easel"), pixel.x, pixel.y)
+  }
+
+  tab.pointer_up()
+  stalls = tab.count(css(".pitch"))
+  expect stalls >= 9 and tab.count(css(".stall:is(.facing-near, .facing-left)")) == 3 * stalls
 }
