@@ -1,6 +1,6 @@
 import ./helpers { block, cell, market_of, reach_of, shopper, stall, talker, walker }
 
-fn paint(edit market: Market, mark: Mark, cells: [Cell], seed: Int = 1) -> Stroke {
+pub fn paint(edit market: Market, mark: Mark, cells: [Cell], seed: Int = 1) -> Stroke {
   var stroke = Stroke(mark, cells[0], seed)
   for next in cells[1..] { stroke.sweep(edit market, next) }
   stroke.finish(edit market)
