@@ -128,7 +128,9 @@ loading.
 - **No save destroys a market that hasn't been shown,** whether it's another tab's or can't be
   opened. That a save outlasts a killed browser was checked by hand.
 - Lanes that meet have one edge, and a straight lane's edges follow its slant to within 15 degrees.
-- A stroke follows the hand's own path, and a wobble of a cell to either side turns nobody.
+- A stroke follows the hand's own path. A straight row at any slant stays one row and faces one side,
+  even with a wobble of a cell to either side. A stroke that doubles back on the side that its
+  sellers face makes a second row that faces them.
 - Perspective, telling the paces apart, the plan, the captions, the keys and downloading.
 
 The drawings' outlines and colors, and the order of the other pieces on one cell, were checked by
@@ -160,6 +162,12 @@ eye. The side walls are behind every figure, so a hand or a pole can stray a lit
   turn away because someone is in the way. If someone stands at the counter on the best side, or no
   walk leads there, the stall is skipped and the caption counts it. The row carries on at the next
   cell where one can open. Once it's open, a stall turns only when Turn or Lane lifts.
+- A straight row faces one side of itself, at any slant. That can be near for one stall and left for
+  the next. Only a wall, a lane, passing walkers or another row turns a seller from it, and those
+  after then follow that seller. A stall opens a cell or two later, and doesn't count as skipped, if
+  it would stand at a counter of its own row, or have one of that row's stalls at its own.
+- A stroke begins another row where it turns back, or at a sharp corner of over 60 degrees. Round a
+  gentler bend, the row keeps to the same side.
 - Lane turns every seller in the square who can, however far from the stroke, and even if it laid no
   new lane. The caption is then "Lane laid. Turned 1 seller."
 - A lane takes only the people of a group whom it touches, so it can leave one of them alone.
@@ -182,7 +190,7 @@ It's all in site/src.
 | | |
 |-|-|
 | The rules | ground, figure, market, ways (with lemmas in proofs/), turning, swivel and layers |
-| From a hand to figures | gesture, perspective, stroke and aisles |
+| From a hand to figures | gesture, perspective, stroke, row and aisles |
 | The state | studio |
 | Input | easel, keyboard, commands, brushes, skies and demonstration |
 | What's shown | picture, art/, light, shapes, verges, guides, plan, remarks and download |

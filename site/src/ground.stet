@@ -72,6 +72,13 @@ pub fn Cell.heading_to(self, other: Cell) -> Side {
   if deep < 0 { :near } else { :far }
 }
 
+// Any shorter move may be the wobble of a hand. It takes three cells if it's straight, and more on
+// a slant. Rows look thin, so a hand strays over more of them than of columns.
+pub fn Cell.shows_heading_to(self, other: Cell) -> Bool {
+  (across, deep) = ((other.column - @column).abs(), (other.row - @row).abs())
+  if across >= deep { across >= 3 + deep / 2 } else { deep >= min(3 + 2 * across, 9) }
+}
+
 // The cells along a straight line, without the one that it starts from.
 pub fn Cell.line_to(self, end: Cell) -> List<Cell> {
   steps = @distance_to(end)

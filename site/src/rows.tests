@@ -71,12 +71,13 @@ test "at every slant, a line that's straight on the screen faces one side of its
   expect_one_row(from, to, path)
 }
 
-test "a lane, a walker or another row turns only the sellers who see it" {
+test "a lane, a walker or another row still turns a seller, and those after follow" {
   var market =
-    each(market_of([], lanes: [cell(0, 13)]), market_of([walker(0, 13)]), market_of([stall(0, 16)]))
+    each(market_of([], lanes: [cell(0, 23)]), market_of([walker(0, 23)]), market_of([stall(0, 26)]))
 
-  row = stalls_of(paint(edit market, :stalls, [cell(-9, 10), cell(9, 10)]))
-  expect row.map(it => it.facing) == [Side.near, :near, :near, :far, :near, :near, :near]
+  slant = each(0, 6)
+  row = stalls_of(paint(edit market, :stalls, [cell(-9, 20 - slant), cell(9, 20 + slant)]))
+  expect row.map(it => it.facing) == [Side.near, :near, :near, :far, :far, :far, :far]
 }
 
 test "a stroke that doubles back makes two rows that face each other" {
@@ -89,4 +90,9 @@ test "a stroke that doubles back makes two rows that face each other" {
   stalls = stalls_of(paint(edit market, :stalls, path)).filter(it => it.cell.column * sign < 6)
   half = stalls.count(it => it.facing == :near)
   expect 4 <= half <= stalls.size - 4 and stalls[half..].all(it => it.facing == :far)
+}
+
+test "a zigzag at the start of a steep row isn't taken for a corner" {
+  path = [(4, 9), (4, 12), (1, 13), (2, 14), (0, 17)].map(((column, row)) => cell(column, row))
+  expect_one_row(path[0], path[4], path)
 }

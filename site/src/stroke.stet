@@ -5,6 +5,7 @@ import ./aisles
 import ./figure { Figure, Kind }
 import ./ground { Cell, Side, is_in_reach }
 import ./market { Market, gives_way, has_room }
+import ./row { Row }
 import ./swivel
 import ./turning
 
@@ -32,6 +33,7 @@ pub type Stroke {
   // How many cells of the trail have been painted.
   painted: Size = 0,
   heading: Side? = none,
+  row: Row,
   last_group: Cell? = none,
   rng: random.Rng,
 }
@@ -73,7 +75,7 @@ spec fn faces_aisles(was: Market, now: Market, heading: Side, last_facing: Side?
 }
 
 pub fn Stroke.new(mark: Mark, start: Cell, seed: Int) -> Stroke {
-  Stroke { mark, trail: [start], rng: random.new(seed) }
+  Stroke { mark, trail: [start], row: Row(start), rng: random.new(seed) }
 }
 
 // A stroke begins before the pace of the hand is known, and that may decide what it paints.
@@ -89,20 +91,15 @@ pub fn Stroke.sweep(edit self, edit market: Market, to: Cell) {
   claim keeps_to_its_mark(old self, self, old market, market)
   claim faces_aisles(old market, market, @course(), old @placed.last()?.facing)
 
-  from = @trail[@trail.size - 1]
-  @trail.extend(from.line_to(to))
-  if @trail.last_where(cell => shows_heading(cell, to)) is some(behind) {
-    @heading = behind.heading_to(to)
+  from = @trail.size - 1
+  @trail.extend(@trail[from].line_to(to))
+  if @trail.find_last_where(cell => cell.shows_heading_to(to)) is some(behind) {
+    @heading = @trail[behind].heading_to(to)
+    corner = @trail[min(behind, from)]
+    if @row.ends_at(corner, to) { @row = Row(corner) }
   }
 
   if @heading is not none or @mark is not :stalls | :walkers { @catch_up(edit market) }
-}
-
-// Any shorter move may be the wobble of a hand. It takes three cells if it's straight, and more on
-// a slant. Rows look thin, so a hand strays over more of them than of columns.
-fn shows_heading(from: Cell, to: Cell) -> Bool {
-  (across, deep) = ((to.column - from.column).abs(), (to.row - from.row).abs())
-  if across >= deep { across >= 3 + deep / 2 } else { deep >= min(3 + 2 * across, 9) }
 }
 
 // A stroke that's too short to show a heading goes from its first cell to its last.
@@ -198,12 +195,16 @@ fn Stroke.lay_stall(edit self, edit market: Market, brush: Cell, heading: Side) 
 
   cell = if @placed.last() is some(last) { lined_up(brush, last.cell, heading) } else { brush }
   stall = @cast(:stall, cell, :near) else return
-  neighbor = @placed.last()?.facing
-  if aisles.best_side(market.figures, market.lanes, cell, heading, neighbor) is some(facing) {
-    @offer(edit market, Figure { ..stall, facing })
-  } else if has_room(market.figures, stall) {
-    @skip(stall)
+  others = market.figures[..market.figures.size - @row.stalls.size]
+  lead = @row.side(heading) else @placed.last()?.facing
+  facing = aisles.best_side(others, market.lanes, cell, heading, lead) else {
+    if has_room(market.figures, stall) { @skip(stall) }
+    return
   }
+
+  seller = Figure { ..stall, facing }
+  if @row.crowds(seller) { return }
+  if @offer(edit market, seller) { @row.add(seller, heading) }
 }
 
 // Pulls a stall into line with its neighbor, if it's only a cell out.
@@ -311,12 +312,16 @@ fn Stroke.cast(edit self, kind: Kind, cell: Cell, facing: Side) -> Figure? {
   Figure { kind, cell, facing, look: u16.wrap(@rng.next()) }
 }
 
-fn Stroke.offer(edit self, edit market: Market, figure: Figure) {
-  match market.place(figure) {
+// Returns whether the figure was placed.
+fn Stroke.offer(edit self, edit market: Market, figure: Figure) -> ignorable Bool {
+  outcome = market.place(figure)
+  match outcome {
     :placed => @placed.push(figure)
     :on_lane | :blocks_way => @skip(figure)
     :no_room => {}
   }
+
+  outcome == :placed
 }
 
 // The brush tries every cell that it passes, so the tries that overlap count as one.

@@ -1,0 +1,41 @@
+// A row is the stalls that a stroke has laid since its last corner. They keep to one side of it, and
+// take no notice of each other when they choose a side.
+import ./figure { Figure }
+import ./ground { Cell, Side }
+
+// A side of the row, for someone who walks along it. On a slant, near and left can be the same one.
+type Hand = left | right
+
+pub type Row {
+  start: Cell,
+  pub readonly stalls: List<Figure> = [],
+  // The side that the last stall faces.
+  hand: Hand? = none,
+}
+
+pub fn Row.new(start: Cell) -> Row { Row { start } }
+
+// The way that the next stall faces if it keeps to the row's side.
+pub fn Row.side(self, heading: Side) -> Side? {
+  if try @hand == :right { heading.clockwise() } else { heading.clockwise().opposite() }
+}
+
+pub fn Row.add(edit self, stall: Figure, heading: Side) {
+  @stalls.push(stall)
+  @hand = if stall.facing == heading.clockwise() { :right } else { :left }
+}
+
+// On a slant, one stall can come to stand at the counter of the next.
+pub fn Row.crowds(self, stall: Figure) -> Bool {
+  @stalls.any(other => other.covers(stall.doorstep()) or stall.covers(other.doorstep()))
+}
+
+// Whether the stroke turns back here, or bends by over 60 degrees. No wobble takes a line three
+// cells out of true.
+pub fn Row.ends_at(self, corner: Cell, to: Cell) -> Bool {
+  (across, deep) = (corner.column - @start.column, corner.row - @start.row)
+  along = across * (to.column - corner.column) + deep * (to.row - corner.row)
+  aside = (across * (to.row - corner.row) - deep * (to.column - corner.column)).abs()
+  @start.shows_heading_to(corner)
+    and (along < 0 or (aside >= 2 * along and aside >= 3 * @start.distance_to(to)))
+}
