@@ -233,3 +233,13 @@ test "on a phone, Lane and Sand follow a stroke that's only a few pixels long" {
   draw_slowly(tab, cell(0, 30), cell(0, 41))
   expect lanes_in_plan(tab) == block(cell(-1, 24), cell(1, 28))
 }
+
+test "Groups along a lane counts no more people than the stroke holds" {
+  set_time_limit(120s)
+  tab = open_page()
+  draw(tab, "Lane", cell(0, 0), cell(0, 41))
+  draw(tab, "Groups", cell(0, 1), cell(0, 39))
+  expect tab.count(css(".figure")) == 0
+  expect 2 <= tab.count(css(".skipped")) <= 35
+  expect caption(tab) == "Skipped {tab.count(css(".skipped"))} people to leave a way through."
+}
