@@ -125,6 +125,9 @@ loading.
 - **Lane, Sand and the eraser do the same along the same cells,** at three paces and in two sizes of
   window. A bend counts even if the browser merges its moves into one event, so long as the page is
   served by HTTPS or from your own machine.
+- **The caption counts no more skipped figures than the stroke had room for on open sand.** That's
+  tried for Groups on any path, and for Stalls on straight ones. In a tight scribble the skipped
+  stalls all fit side by side, but now and then open sand would have packed in one fewer.
 - **No save destroys a market that hasn't been shown,** whether it's another tab's or can't be
   opened. That a save outlasts a killed browser was checked by hand.
 - Lanes that meet have one edge, and a straight lane's edges follow its slant to within 15 degrees.
@@ -168,6 +171,8 @@ eye. The side walls are behind every figure, so a hand or a pole can stray a lit
   it would stand at a counter of its own row, or have one of that row's stalls at its own.
 - A stroke begins another row where it turns back, or at a sharp corner of over 60 degrees. Round a
   gentler bend, the row keeps to the same side.
+- The brush tries every cell, and tries that couldn't both have stood count as one skip. Groups
+  stand six cells apart, and so do the skipped ones that the caption counts.
 - Lane turns every seller in the square who can, however far from the stroke, and even if it laid no
   new lane. The caption is then "Lane laid. Turned 1 seller."
 - A lane takes only the people of a group whom it touches, so it can leave one of them alone.

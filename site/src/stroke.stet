@@ -35,6 +35,8 @@ pub type Stroke {
   heading: Side? = none,
   row: Row,
   last_group: Cell? = none,
+  // The middles of the groups whose people are in `skipped`.
+  skipped_groups: List<Cell> = [],
   rng: random.Rng,
 }
 
@@ -241,13 +243,20 @@ fn Stroke.gather(edit self, edit market: Market, middle: Cell) {
   if @last_group is some(last) and last.distance_to(middle) < group_spacing { return }
 
   before = market
-  first = @placed.size
+  (first, first_skipped) = (@placed.size, @skipped.size)
   for (across, deep, facing, chance) in ring {
     if not @rng.chance(chance) { continue }
     cell = Cell { column: middle.column + across, row: middle.row + deep }
     gap = @placed[first..].map(other => other.cell.distance_to(cell)).min()
     if gap is some(cells) and cells > earshot { continue }
     @offer(edit market, @cast(:talker, cell, facing) else continue)
+  }
+
+  // A group that can't form is tried again at every cell, and those tries count as one.
+  if @skipped.size > first_skipped and @has_room_to_count(middle) {
+    @skipped_groups.push(middle)
+  } else {
+    @skipped.truncate(first_skipped)
   }
 
   if @placed.size - first >= 2 {
@@ -257,6 +266,18 @@ fn Stroke.gather(edit self, edit market: Market, middle: Cell) {
     market = before
     @placed.truncate(first)
   }
+}
+
+// Skipped groups stand as far apart as real ones, and number no more than open sand would have had.
+fn Stroke.has_room_to_count(self, middle: Cell) -> Bool {
+  if @skipped_groups.any(other => other.distance_to(middle) < group_spacing) { return false }
+
+  var last = @trail[0], groups = 1
+  for cell in @trail {
+    if last.distance_to(cell) >= group_spacing { (last, groups) = (cell, groups + 1) }
+  }
+
+  @skipped_groups.size < groups
 }
 
 // The eraser is three cells wide, and takes every figure that it touches.
@@ -324,7 +345,20 @@ fn Stroke.offer(edit self, edit market: Market, figure: Figure) -> ignorable Boo
   outcome == :placed
 }
 
-// The brush tries every cell that it passes, so the tries that overlap count as one.
+// The brush tries every cell that it passes, so the tries that couldn't both have stood count as
+// one.
 fn Stroke.skip(edit self, figure: Figure) {
-  if not @skipped.any(other => other.overlaps(figure)) { @skipped.push(figure) }
+  if not @skipped.any(other => other.overlaps(figure) or is_before_or_behind(figure, other)) {
+    @skipped.push(figure)
+  }
+}
+
+// Had it opened, a skipped stall might have faced either way, and stood a cell to either side.
+fn is_before_or_behind(a: Figure, b: Figure) -> Bool {
+  (across, deep) = ((a.cell.column - b.cell.column).abs(), (a.cell.row - b.cell.row).abs())
+  a.kind == :stall and [a.facing, b.facing].any(side => if side is :near | :far {
+    across < 3 and deep < 5
+  } else {
+    deep < 3 and across < 5
+  })
 }
