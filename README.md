@@ -116,6 +116,8 @@ loading.
   - Lanes lie on their own cells, in the plan too, and under the shadows and the mosque. They're
     darker than the sand under each sky.
   - The walls and gates are where the grid has them.
+  - The saved file draws nothing outside its frame, and is as on the page inside it. Its pixels are
+    read in windows of four shapes.
 - **What's shown is what's saved,** apart from a stroke that's under way, or after a save has failed.
   That's a `tested claim`, which is tried after every event of every page test.
 - **Undo, Redo, Clear, reloads and two tabs,** which are compared with a plain model on generated
@@ -190,7 +192,7 @@ eye. The side walls are behind every figure, so a hand or a pole can stray a lit
 
 ## The code
 
-It's all in site/src.
+It's all in site/src. The scripts in test/ drive the built page, and need Node.
 
 | | |
 |-|-|

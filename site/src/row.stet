@@ -1,5 +1,5 @@
-// A row is the stalls that a stroke has laid since its last corner. They keep to one side of it, and
-// take no notice of each other when they choose a side.
+// A row is the stalls that a stroke has laid since its last corner. They keep to one side of it,
+// and take no notice of each other when they choose a side.
 import ./figure { Figure }
 import ./ground { Cell, Side }
 
