@@ -19,6 +19,13 @@ puts it down or lifts it, and Enter dabs. The market is kept in your browser, ev
 It's written in Stet, whose pages are experimental. It has only been tried in Chromium. Painting
 gets less smooth past about 500 figures, which is some three times a busy market.
 
+## Limits
+
+- A save with a misspelt field name can open without that part, and without a warning.
+- A very short stroke, or a slow processor, can make a slow stroke count as quick.
+- A release that the page never hears leaves the brush down.
+- High contrast doesn't show which brush or sky is chosen.
+
 ## Lanes
 
 **Lane** (key L) makes lane of every cell of the square within one cell of its path, and **Sand**
@@ -150,9 +157,9 @@ eye. The side walls are behind every figure, so a hand or a pole can stray a lit
 
 - People block a way just as stalls do, so a person can be skipped too. So is a stall that couldn't
   be reached itself. Nobody squeezes diagonally between two corners.
-- A stroke is quick from about 450 screen pixels a second, and slow up to about 400. In between, it
-  may be either. Its first moments decide, and it then stays what it is. A pause at either end
-  doesn't count.
+- A stroke is quick from about 450 screen pixels a second, and as a rule slow up to about 400 (see
+  Limits). In between, it may be either. Its first moments decide, and it then stays what it is. A
+  pause at either end doesn't count.
 - Lane, Sand and the eraser follow the pointer's whole path, however short or quick. For the other
   brushes, a small slip counts as a dab where it landed. That's any press that stays within 12 screen
   pixels, or that moves less than about 24 in all and takes under 0.15 seconds over the second 12.
@@ -180,8 +187,9 @@ eye. The side walls are behind every figure, so a hand or a pole can stray a lit
 - A lane takes only the people of a group whom it touches, so it can leave one of them alone.
 - A lane's edge is smoothed, so it can stray half a cell from the grid, or a little more at a bend.
   Lanes that touch only at a corner are drawn as one. A square with just a lane shows no hints.
-- A saved market that's damaged, or that breaks a rule, is refused whole, and the square opens empty.
-  The page says so, and the next save keeps the old text aside, under the key "market.unread".
+- A saved market that can't be read, or that breaks a rule, is refused whole, and the square opens
+  empty. The page says so, and the next save keeps the old text aside, under the key "market.unread".
+  Not all damage is noticed (see Limits).
 - Tabs share one market. A change in another tab drops this tab's Undo history, and any stroke
   that's under way. A tab doesn't save over a market that it hasn't shown. If it has unsaved work,
   it goes on showing that, and says that it can't save. Two tabs' markets are never merged.
