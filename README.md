@@ -84,9 +84,12 @@ or meets an error. Any other gap follows its rule.
    front, a step at a time over empty cells. That they're the shortest is only tested.
 5. **Every new stall faces its best side.** It picks from the two sides across the stroke, but never
    one with a wall or a stall in front of the counter's middle. If just one of those left looks onto
-   a lane, it faces that lane or isn't opened. Failing that, the same goes for another stall's
-   front. The rest of the choice is only tested: the stroke's heading, which cells a seller looks
-   at, the lesser preferences and ties. So is carrying a row on after a skipped stall.
+   a lane, it faces that lane or isn't opened. Failing that, the same goes for the front of a stall
+   that isn't in its own row. **The stalls of a row never turn each other round:** a seller who sees
+   no wall, lane, walker or other row on either side keeps to the last one's side of the row. The
+   rest of the choice is only tested: the stroke's heading, where one row ends and the next begins,
+   which cells a seller looks at, the lesser preferences and ties. So is carrying a row on after a
+   skipped stall.
 6. **Each brush keeps to its own job.**
    - Painting figures never moves, turns or removes what's there. A new group has two to five
      people.

@@ -14,8 +14,8 @@ const for_passers_by = 6
 const for_matching_neighbor = 3
 const for_showing_wares = 2
 
-// The side that a new stall should face, or none if both sides of the row are ruled out. `neighbor`
-// is the way that the row's last stall faces.
+// The side that a new stall should face, or none if both sides of the row are ruled out. `figures`
+// leaves out the row's own stalls, and `neighbor` is the side that the last of them faces.
 pub fn best_side(
   figures: [Figure],
   lanes: Set<Cell>,
@@ -28,6 +28,9 @@ pub fn best_side(
   claim if result is some(side) { is_best_side(figures, lanes, cell, side, heading, neighbor) }
   claim if result is some(side) { not turns_from_a_front(figures, lanes, cell, side, heading) }
   claim if result is some(side) { not turns_from_a_lane(figures, lanes, cell, side, heading) }
+  claim if result is some(side) {
+    not turns_for_nothing(figures, lanes, cell, side, heading, neighbor)
+  }
 
   sides = heading.across().filter(side => {
     doorstep = cell.toward(side, steps: 2)
@@ -92,6 +95,34 @@ pub spec fn turns_from_a_front(
     may_face(figures, cell, other, heading)
       and sees_a_front(figures, cell, other)
       and (looks_onto_lane(lanes, cell, other) or not looks_onto_lane(lanes, cell, side))
+  }
+}
+
+// This isn't the neighbor's side, though there's only open sand on both.
+pub spec fn turns_for_nothing(
+  figures: [Figure],
+  lanes: Set<Cell>,
+  cell: Cell,
+  side: Side,
+  heading: Side,
+  neighbor: Side?,
+) -> Bool {
+  opaque
+
+  neighbor is some(lead)
+    and is_across(lead, heading)
+    and side != lead
+    and [side, lead].all(it => is_clear(figures, cell, it) and not looks_onto_lane(lanes, cell, it))
+}
+
+// No wall, stall or walker is in sight on this side.
+spec fn is_clear(figures: [Figure], cell: Cell, side: Side) -> Bool {
+  every gap in 0..sight {
+    ahead = cell.toward(side, steps: gap + 2)
+    ahead.is_in_square() and every other in figures {
+      not (other.kind == :stall and other.covers(ahead))
+        and not (other.kind == :walker and other.cell.distance_to(ahead) <= 1)
+    }
   }
 }
 
@@ -161,9 +192,12 @@ fn outlook(figures: [Figure], cell: Cell, side: Side) -> Int {
     0 <= result <= sight + for_passers_by
   }
 
+  claim if is_clear(figures, cell, side) { result == sight }
+
   var traffic = 0
   for clear in 0..sight {
     invariant 0 <= traffic <= for_passers_by
+    invariant if is_clear(figures, cell, side) { traffic == 0 }
     invariant every nearer in 0..clear {
       cell.toward(side, steps: nearer + 2).is_in_square()
         and stall_at(figures, cell.toward(side, steps: nearer + 2)) is none

@@ -7,7 +7,7 @@ import ./ground { Cell, Side }
 type Hand = left | right
 
 pub type Row {
-  start: Cell,
+  pub readonly start: Cell,
   pub readonly stalls: List<Figure> = [],
   // The side that the last stall faces.
   hand: Hand? = none,
@@ -21,8 +21,29 @@ pub fn Row.side(self, heading: Side) -> Side? {
 }
 
 pub fn Row.add(edit self, stall: Figure, heading: Side) {
+  require heading.across().has(stall.facing)
+  claim @side(heading) == stall.facing
+
   @stalls.push(stall)
   @hand = if stall.facing == heading.clockwise() { :right } else { :left }
+}
+
+// Whichever way the heading shifts along a line, the row's side is the same side of that line.
+pub proof fn keeps_its_side(row: Row, end: Cell, a: Side, b: Side) {
+  require goes_toward(end, a) and goes_toward(end, b)
+  claim if row.side(a) is some(first) and row.side(b) is some(second) {
+    goes_toward(end, first.clockwise()) == goes_toward(end, second.clockwise())
+  }
+}
+
+// Whether a line from cell (0, 0) to this one makes any headway to that side.
+spec fn goes_toward(end: Cell, side: Side) -> Bool {
+  match side {
+    :near => end.row < 0
+    :far => end.row > 0
+    :left => end.column < 0
+    :right => end.column > 0
+  }
 }
 
 // On a slant, one stall can come to stand at the counter of the next.

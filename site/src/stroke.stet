@@ -62,17 +62,46 @@ spec fn keeps_to_its_mark(before: Stroke, after: Stroke, was: Market, now: Marke
 }
 
 // Each stall that's new to the market faces its best side, as judged by the figures that came
-// before it. And whatever the scores say, none has turned from a lane, or else from the front of
-// another.
-spec fn faces_aisles(was: Market, now: Market, heading: Side, last_facing: Side?) -> Bool {
+// before its row. And whatever the scores say, none has turned from a lane, or else from the front
+// of another row's stall, and none has turned from the last of its own row unless it saw a reason
+// to.
+spec fn faces_aisles(was: Market, now: Market, heading: Side, row: Row, last: Side?) -> Bool {
+  others = was.figures[..max(was.figures.size - row.stalls.size, 0)]
   every i in was.figures.size..now.figures.size {
-    (others, figure) = (now.figures[..i], now.figures[i])
-    neighbor = if i == was.figures.size { last_facing } else { now.figures[i - 1].facing }
+    figure = now.figures[i]
+    lead = if i == was.figures.size {
+      row.side(heading) else last
+    } else {
+      now.figures[i - 1].facing
+    }
+
     if figure.kind == :stall {
-      aisles.is_best_side(others, now.lanes, figure.cell, figure.facing, heading, neighbor)
+      aisles.is_best_side(others, now.lanes, figure.cell, figure.facing, heading, lead)
         and not aisles.turns_from_a_lane(others, now.lanes, figure.cell, figure.facing, heading)
         and not aisles.turns_from_a_front(others, now.lanes, figure.cell, figure.facing, heading)
+        and not aisles.turns_for_nothing(
+          others, now.lanes, figure.cell, figure.facing, heading, lead,
+        )
     }
+  }
+}
+
+// Stalls adds each new figure to the end of its row, and no other brush opens a stall.
+spec fn extends_row(
+  before: Stroke,
+  after: Stroke,
+  was: Market,
+  now: Market,
+  heading: Side,
+) -> Bool {
+  added = now.figures.size - was.figures.size
+  if before.mark != :stalls {
+    every i in was.figures.size..now.figures.size { now.figures[i].kind != :stall }
+  } else if added <= 0 {
+    after.row == before.row
+  } else {
+    after.row.stalls.size == before.row.stalls.size + added
+      and after.row.side(heading) == now.figures[now.figures.size - 1].facing
   }
 }
 
@@ -91,7 +120,9 @@ pub fn Stroke.change_mark(edit self, mark: Mark) {
 // the stroke's heading, so the first of them wait until that's clear.
 pub fn Stroke.sweep(edit self, edit market: Market, to: Cell) {
   claim keeps_to_its_mark(old self, self, old market, market)
-  claim faces_aisles(old market, market, @course(), old @placed.last()?.facing)
+  claim faces_aisles(old market, market, @course(), old @row, old @placed.last()?.facing)
+    or (@row.start != old @row.start
+      and faces_aisles(old market, market, @course(), Row(@row.start), old @placed.last()?.facing))
 
   from = @trail.size - 1
   @trail.extend(@trail[from].line_to(to))
@@ -109,13 +140,14 @@ fn Stroke.course(self) -> Side { @heading else @trail[0].heading_to(@trail[@trai
 
 fn Stroke.catch_up(edit self, edit market: Market) {
   claim keeps_to_its_mark(old self, self, old market, market)
-  claim faces_aisles(old market, market, @course(), old @placed.last()?.facing)
+  claim faces_aisles(old market, market, @course(), old @row, old @placed.last()?.facing)
   claim if @mark == :lane { market.figures.size <= old market.figures.size }
 
   heading = @course()
   for i in @painted..@trail.size {
     invariant keeps_to_its_mark(old self, self, old market, market)
-    invariant faces_aisles(old market, market, heading, old @placed.last()?.facing)
+    invariant extends_row(old self, self, old market, market, heading)
+    invariant faces_aisles(old market, market, heading, old @row, old @placed.last()?.facing)
     invariant if @mark is :eraser | :lane | :sand { market.figures.size <= old market.figures.size }
 
     @paint(edit market, @trail[i], heading)
@@ -131,7 +163,7 @@ pub fn Stroke.finish(edit self, edit market: Market) {
     keeps_to_its_mark(old self, self, old market, market)
   }
 
-  claim faces_aisles(old market, market, @course(), old @placed.last()?.facing)
+  claim faces_aisles(old market, market, @course(), old @row, old @placed.last()?.facing)
   claim if old @mark == :lane { turning.is_settled(market) }
 
   start = @trail[0]
@@ -177,7 +209,8 @@ fn Stroke.bring_shoppers(edit self, edit market: Market, stalls: [Figure]) {
 
 fn Stroke.paint(edit self, edit market: Market, cell: Cell, heading: Side) {
   claim keeps_to_its_mark(old self, self, old market, market)
-  claim faces_aisles(old market, market, heading, old @placed.last()?.facing)
+  claim extends_row(old self, self, old market, market, heading)
+  claim faces_aisles(old market, market, heading, old @row, old @placed.last()?.facing)
 
   match @mark {
     :stalls => @lay_stall(edit market, cell, heading)
@@ -191,9 +224,11 @@ fn Stroke.paint(edit self, edit market: Market, cell: Cell, heading: Side) {
 }
 
 fn Stroke.lay_stall(edit self, edit market: Market, brush: Cell, heading: Side) {
+  require @mark == :stalls
   claim only_adds(old self, self, old market, market)
   claim every stall in @placed[old @placed.size..] { aisles.is_across(stall.facing, heading) }
-  claim faces_aisles(old market, market, heading, old @placed.last()?.facing)
+  claim extends_row(old self, self, old market, market, heading)
+  claim faces_aisles(old market, market, heading, old @row, old @placed.last()?.facing)
 
   cell = if @placed.last() is some(last) { lined_up(brush, last.cell, heading) } else { brush }
   stall = @cast(:stall, cell, :near) else return
