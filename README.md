@@ -138,14 +138,14 @@ loading.
   window. A bend counts even if the browser merges its moves into one event, so long as the page is
   served by HTTPS or from your own machine.
 - **The caption counts no more skipped figures than the stroke had room for on open sand.** That's
-  tried for Groups on any path, and for Stalls on straight ones. In a tight scribble the skipped
+  tried for Groups on winding paths, and for Stalls on straight ones. In a tight scribble the skipped
   stalls all fit side by side, but now and then open sand would have packed in one fewer.
 - **No save destroys a market that hasn't been shown,** whether it's another tab's or can't be
   opened. That a save outlasts a killed browser was checked by hand.
 - Lanes that meet have one edge, and a straight lane's edges follow its slant to within 15 degrees.
 - A stroke follows the hand's own path. A straight row at any slant stays one row and faces one side,
-  even with a wobble of a cell to either side. A stroke that doubles back on the side that its
-  sellers face makes a second row that faces them.
+  even with a wobble of a cell to either side. A stroke that doubles back in front of its sellers,
+  and within their sight, makes a second row that faces them.
 - Perspective, telling the paces apart, the plan, the captions, the keys and downloading.
 
 The drawings' outlines and colors, and the order of the other pieces on one cell, were checked by
@@ -164,8 +164,8 @@ eye. The side walls are behind every figure, so a hand or a pole can stray a lit
   Limits). In between, it may be either. Its first moments decide, and it then stays what it is. A
   pause at either end doesn't count.
 - Lane, Sand and the eraser follow the pointer's whole path, however short or quick. For the other
-  brushes, a small slip counts as a dab where it landed. That's any press that stays within 12 screen
-  pixels, or that moves less than about 24 in all and takes under 0.15 seconds over the second 12.
+  brushes, a small slip counts as a dab where it landed. A slip of up to 12 screen pixels always
+  does. So does one of up to about 24, if it stops within 0.15 seconds of passing 12.
 - A stroke is under way from the moment of a press, and keeps the brush that it began with. Escape
   and Undo drop just that stroke, and Redo is ignored during it. An interrupted pointer stroke is
   dropped too, since it may have been a resting palm.
