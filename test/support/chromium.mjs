@@ -1,5 +1,6 @@
 // Drives the built page in Chromium, for what a page test can't do.
 import { spawn } from "node:child_process";
+import { once } from "node:events";
 import { mkdtempSync, readFileSync, rmSync } from "node:fs";
 import { createServer } from "node:http";
 import { tmpdir } from "node:os";
@@ -24,7 +25,8 @@ function serveSite(request, response) {
 
 // Opens the page in a window of 1440 by 900, and gives `steps` its tab.
 export async function withPage(steps) {
-  const server = createServer(serveSite).listen(process.env.PORT, "127.0.0.1");
+  const server = createServer(serveSite).listen(0, "127.0.0.1");
+  await once(server, "listening");
   const folder = mkdtempSync(join(tmpdir(), "market-"));
   const chromium = spawn(
     process.env.CHROME_PATH ?? "chromium",
@@ -80,7 +82,7 @@ export async function withPage(steps) {
     };
 
     await tab.resize(1440, 900);
-    await tab.visit(`http://127.0.0.1:${process.env.PORT}/`);
+    await tab.visit(`http://127.0.0.1:${server.address().port}/`);
     await steps(tab);
   } finally {
     await call("Browser.close").catch(() => chromium.kill());
