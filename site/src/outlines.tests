@@ -1,0 +1,78 @@
+// The caption and the outlines of a row's skipped stalls, as they're read back from the page.
+import test_tabs { BrowserTab, css }
+import ./ground { Cell }
+import ./hand { draw_slowly, open_page }
+import ./helpers { cell }
+import ./lanes { caption, draw }
+import ./perspective { patch }
+import ./sellers { expect_stalls }
+
+with test_tabs
+
+// These are all the outlines, and each is the size of a stall.
+fn expect_outlines(tab: BrowserTab, middles: [Cell]) {
+  expect tab.count(css(".skipped")) == middles.size
+  for middle in middles {
+    expect tab.count(css(".skipped[d='{patch(middle, 1.5)}']")) == 1
+  }
+}
+
+// Two rows run from this row to row 29, back to back, and leave a stall's width around column 6.
+fn open_with_gap(from: Int) -> BrowserTab {
+  tab = open_page()
+  for column in [3, 9] { draw(tab, "Stalls", cell(column, from), cell(column, 29)) }
+  tab
+}
+
+fn in_the_gap(rows: [Int]) -> List<Cell> { rows.map(row => cell(6, row)) }
+
+test "a row down the gap between two others counts every stall, whichever end it starts from" {
+  set_time_limit(120s)
+  tab = open_with_gap(11)
+  (from, to) = each((11, 29), (29, 11))
+  draw_slowly(tab, cell(6, from), cell(6, to))
+  expect caption(tab) == "Skipped 7 stalls to leave a way through."
+  expect_outlines(tab, in_the_gap([11, 14, 17, 20, 23, 26, 29]))
+}
+
+test "a short row down the gap counts both of its stalls" {
+  set_time_limit(120s)
+  tab = open_with_gap(11)
+  draw_slowly(tab, cell(6, 20), cell(6, 23))
+  expect caption(tab) == "Skipped 2 stalls to leave a way through."
+  expect_outlines(tab, in_the_gap([20, 23]))
+}
+
+test "a row that runs on into the gap counts the stalls that it loses there" {
+  set_time_limit(120s)
+  tab = open_with_gap(20)
+  draw_slowly(tab, cell(6, 11), cell(6, 29))
+  expect caption(tab) == "3 stalls opened. Skipped 4 stalls to leave a way through."
+  expect_outlines(tab, in_the_gap([20, 23, 26, 29]))
+  expect_stalls(tab, :left, in_the_gap([11, 14, 17]) + [20, 23, 26, 29].map(row => cell(3, row)))
+}
+
+test "a row across the square, between two others, counts every stall" {
+  set_time_limit(120s)
+  tab = open_page()
+  for row in [17, 23, 20] { draw(tab, "Stalls", cell(-9, row), cell(9, row)) }
+  expect caption(tab) == "Skipped 7 stalls to leave a way through."
+  expect_outlines(tab, List.filled_by(7, i => cell(3 * i - 9, 20)))
+}
+
+test "a row along a lane into the distance counts every stall" {
+  set_time_limit(120s)
+  tab = open_page()
+  draw(tab, "Lane", cell(0, 0), cell(0, 41))
+  draw(tab, "Stalls", cell(0, 11), cell(0, 29))
+  expect caption(tab) == "Skipped 7 stalls to leave a way through."
+  expect_outlines(tab, List.filled_by(7, i => cell(0, 3 * i + 11)))
+}
+
+test "a row along a slanting lane counts every stall" {
+  set_time_limit(120s)
+  tab = open_page()
+  for brush in ["Lane", "Stalls"] { draw(tab, brush, cell(-15, 10), cell(15, 30)) }
+  expect caption(tab) == "Skipped 11 stalls to leave a way through."
+  expect_outlines(tab, List.filled_by(11, i => cell(3 * i - 15, 2 * i + 10)))
+}
