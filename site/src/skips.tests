@@ -1,5 +1,8 @@
-// A stroke never says that it skipped more than it could have placed on open sand.
-import ./ground { Cell }
+// A stroke never says that it skipped more than it could have placed on open sand, and a row that
+// follows the grid leaves out none.
+import random
+import ./figure { Figure, Kind }
+import ./ground { Cell, Side }
 import ./helpers { block, cell, market_of, walker, whole_square }
 import ./market { Market }
 import ./stroke { Mark, paint }
@@ -68,4 +71,71 @@ test "a row along a lane skips no more stalls than it would have opened, however
   path = List.filled_by(line.size, i => line[i].toward(aside, steps: sways[i]))
   var market = paved_square(path[0], 0, false)
   expect 1 <= paint(edit market, :stalls, path).skipped.size <= room_on_open_sand(:stalls, path)
+}
+
+// Stalls stand at the counters on both sides of the line, and people and lanes come anywhere near.
+fn obstacles_along(line: [Cell], aside: Side, seed: Int) -> Market {
+  var rng = random.new(seed), market = Market()
+  (hemming, clutter) = (rng.float(), rng.float() / 3.0)
+  for spot in line {
+    for side in [aside, aside.opposite()] {
+      middle = spot.toward(side, steps: 3)
+      if middle.is_in_square() and rng.chance(hemming) {
+        _ = market.place(Figure { kind: :stall, cell: middle, facing: side })
+      }
+    }
+
+    nearby = spot.toward(aside, steps: rng.below(7) - 3)
+    if not nearby.is_in_square() or not rng.chance(clutter) { continue }
+    if rng.chance(0.3) {
+      _ = market.lay_lane(Set.of([nearby]))
+    } else {
+      _ = market.place(Figure {
+        kind: Kind.all[rng.below(4)],
+        cell: nearby,
+        facing: Side.all[rng.below(4)],
+      })
+    }
+  }
+
+  market
+}
+
+// One for every three cells of the line where there was room, but no stall opened.
+fn missing_stalls(line: [Cell], was: Market, opened: [Cell]) -> List<Cell> {
+  var taken = Set.of(was.figures.flat_map(it => it.footprint())), missing = List<Cell>()
+  for spot in line {
+    mat = block(cell(spot.column - 1, spot.row - 1), cell(spot.column + 1, spot.row + 1))
+    has_room = mat.all(it => it.is_in_square() and not taken.has(it))
+    if opened.has(spot) {
+      taken.add_all(Set.of(mat))
+    } else if has_room and missing.all(it => it.distance_to(spot) >= 3) {
+      missing.push(spot)
+    }
+  }
+
+  missing
+}
+
+// These reach the walls and the gates, and go past them.
+type AnyColumn = Int where -24 <= it <= 24
+type AnyDepth = Int where -1 <= it <= 42
+type Length = Int where 0 <= it <= 24
+
+test "whichever way a row runs, and whatever is in its way, it counts every stall that's missing" (
+  column: AnyColumn,
+  row: AnyDepth,
+  length: Length,
+  is_one_move: Bool,
+  seed: u16,
+) {
+  set_time_limit(120s)
+  for heading in Side.all {
+    line = List.filled_by(length + 1, i => cell(column, row).toward(heading, steps: i))
+    was = obstacles_along(line, heading.across()[0], seed)
+    var market = copy was
+    stroke = paint(edit market, :stalls, if is_one_move { [line[0], line[length]] } else { line })
+    opened = stroke.placed.filter(it => it.kind == :stall).map(it => it.cell)
+    expect stroke.skipped.map(it => it.cell) == missing_stalls(line, was, opened)
+  }
 }
