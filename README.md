@@ -137,6 +137,9 @@ loading.
 - **Lane, Sand and the eraser do the same along the same cells,** at three paces and in two sizes of
   window. A bend counts even if the browser merges its moves into one event, so long as the page is
   served by HTTPS or from your own machine.
+- **A row that runs straight across the square, or straight into the distance, counts every skipped
+  stall,** and outlines it. That's one for every three cells where there was room but no stall could
+  open, whatever kept it from opening. It's compared with a plain model, in all four directions.
 - **The caption counts no more skipped figures than the stroke had room for on open sand.** That's
   tried for Groups on winding paths, and for Stalls on straight ones. In a tight scribble the skipped
   stalls all fit side by side, but now and then open sand would have packed in one fewer.

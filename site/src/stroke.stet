@@ -231,7 +231,9 @@ fn Stroke.lay_stall(edit self, edit market: Market, brush: Cell, heading: Side) 
   claim faces_aisles(old market, market, heading, old @row, old @placed.last()?.facing)
 
   cell = if @placed.last() is some(last) { lined_up(brush, last.cell, heading) } else { brush }
-  stall = @cast(:stall, cell, :near) else return
+
+  // Even a stall with no side to face stands across the stroke, since skips are spaced by that.
+  stall = @cast(:stall, cell, heading.across()[0]) else return
   others = market.figures[..market.figures.size - @row.stalls.size]
   lead = @row.side(heading) else @placed.last()?.facing
   facing = aisles.best_side(others, market.lanes, cell, heading, lead) else {
