@@ -73,6 +73,14 @@ test "a row along a lane skips no more stalls than it would have opened, however
   expect 1 <= paint(edit market, :stalls, path).skipped.size <= room_on_open_sand(:stalls, path)
 }
 
+test "a steep row whose wobble would have cost it a stall on open sand doesn't count that one" {
+  columns = [2, 0, 1, 3, 2, 4, 5, 3, 5, 5]
+  path = List.filled_by(10, i => cell(columns[i], 19 - i))
+  var market = paved_square(path[0], 0, false)
+  expect room_on_open_sand(:stalls, path) == 3
+  expect paint(edit market, :stalls, path).skipped.size == 3
+}
+
 // Stalls stand at the counters on both sides of the line, and people and lanes come anywhere near.
 fn obstacles_along(line: [Cell], aside: Side, seed: Int) -> Market {
   var rng = random.new(seed), market = Market()
