@@ -81,6 +81,18 @@ test "a steep row whose wobble would have cost it a stall on open sand doesn't c
   expect paint(edit market, :stalls, path).skipped.size == 3
 }
 
+// Random wobbles are seldom wide enough to change a row's heading, so this tries all the widest.
+test "no zigzag makes a steep row skip more stalls than it would have opened" {
+  set_time_limit(120s)
+  line = path_through([(1, 19), (each(1..=5), 10)])
+  paved = paved_square(line[0], 0, false)
+  for sways in 0..1 << line.size {
+    path = List.filled_by(line.size, i => line[i].toward([Side.left, :right][(sways >> i) % 2]))
+    var market = copy paved
+    expect 1 <= paint(edit market, :stalls, path).skipped.size <= room_on_open_sand(:stalls, path)
+  }
+}
+
 // Stalls stand at the counters on both sides of the line, and people and lanes come anywhere near.
 fn obstacles_along(line: [Cell], aside: Side, seed: Int) -> Market {
   var rng = random.new(seed), market = Market()
@@ -145,5 +157,20 @@ test "whichever way a row runs, and whatever is in its way, it counts every stal
     stroke = paint(edit market, :stalls, if is_one_move { [line[0], line[length]] } else { line })
     opened = stroke.placed.filter(it => it.kind == :stall).map(it => it.cell)
     expect stroke.skipped.map(it => it.cell) == missing_stalls(line, was, opened)
+  }
+}
+
+test "at any slant, and whatever is in its way, a row skips no more than it would have opened" (
+  from: (Column, Depth),
+  to: (Column, Depth),
+  sways: [Sway; 24],
+  seed: u16,
+) {
+  set_time_limit(120s)
+  line = path_through([from, to])
+  aside = line[0].heading_to(line[line.size - 1]).across()[0]
+  for path in [line, List.filled_by(line.size, i => line[i].toward(aside, steps: sways[i]))] {
+    var market = obstacles_along(line, aside, seed)
+    expect paint(edit market, :stalls, path).skipped.size <= room_on_open_sand(:stalls, path)
   }
 }
