@@ -141,8 +141,9 @@ loading.
   stall,** and outlines it. That's one for every three cells where there was room but no stall could
   open, whatever kept it from opening. It's compared with a plain model, in all four directions.
 - **The caption counts no more skipped figures than the stroke had room for on open sand.** That's
-  tried for Groups on winding paths, and for Stalls on straight ones. In a tight scribble the skipped
-  stalls all fit side by side, but now and then open sand would have packed in one fewer.
+  tried for Groups on winding paths, and for Stalls on straight ones, at any slant and with a cell's
+  wobble. In a tight scribble the skipped stalls all fit side by side, but now and then open sand
+  would have packed in one fewer.
 - **No save destroys a market that hasn't been shown,** whether it's another tab's or can't be
   opened. That a save outlasts a killed browser was checked by hand.
 - Lanes that meet have one edge, and a straight lane's edges follow its slant to within 15 degrees.
@@ -187,7 +188,11 @@ eye. The side walls are behind every figure, so a hand or a pole can stray a lit
 - A stroke begins another row where it turns back, or at a sharp corner of over 60 degrees. Round a
   gentler bend, the row keeps to the same side.
 - The brush tries every cell, and tries that couldn't both have stood count as one skip. Groups
-  stand six cells apart, and so do the skipped ones that the caption counts.
+  stand six cells apart, and so do the skipped ones that the caption counts. Where a stroke turns a
+  corner or doubles back, a skipped stall isn't counted right before or behind another.
+- Open sand has no gate to keep clear, so a stall that would close one counts as skipped, even in an
+  empty square. If a wobble would have cost a row a stall on open sand, the row may lose its last
+  outline when the brush lifts.
 - Lane turns every seller in the square who can, however far from the stroke, and even if it laid no
   new lane. The caption is then "Lane laid. Turned 1 seller."
 - A lane takes only the people of a group whom it touches, so it can leave one of them alone.

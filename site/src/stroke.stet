@@ -34,6 +34,8 @@ pub type Stroke {
   painted: Size = 0,
   heading: Side? = none,
   row: Row,
+  // The row as it would stand on open sand. There's none once the stroke has begun a second row.
+  open_row: Row?,
   last_group: Cell? = none,
   // The middles of the groups whose people are in `skipped`.
   skipped_groups: List<Cell> = [],
@@ -106,7 +108,7 @@ spec fn extends_row(
 }
 
 pub fn Stroke.new(mark: Mark, start: Cell, seed: Int) -> Stroke {
-  Stroke { mark, trail: [start], row: Row(start), rng: random.new(seed) }
+  Stroke { mark, trail: [start], row: Row(start), open_row: Row(start), rng: random.new(seed) }
 }
 
 // A stroke begins before the pace of the hand is known, and that may decide what it paints.
@@ -129,7 +131,10 @@ pub fn Stroke.sweep(edit self, edit market: Market, to: Cell) {
   if @trail.find_last_where(cell => cell.shows_heading_to(to)) is some(behind) {
     @heading = @trail[behind].heading_to(to)
     corner = @trail[min(behind, from)]
-    if @row.ends_at(corner, to) { @row = Row(corner) }
+    if @row.ends_at(corner, to) {
+      @row = Row(corner)
+      @open_row = none
+    }
   }
 
   if @heading is not none or @mark is not :stalls | :walkers { @catch_up(edit market) }
@@ -169,6 +174,8 @@ pub fn Stroke.finish(edit self, edit market: Market) {
   start = @trail[0]
   @catch_up(edit market)
   if @mark == :stalls {
+    // A wobble can cost a row a stall even on open sand, and that one wasn't skipped.
+    if @open_row is some(row) { @skipped.truncate(row.stalls.size) }
     @bring_shoppers(edit market, @placed.filter(figure => figure.kind == :stall))
   } else if @mark == :lane {
     turned = turning.turn_sellers(edit market).map(stall => stall.turned())
@@ -230,6 +237,8 @@ fn Stroke.lay_stall(edit self, edit market: Market, brush: Cell, heading: Side) 
   claim extends_row(old self, self, old market, market, heading)
   claim faces_aisles(old market, market, heading, old @row, old @placed.last()?.facing)
 
+  if edit @open_row is some(row) { lay_on_open_sand(edit row, brush, heading) }
+
   cell = if @placed.last() is some(last) { lined_up(brush, last.cell, heading) } else { brush }
 
   // Even a stall with no side to face stands across the stroke, since skips are spaced by that.
@@ -244,6 +253,15 @@ fn Stroke.lay_stall(edit self, edit market: Market, brush: Cell, heading: Side) 
   seller = Figure { ..stall, facing }
   if @row.crowds(seller) { return }
   if @offer(edit market, seller) { @row.add(seller, heading) }
+}
+
+// What `lay_stall` would add to this row, with no other figure, no lane and no gate to keep clear.
+fn lay_on_open_sand(edit row: Row, brush: Cell, heading: Side) {
+  cell = if row.stalls.last() is some(last) { lined_up(brush, last.cell, heading) } else { brush }
+  if not cell.is_in_square() { return }
+  facing = aisles.best_side([], Set(), cell, heading, row.side(heading)) else return
+  stall = Figure { kind: :stall, cell, facing }
+  if has_room(row.stalls, stall) and not row.crowds(stall) { row.add(stall, heading) }
 }
 
 // Pulls a stall into line with its neighbor, if it's only a cell out.

@@ -183,6 +183,23 @@ test "however the hand wobbles, sellers face across its line and walkers go alon
   expect market.figures.all(it => it.kind != :walker or it.facing == heading)
 }
 
+// A row between these may come close to a wall, but not to a gate.
+type Column = Int where -16 <= it <= 16
+type Depth = Int where 5 <= it <= 36
+
+test "the open row that limits a stroke's skips is the one that opens in an empty square" (
+  a: (Column, Depth),
+  b: (Column, Depth),
+  sways: [Sway; 32],
+) {
+  (from, to) = (cell(a.0, a.1), cell(b.0, b.1))
+  (line, aside) = (from.line_to(to), from.heading_to(to).across()[0])
+  wobbles = List.filled_by(line.size, i => line[i].toward(aside, steps: sways[i]))
+  var market = Market()
+  stroke = paint(edit market, :stalls, [from] + wobbles + [to])
+  expect stroke.open_row?.stalls == stalls_of(market.figures)
+}
+
 test "a row that turns a corner turns its sellers too" {
   var market = Market()
   cells = [cell(0, 10)] + cell(0, 10).line_to(cell(6, 10)) + cell(6, 10).line_to(cell(6, 16))
