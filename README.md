@@ -185,8 +185,10 @@ eye. The side walls are behind every figure, so a hand or a pole can stray a lit
   the next. Only a wall, a lane, passing walkers or another row turns a seller from it, and those
   after then follow that seller. A stall opens a cell or two later, and doesn't count as skipped, if
   it would stand at a counter of its own row, or have one of that row's stalls at its own.
-- A stroke begins another row where it turns back, or at a sharp corner of over 60 degrees. Round a
-  gentler bend, the row keeps to the same side.
+- A bend is measured between two straight lines: the stroke's latest heading, and the line from
+  where the row began to where that heading sets off. So gentle bends can add up to a corner. A
+  stroke begins another row where it turns back by that measure, or where it bends by over about 63
+  degrees and is some three cells out of true. Round a gentler bend, the row keeps to the same side.
 - The brush tries every cell, and tries that couldn't both have stood count as one skip. Groups
   stand six cells apart, and so do the skipped ones that the caption counts. Where a stroke turns a
   corner or doubles back, a skipped stall isn't counted right before or behind another.
