@@ -1,5 +1,6 @@
 import test_tabs { css, wait }
-import ./hand { dab, draw_slowly, flick, open_page, pixel_of, point_to }
+import ./eye { caption, tally }
+import ./hand { dab, dab_with, draw_slowly, flick, open_page, open_with_brush, pixel_of, point_to }
 import ./helpers { cell }
 
 with test_tabs
@@ -66,48 +67,41 @@ test "nearer figures are drawn over farther ones, whichever were painted first" 
 }
 
 test "a chosen brush ignores the pace, and the captions count what it did" {
-  tab = open_page()
-  tab.click("Stalls")
+  tab = open_with_brush("Stalls")
   flick(tab, cell(-6, 10), cell(6, 10))
-  expect tab.texts(css("#remark")) == ["5 stalls opened."]
+  expect caption(tab) == "5 stalls opened."
 
-  tab.click("Walkers")
-  dab(tab, cell(0, 20))
-  expect tab.texts(css("#remark")) == ["1 walker set off."]
-  expect tab.texts(css("#tally")) == ["5 stalls · {tab.count(css(".shopper")) + 1} visitors"]
+  dab_with(tab, "Walkers", cell(0, 20))
+  expect caption(tab) == "1 walker set off."
+  expect tally(tab) == "5 stalls · {tab.count(css(".shopper")) + 1} visitors"
 
-  tab.click("Eraser")
-  dab(tab, cell(1, 11))
-  expect tab.texts(css("#remark")) == ["Rubbed out 2 figures."]
+  dab_with(tab, "Eraser", cell(1, 11))
+  expect caption(tab) == "Rubbed out 2 figures."
   expect tab.count(css(".stall[data-row='10']")) == 3
 }
 
 test "the caption says why a stroke painted nothing" {
-  tab = open_page()
-  tab.click("Stalls")
+  tab = open_with_brush("Stalls")
   dab(tab, cell(0, 10))
   dab(tab, cell(1, 10))
-  expect tab.texts(css("#remark")) == ["There's no room there."]
+  expect caption(tab) == "There's no room there."
   dab(tab, cell(0, 1))
-  expect tab.texts(css("#remark")) == ["Skipped 1 stall to leave a way through."]
+  expect caption(tab) == "Skipped 1 stall to leave a way through."
   dab(tab, cell(0, 80))
-  expect tab.has_text(css("#remark"), "outside the square")
+  expect caption(tab).contains("outside the square")
   expect tab.count(css(".stall[data-row='10']")) == 1 and tab.count(css(".stall")) == 3
 }
 
 test "the caption tells of a person who was skipped, and of an eraser that missed" {
-  tab = open_page()
-  tab.click("Walkers")
+  tab = open_with_brush("Walkers")
   dab(tab, cell(0, 0))
-  expect tab.texts(css("#remark")) == ["Skipped 1 person to leave a way through."]
-  tab.click("Eraser")
-  dab(tab, cell(0, 0))
-  expect tab.texts(css("#remark")) == ["There's nothing there to rub out. Aim for the feet."]
+  expect caption(tab) == "Skipped 1 person to leave a way through."
+  dab_with(tab, "Eraser", cell(0, 0))
+  expect caption(tab) == "There's nothing there to rub out. Aim for the feet."
 }
 
 test "the hints show while the square is empty and the brush goes by pace" {
-  tab = open_page()
-  tab.click("Eraser")
+  tab = open_with_brush("Eraser")
   expect tab.count(css(".hints")) == 0
   tab.click("By pace")
   expect tab.count(css(".hints")) == 1
@@ -116,8 +110,7 @@ test "the hints show while the square is empty and the brush goes by pace" {
 }
 
 test "a skipped stall is outlined for a moment" {
-  tab = open_page()
-  tab.click("Stalls")
+  tab = open_with_brush("Stalls")
   dab(tab, cell(0, 1))
   expect tab.count(css(".skipped")) == 1
   wait(3s)

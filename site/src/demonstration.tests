@@ -1,5 +1,5 @@
 import test_tabs { css, open_tab, wait }
-import ./eye { lanes_in_plan }
+import ./eye { caption, lanes_in_plan, tally }
 import ./helpers { block, cell, saved_text }
 
 with test_tabs
@@ -22,9 +22,9 @@ test "the demonstration gives way as soon as the sketcher takes over" {
   tab.click("Paint for me")
   wait(1500ms)
   tab.click(each("Stop", "Undo", "Clear", css("#easel")))
-  tally = tab.texts(css("#tally"))
+  before = tally(tab)
   wait(5s)
-  expect tab.texts(css("#tally")) == tally and tab.is_visible("Paint for me")
+  expect tally(tab) == before and tab.is_visible("Paint for me")
 }
 
 test "a demonstration that's been left behind doesn't wipe out strokes in another tab" {
@@ -59,6 +59,6 @@ test "the demonstration leaves a lane clear, and faces its sellers to it" {
   tab.store(:unsent, "market", saved_text([], lanes: lanes))
   tab.click("Paint for me")
   wait(1100ms)
-  expect tab.texts(css("#remark")) == ["7 stalls opened. Skipped 1 stall to leave a way through."]
+  expect caption(tab) == "7 stalls opened. Skipped 1 stall to leave a way through."
   expect tab.count(css(".stall.facing-far[data-row='36']")) == 7 and lanes_in_plan(tab) == lanes
 }

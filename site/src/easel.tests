@@ -2,7 +2,7 @@ import test_tabs { BrowserTab, css, wait }
 import ./eye { lanes_in_plan, open_market }
 import ./figure { Figure }
 import ./ground { Side }
-import ./hand { open_page, pixel_of, point_to }
+import ./hand { open_page, open_with_brush, pixel_of, point_to }
 import ./helpers { block, cell, reach_of, saved_text, walker }
 
 with test_tabs
@@ -31,8 +31,7 @@ test "a flick that's over before its pace is judged still sends walkers its way"
 }
 
 test "a dab that slips into the next cell paints only where it landed" {
-  tab = open_page()
-  tab.click("Walkers")
+  tab = open_with_brush("Walkers")
   hand.drag(tab, cell(0, 40), cell(-1, 40), 10ms)
   tab.pointer_up()
   expect tab.count(css(".figure")) == 1 and tab.count(css(".walker.facing-right")) == 1

@@ -62,6 +62,27 @@ pub fn open_market(
   tab
 }
 
+pub fn caption(tab: BrowserTab) -> Text { only_text(tab, "#remark") }
+
+pub fn tally(tab: BrowserTab) -> Text { only_text(tab, "#tally") }
+
+fn only_text(tab: BrowserTab, selector: Str) -> Text {
+  [text] = tab.texts(css(selector)) else panic("there should be one {selector}")
+  text
+}
+
+// These are all the stalls that face this way. The picture draws each in three rows, and the plan
+// shows its column.
+pub fn expect_stalls(tab: BrowserTab, facing: Side, middles: [Cell]) {
+  expect tab.count(css(".stall.facing-{facing.name}")) == 3 * middles.size
+  for middle in middles {
+    (x, y) = (F64(middle.column) - 1.25, F64(-middle.row) - 1.25)
+    expect tab.count(css(".pitch[x='{x}'][y='{y}']")) == 1
+    expect tab.count(css(".stall.facing-{facing.name}[data-row='{middle.row}']"))
+      == middles.count(other => other.row == middle.row)
+  }
+}
+
 // The saved file is the markup that's on the page.
 pub fn markup_of(tab: BrowserTab) -> Text {
   tab.click("Save picture")

@@ -11,6 +11,12 @@ pub fn open_page() -> BrowserTab {
   tab
 }
 
+pub fn open_with_brush(brush: Str) -> BrowserTab {
+  tab = open_page()
+  tab.click(brush)
+  tab
+}
+
 pub fn pixel_of(tab: BrowserTab, cell: Cell) -> Point {
   perspective.middle_of(cell) * (tab.bounding_box(css("#easel")).width / perspective.width)
 }
@@ -44,4 +50,14 @@ pub fn flick(tab: BrowserTab, from: Cell, to: Cell) {
 pub fn draw_slowly(tab: BrowserTab, from: Cell, to: Cell) {
   drag(tab, from, to, 200ms)
   tab.pointer_up()
+}
+
+pub fn dab_with(tab: BrowserTab, brush: Str, spot: Cell) {
+  tab.click(brush)
+  dab(tab, spot)
+}
+
+pub fn flick_with(tab: BrowserTab, brush: Str, from: Cell, to: Cell) {
+  tab.click(brush)
+  flick(tab, from, to)
 }

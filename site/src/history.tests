@@ -1,8 +1,8 @@
 import test_tabs { css, open_tab }
 import ./app
-import ./hand { dab, drag, flick, open_page, point_to }
+import ./eye { expect_stalls, tally }
+import ./hand { dab, drag, flick, open_page, open_with_brush, point_to }
 import ./helpers { cell }
-import ./sellers { expect_stalls }
 
 with test_tabs
 
@@ -23,11 +23,11 @@ test "Undo and Redo go a stroke at a time, and pass over one that changed nothin
 test "Clear can be undone" {
   tab = open_page()
   dab(tab, cell(0, 20))
-  tally = tab.texts(css("#tally"))
+  before = tally(tab)
   tab.click("Clear")
-  expect tab.texts(css("#tally")) == ["0 stalls · 0 visitors"]
+  expect tally(tab) == "0 stalls · 0 visitors"
   tab.click("Undo")
-  expect tab.texts(css("#tally")) == tally
+  expect tally(tab) == before
 }
 
 test "Escape or Undo in the middle of a stroke drops just that stroke" {
@@ -69,8 +69,7 @@ test "Redo in the middle of a stroke leaves it alone, whether or not there's any
 
 test "with the pointer held still, Undo drops just that stroke, and Redo is ignored" {
   set_time_limit(120s)
-  tab = open_page()
-  tab.click("Stalls")
+  tab = open_with_brush("Stalls")
   for column in [0, 8] { dab(tab, cell(column, 10)) }
   tab.click("Turn")
   point_to(tab, cell(0, 10))

@@ -1,7 +1,7 @@
 import test_tabs { css, open_tab }
+import ./eye { caption, expect_stalls }
 import ./hand { open_page, pixel_of, point_to }
 import ./helpers { cell }
-import ./sellers { expect_stalls }
 
 with test_tabs
 
@@ -11,7 +11,7 @@ test "Space and the arrows lay a row, and Enter dabs" {
   tab.press("space")
   for _ in 0..6 { tab.press("right") }
   tab.press("space")
-  expect tab.texts(css("#remark")) == ["3 stalls opened."]
+  expect caption(tab) == "3 stalls opened."
 
   for _ in 0..8 { tab.press("up") }
   tab.press("enter")
@@ -22,7 +22,7 @@ test "a letter chooses the brush, and leaving the easel finishes the stroke" {
   tab = open_tab("/")
   tab.focus(css("#easel"))
   for key in ["w", "space", "left", "tab"] { tab.press(key) }
-  expect tab.is_checked("Walkers") and tab.has_text(css("#remark"), "set off")
+  expect tab.is_checked("Walkers") and caption(tab).contains("set off")
   expect not tab.is_disabled("Undo")
 }
 
@@ -39,7 +39,7 @@ test "a nudge of the mouse doesn't drag a stroke that's being made with the keys
   tab.press_in(css("#easel"), "space")
   point_to(tab, cell(12, 12))
   for key in ["right", "space"] { tab.press(key) }
-  expect tab.texts(css("#remark")) == ["1 stall opened."]
+  expect caption(tab) == "1 stall opened."
 }
 
 test "each arrow moves the brush its own way, as far as the wall" {

@@ -1,25 +1,12 @@
 // The Lane and Sand brushes, as they're read back from the page.
 import test_tabs { BrowserTab, css, open_tab }
 import ./app
-import ./eye { lanes_in_picture, lanes_in_plan, markup_of, open_market }
+import ./eye { caption, expect_stalls, lanes_in_picture, lanes_in_plan, markup_of, open_market }
 import ./ground { Cell }
-import ./hand { dab, drag, draw_slowly, flick, open_page }
+import ./hand { dab, dab_with, drag, draw_slowly, flick_with, open_page }
 import ./helpers { block, cell, saved_text, stall, walker }
-import ./sellers { expect_stalls }
 
 with test_tabs
-
-pub fn caption(tab: BrowserTab) -> Text { tab.texts(css("#remark"))[0] }
-
-pub fn draw(tab: BrowserTab, brush: Str, from: Cell, to: Cell) {
-  tab.click(brush)
-  flick(tab, from, to)
-}
-
-pub fn dab_with(tab: BrowserTab, brush: Str, spot: Cell) {
-  tab.click(brush)
-  dab(tab, spot)
-}
 
 // The middles of five stalls, from column -6 to column 6.
 fn row_of_five(row: Int) -> List<Cell> { [-6, -3, 0, 3, 6].map(column => cell(column, row)) }
@@ -27,13 +14,13 @@ fn row_of_five(row: Int) -> List<Cell> { [-6, -3, 0, 3, 6].map(column => cell(co
 test "a lane outlasts a reload, and a row of stalls leaves it clear" {
   set_time_limit(120s)
   tab = open_page()
-  draw(tab, "Lane", cell(0, 0), cell(0, 41))
+  flick_with(tab, "Lane", cell(0, 0), cell(0, 41))
   street = block(cell(-1, 0), cell(1, 41))
   expect street.size == 126 and lanes_in_picture(tab) == street
   expect caption(tab) == "Lane laid." and not tab.is_disabled("Clear")
 
   tab.reload()
-  draw(tab, "Stalls", cell(-9, 10), cell(9, 10))
+  flick_with(tab, "Stalls", cell(-9, 10), cell(9, 10))
   expect_stalls(tab, :near, [-9, -6, -3, 3, 6, 9].map(column => cell(column, 10)))
   expect caption(tab) == "6 stalls opened. Skipped 1 stall to leave a way through."
 }
@@ -41,11 +28,11 @@ test "a lane outlasts a reload, and a row of stalls leaves it clear" {
 test "a new row faces a lane that's within three cells of its counters, and no farther" {
   set_time_limit(120s)
   tab = open_page()
-  draw(tab, "Lane", cell(-12, 13), cell(12, 13))
-  draw(tab, "Stalls", cell(-6, 8), cell(6, 8))
+  flick_with(tab, "Lane", cell(-12, 13), cell(12, 13))
+  flick_with(tab, "Stalls", cell(-6, 8), cell(6, 8))
   expect_stalls(tab, :far, row_of_five(8))
   tab.click("Undo")
-  draw(tab, "Stalls", cell(-6, 7), cell(6, 7))
+  flick_with(tab, "Stalls", cell(-6, 7), cell(6, 7))
   expect_stalls(tab, :near, row_of_five(7))
 }
 
@@ -53,9 +40,9 @@ test "a new row faces a lane, sooner than the row across the aisle" {
   set_time_limit(120s)
   tab = open_page()
   has_lane = each(true, false)
-  draw(tab, "Stalls", cell(-6, 16), cell(6, 16))
-  if has_lane { draw(tab, "Lane", cell(-12, 6), cell(12, 6)) }
-  draw(tab, "Stalls", cell(-6, 9), cell(6, 9))
+  flick_with(tab, "Stalls", cell(-6, 16), cell(6, 16))
+  if has_lane { flick_with(tab, "Lane", cell(-12, 6), cell(12, 6)) }
+  flick_with(tab, "Stalls", cell(-6, 9), cell(6, 9))
   expect_stalls(tab, :near, row_of_five(16) + if has_lane { row_of_five(9) } else { [] })
   expect_stalls(tab, :far, if has_lane { [] } else { row_of_five(9) })
 }
@@ -63,7 +50,7 @@ test "a new row faces a lane, sooner than the row across the aisle" {
 test "rows that stand back to back turn to a lane between them, and one Undo takes it all back" {
   set_time_limit(120s)
   tab = open_page()
-  for row in [10, 16] { draw(tab, "Stalls", cell(-6, row), cell(6, row)) }
+  for row in [10, 16] { flick_with(tab, "Stalls", cell(-6, row), cell(6, row)) }
   expect_stalls(tab, :near, row_of_five(10))
   expect_stalls(tab, :far, row_of_five(16))
   (before, behind) = (markup_of(tab), css(".figure:is([data-row='8'], [data-row='18'])"))
@@ -107,7 +94,7 @@ test "a walker makes way for a seller to turn, unless the new counter would be s
 
 test "the caption counts the stalls that were cleared, and then the sellers who turned" {
   tab = open_market([stall(0, 10), stall(3, 13), stall(-3, 13, facing: :far)])
-  draw(tab, "Lane", cell(-3, 14), cell(3, 14))
+  flick_with(tab, "Lane", cell(-3, 14), cell(3, 14))
   expect caption(tab) == "Lane laid. Cleared 2 stalls. Turned 1 seller."
 }
 
@@ -122,14 +109,14 @@ test "Sand and the eraser turn nobody" {
 test "a lane clears the stall and the group that it touches, and everyone else stays" {
   set_time_limit(120s)
   tab = open_page()
-  draw(tab, "Stalls", cell(-6, 10), cell(6, 10))
+  flick_with(tab, "Stalls", cell(-6, 10), cell(6, 10))
   dab_with(tab, "Walkers", cell(0, 20))
   dab_with(tab, "Groups", cell(0, 30))
   (shoppers, own) = (tab.count(css(".shopper")), css(".visitor[cy='-8']:is([cx='-1'], [cx='1'])"))
   others = shoppers - tab.count(own)
   expect others > 0 and tab.count(css(".talker")) > 0
 
-  draw(tab, "Lane", cell(0, 12), cell(0, 41))
+  flick_with(tab, "Lane", cell(0, 12), cell(0, 41))
   expect_stalls(tab, :near, [-6, -3, 3, 6].map(column => cell(column, 10)))
   expect tab.count(own) == 0 and tab.count(css(".shopper")) == others
   expect tab.count(css(".talker")) == 0 and tab.count(css(".walker[data-row='20']")) == 1
@@ -139,7 +126,7 @@ test "a lane clears the stall and the group that it touches, and everyone else s
 test "the eraser leaves a lane, and Sand makes room for a stall" {
   set_time_limit(120s)
   tab = open_page()
-  draw(tab, "Lane", cell(0, 0), cell(0, 41))
+  flick_with(tab, "Lane", cell(0, 0), cell(0, 41))
   dab_with(tab, "Walkers", cell(0, 20))
   expect tab.count(css(".walker")) == 1
   dab_with(tab, "Eraser", cell(0, 20))
@@ -159,7 +146,7 @@ test "Lane and Sand ignore the pace, and Sand changes no figure" {
   tab.click("Lane")
   draw_slowly(tab, cell(-2, 10), cell(2, 10))
   expect lanes_in_plan(tab) == block(cell(-3, 9), cell(3, 11))
-  draw(tab, "Sand", cell(2, 10), cell(-2, 10))
+  flick_with(tab, "Sand", cell(2, 10), cell(-2, 10))
   expect markup_of(tab) == before
 }
 
@@ -201,7 +188,7 @@ test "a group on a lane is skipped, and the caption counts its people" {
 test "dropping a Lane stroke brings back what it had cleared" {
   set_time_limit(120s)
   tab = open_page()
-  draw(tab, "Stalls", cell(-3, 10), cell(3, 10))
+  flick_with(tab, "Stalls", cell(-3, 10), cell(3, 10))
   before = markup_of(tab)
   tab.click("Lane")
   drag(tab, cell(-5, 10), cell(0, 10), 10ms)
@@ -214,12 +201,12 @@ test "dropping a Lane stroke brings back what it had cleared" {
 test "a short flick of Lane or the eraser acts all along its path" {
   set_time_limit(120s)
   tab = open_page()
-  draw(tab, "Lane", cell(0, 33), cell(0, 39))
+  flick_with(tab, "Lane", cell(0, 33), cell(0, 39))
   expect lanes_in_plan(tab) == block(cell(-1, 32), cell(1, 40))
 
   tab.store(:unsent, "market", saved_text(List.filled_by(7, i => walker(0, 33 + i))))
   tab.reload()
-  draw(tab, "Eraser", cell(0, 33), cell(0, 39))
+  flick_with(tab, "Eraser", cell(0, 33), cell(0, 39))
   expect caption(tab) == "Rubbed out 7 figures."
 }
 
@@ -227,7 +214,7 @@ test "on a phone, Lane and Sand follow a stroke that's only a few pixels long" {
   set_time_limit(120s)
   tab = open_page()
   tab.resize(390, 800)
-  draw(tab, "Lane", cell(0, 25), cell(0, 41))
+  flick_with(tab, "Lane", cell(0, 25), cell(0, 41))
   expect lanes_in_plan(tab) == block(cell(-1, 24), cell(1, 41))
   tab.click("Sand")
   draw_slowly(tab, cell(0, 30), cell(0, 41))
@@ -237,8 +224,8 @@ test "on a phone, Lane and Sand follow a stroke that's only a few pixels long" {
 test "Groups along a lane counts no more people than the stroke holds" {
   set_time_limit(120s)
   tab = open_page()
-  draw(tab, "Lane", cell(0, 0), cell(0, 41))
-  draw(tab, "Groups", cell(0, 1), cell(0, 39))
+  flick_with(tab, "Lane", cell(0, 0), cell(0, 41))
+  flick_with(tab, "Groups", cell(0, 1), cell(0, 39))
   expect tab.count(css(".figure")) == 0
   expect 2 <= tab.count(css(".skipped")) <= 35
   expect caption(tab) == "Skipped {tab.count(css(".skipped"))} people to leave a way through."

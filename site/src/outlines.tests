@@ -1,11 +1,10 @@
 // The caption and the outlines of a row's skipped stalls, as they're read back from the page.
 import test_tabs { BrowserTab, css }
+import ./eye { caption, expect_stalls }
 import ./ground { Cell }
-import ./hand { draw_slowly, open_page }
+import ./hand { draw_slowly, flick_with, open_page }
 import ./helpers { cell }
-import ./lanes { caption, draw }
 import ./perspective { patch }
-import ./sellers { expect_stalls }
 
 with test_tabs
 
@@ -20,7 +19,10 @@ fn expect_outlines(tab: BrowserTab, middles: [Cell]) {
 // Two rows run from this row to row 29, back to back, and leave a stall's width around column 6.
 fn open_with_gap(from: Int) -> BrowserTab {
   tab = open_page()
-  for column in [3, 9] { draw(tab, "Stalls", cell(column, from), cell(column, 29)) }
+  for column in [3, 9] {
+    flick_with(tab, "Stalls", cell(column, from), cell(column, 29))
+  }
+
   tab
 }
 
@@ -55,7 +57,7 @@ test "a row that runs on into the gap counts the stalls that it loses there" {
 test "a row across the square, between two others, counts every stall" {
   set_time_limit(120s)
   tab = open_page()
-  for row in [17, 23, 20] { draw(tab, "Stalls", cell(-9, row), cell(9, row)) }
+  for row in [17, 23, 20] { flick_with(tab, "Stalls", cell(-9, row), cell(9, row)) }
   expect caption(tab) == "Skipped 7 stalls to leave a way through."
   expect_outlines(tab, List.filled_by(7, i => cell(3 * i - 9, 20)))
 }
@@ -63,8 +65,8 @@ test "a row across the square, between two others, counts every stall" {
 test "a row along a lane into the distance counts every stall" {
   set_time_limit(120s)
   tab = open_page()
-  draw(tab, "Lane", cell(0, 0), cell(0, 41))
-  draw(tab, "Stalls", cell(0, 11), cell(0, 29))
+  flick_with(tab, "Lane", cell(0, 0), cell(0, 41))
+  flick_with(tab, "Stalls", cell(0, 11), cell(0, 29))
   expect caption(tab) == "Skipped 7 stalls to leave a way through."
   expect_outlines(tab, List.filled_by(7, i => cell(0, 3 * i + 11)))
 }
@@ -72,7 +74,7 @@ test "a row along a lane into the distance counts every stall" {
 test "a row along a slanting lane counts every stall" {
   set_time_limit(120s)
   tab = open_page()
-  for brush in ["Lane", "Stalls"] { draw(tab, brush, cell(-15, 10), cell(15, 30)) }
+  for brush in ["Lane", "Stalls"] { flick_with(tab, brush, cell(-15, 10), cell(15, 30)) }
   expect caption(tab) == "Skipped 11 stalls to leave a way through."
   expect_outlines(tab, List.filled_by(11, i => cell(3 * i - 15, 2 * i + 10)))
 }

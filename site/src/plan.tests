@@ -1,14 +1,13 @@
 import test_tabs { css }
 import ./eye { lines_of, open_market }
-import ./hand { dab, open_page }
+import ./hand { dab, open_with_brush }
 import ./helpers { cell, crowd }
 import ./perspective { cell_under }
 
 with test_tabs
 
 test "the plan shows a stall where it stands, and the way to its doorstep" {
-  tab = open_page()
-  tab.click("Stalls")
+  tab = open_with_brush("Stalls")
   dab(tab, cell(10, 18))
   expect tab.attribute(css(".pitch"), "x") == "8.75"
     and tab.attribute(css(".pitch"), "y") == "-19.25"
@@ -20,8 +19,7 @@ test "the plan shows a stall where it stands, and the way to its doorstep" {
 }
 
 test "the plan shows a person where they stand" {
-  tab = open_page()
-  tab.click("Walkers")
+  tab = open_with_brush("Walkers")
   dab(tab, cell(-7, 12))
   expect tab.count(css(".visitor[cx='-7'][cy='-12']")) == 1
 }

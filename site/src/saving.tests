@@ -1,43 +1,40 @@
 import test_tabs { css, open_blank_tab, open_tab, role, wait }
 import ./app
-import ./eye { markup_of, open_market }
+import ./eye { caption, markup_of, open_market, tally }
 import ./figure { Figure, Kind }
-import ./hand { dab, draw_slowly, flick, open_page }
+import ./hand { dab, dab_with, draw_slowly, flick, open_page, open_with_brush }
 import ./helpers { cell, saved_text, stall, talker, walker }
 
 with test_tabs
 
 test "a reload keeps the market, and keeps an Undo too" {
-  tab = open_page()
-  tab.click("Walkers")
+  tab = open_with_brush("Walkers")
   dab(tab, cell(0, 20))
   dab(tab, cell(5, 10))
   tab.reload()
-  expect tab.texts(css("#tally")) == ["0 stalls · 2 visitors"]
+  expect tally(tab) == "0 stalls · 2 visitors"
 
   tab.click("Clear")
   tab.click("Undo")
   tab.reload()
-  expect tab.texts(css("#tally")) == ["0 stalls · 2 visitors"]
+  expect tally(tab) == "0 stalls · 2 visitors"
 }
 
 test "a reload keeps a Redo, an erasing and a Clear" {
-  tab = open_page()
-  tab.click("Walkers")
+  tab = open_with_brush("Walkers")
   for row in [10, 20] { dab(tab, cell(0, row)) }
   tab.click("Undo")
   tab.click("Redo")
   tab.reload()
-  expect tab.texts(css("#tally")) == ["0 stalls · 2 visitors"]
+  expect tally(tab) == "0 stalls · 2 visitors"
 
-  tab.click("Eraser")
-  dab(tab, cell(0, 10))
+  dab_with(tab, "Eraser", cell(0, 10))
   tab.reload()
-  expect tab.texts(css("#tally")) == ["0 stalls · 1 visitor"]
+  expect tally(tab) == "0 stalls · 1 visitor"
 
   tab.click("Clear")
   tab.reload()
-  expect tab.texts(css("#tally")) == ["0 stalls · 0 visitors"]
+  expect tally(tab) == "0 stalls · 0 visitors"
 }
 
 test "a reload brings back the very same picture" {
@@ -66,12 +63,9 @@ test "when the browser has no room, painting goes on, and the next save catches 
 
 test "two tabs paint one market, and neither can undo the other's work" {
   (first, second) = (open_page(), open_page())
-  for column, tab in [first, second] {
-    tab.click("Walkers")
-    dab(tab, cell(column, 10))
-  }
+  for column, tab in [first, second] { dab_with(tab, "Walkers", cell(column, 10)) }
 
-  expect first.texts(css("#tally")) == ["0 stalls · 2 visitors"]
+  expect tally(first) == "0 stalls · 2 visitors"
   expect first.is_disabled("Undo") and not second.is_disabled("Undo")
 }
 
@@ -88,13 +82,13 @@ test "a saved market that's damaged, or that breaks a rule, opens as an empty sq
 
   tab.store(:unsent, "market", each(saved_walkers([1, 1]), saved_walkers([1, 500]), "nonsense"))
   tab.reload()
-  expect tab.texts(css("#tally")) == ["0 stalls · 0 visitors"]
+  expect tally(tab) == "0 stalls · 0 visitors"
 }
 
 test "a saved market that cuts off a stall or a gate, or overhangs a wall, opens as an empty square" {
   tab = open_market([stall(0, 5), each(walker(0, 3), walker(22, 19), stall(17, 4))])
-  expect tab.texts(css("#tally")) == ["0 stalls · 0 visitors"]
-  expect open_market([stall(0, 5), walker(1, 3)]).texts(css("#tally")) == ["1 stall · 1 visitor"]
+  expect tally(tab) == "0 stalls · 0 visitors"
+  expect tally(open_market([stall(0, 5), walker(1, 3)])) == "1 stall · 1 visitor"
 }
 
 test "a saved number that's too large for the browser does no harm" {
@@ -116,7 +110,7 @@ test "a tab whose save has failed doesn't go on to save over another tab's marke
   second.reload()
   expect second.count(css(".pitch")) == 1
   expect first.count(css(".walker")) == 2 and first.has_text(role(:alert), "couldn't be saved")
-  expect first.has_text(css("#remark"), "another tab has saved a different one")
+  expect caption(first).contains("another tab has saved a different one")
 }
 
 type Lapse = failed_save | missed_news
@@ -133,7 +127,7 @@ test "whatever a tab does, it never saves over a market that it hasn't shown" {
   tab.store(:unsent, "market", theirs, is_heard: lapse != :missed_news)
   tab.press_in(each(css("#easel"), "Undo", "Redo", "Clear"), "enter")
   expect tab.stored(:unsent, "market") == theirs
-  if lapse == :missed_news { expect tab.texts(css("#tally")) == ["1 stall · 0 visitors"] }
+  if lapse == :missed_news { expect tally(tab) == "1 stall · 0 visitors" }
 }
 
 // A test can't kill the browser. Of the areas of storage, only :unsent outlasts that.
@@ -174,7 +168,7 @@ fn expect_shown_or_kept(text: Str, figures: Int) {
   tab.store(:unsent, "market", text)
   tab.reload()
   is_shown = tab.count(css(".pitch, .visitor")) == figures
-  expect tab.has_text(css("#remark"), "couldn't be opened") == not is_shown
+  expect caption(tab).contains("couldn't be opened") == not is_shown
   tab.press_in(css("#easel"), "enter")
   expect is_shown or tab.stored(:unsent, "market.unread") == text
 }
@@ -223,7 +217,7 @@ test "loading turns nobody to a lane behind them, and the next save keeps it" {
   tab = open_market([stall(0, 10)], lanes: [cell(0, 12)])
   expect tab.count(css(".stall.facing-near")) == 3
   for key in ["w", "enter", "ctrl+z"] { tab.press_in(css("#easel"), key) }
-  expect tab.texts(css("#remark")) == ["Undone."]
+  expect caption(tab) == "Undone."
   expect tab.stored(:unsent, "market") == saved_text([stall(0, 10)], lanes: [cell(0, 12)])
 }
 
@@ -231,8 +225,8 @@ test "a saved market is refused whole for a lane under a stall or a talker, or o
   figures: List<Figure> = [stall(0, 10), talker(5, 5)]
   lane = each(cell(1, 11), cell(5, 5), cell(17, 0), cell(0, -1), cell(0, 42))
   tab = open_market(figures, lanes: [cell(0, 20), lane])
-  expect tab.texts(css("#tally")) == ["0 stalls · 0 visitors"] and tab.is_disabled("Clear")
-  expect tab.has_text(css("#remark"), "couldn't be opened")
+  expect tally(tab) == "0 stalls · 0 visitors" and tab.is_disabled("Clear")
+  expect caption(tab).contains("couldn't be opened")
   tab.press_in(css("#easel"), "enter")
   expect tab.stored(:unsent, "market.unread") == saved_text(figures, lanes: [cell(0, 20), lane])
 }

@@ -1,8 +1,8 @@
 // Which way the sellers face, as it's read back from the page.
 import test_tabs { BrowserTab, css, wait }
-import ./eye { open_market }
+import ./eye { caption, expect_stalls, open_market, tally }
 import ./ground { Cell, Side }
-import ./hand { dab, draw_slowly, open_page, pixel_of, point_to }
+import ./hand { dab, dab_with, draw_slowly, open_page, open_with_brush, pixel_of, point_to }
 import ./helpers { cell, stall, walker }
 import ./shapes
 
@@ -10,24 +10,11 @@ with test_tabs
 
 // Leaves the Stalls brush chosen.
 fn open_with_walkers(spots: [Cell]) -> BrowserTab {
-  tab = open_page()
-  tab.click("Walkers")
+  tab = open_with_brush("Walkers")
   for spot in spots { dab(tab, spot) }
   expect tab.count(css(".walker")) == spots.size
   tab.click("Stalls")
   tab
-}
-
-// These are all the stalls that face this way. The picture draws each in three rows, and the plan
-// shows its column.
-pub fn expect_stalls(tab: BrowserTab, facing: Side, middles: [Cell]) {
-  expect tab.count(css(".stall.facing-{facing.name}")) == 3 * middles.size
-  for middle in middles {
-    (x, y) = (F64(middle.column) - 1.25, F64(-middle.row) - 1.25)
-    expect tab.count(css(".pitch[x='{x}'][y='{y}']")) == 1
-    expect tab.count(css(".stall.facing-{facing.name}[data-row='{middle.row}']"))
-      == middles.count(other => other.row == middle.row)
-  }
 }
 
 test "a passer-by leaves a gap in a row, and turns nobody away from the aisle" {
@@ -35,15 +22,14 @@ test "a passer-by leaves a gap in a row, and turns nobody away from the aisle" {
   tab = open_with_walkers([cell(0, 8)])
   draw_slowly(tab, cell(-6, 10), cell(6, 10))
   expect_stalls(tab, :near, [-6, -3, 1, 4].map(column => cell(column, 10)))
-  expect tab.texts(css("#remark")) == ["4 stalls opened. Skipped 1 stall to leave a way through."]
+  expect caption(tab) == "4 stalls opened. Skipped 1 stall to leave a way through."
 }
 
 test "a passer-by turns nobody's back on the row across the aisle" {
   set_time_limit(120s)
-  tab = open_with_walkers([])
+  tab = open_with_brush("Stalls")
   draw_slowly(tab, cell(-6, 16), cell(6, 16))
-  tab.click("Walkers")
-  dab(tab, cell(0, 11))
+  dab_with(tab, "Walkers", cell(0, 11))
   tab.click("Stalls")
   draw_slowly(tab, cell(-6, 9), cell(6, 9))
   expect_stalls(tab, :near, [-6, -3, 0, 3, 6].map(column => cell(column, 16)))
@@ -61,8 +47,8 @@ test "a passer-by turns nobody in a row that runs into the distance" {
 test "a stall is skipped if someone stands at its counter, and leaves nothing to undo" {
   tab = open_with_walkers([cell(0, 8)])
   dab(tab, cell(0, 10))
-  expect tab.texts(css("#tally")) == ["0 stalls · 1 visitor"]
-  expect tab.texts(css("#remark")) == ["Skipped 1 stall to leave a way through."]
+  expect tally(tab) == "0 stalls · 1 visitor"
+  expect caption(tab) == "Skipped 1 stall to leave a way through."
   tab.click("Undo")
   expect tab.count(css(".figure")) == 0
 }
@@ -70,12 +56,12 @@ test "a stall is skipped if someone stands at its counter, and leaves nothing to
 test "a stall is skipped if the cell in front of its counter would be shut in" {
   tab = open_with_walkers([cell(-1, 8), cell(1, 8), cell(0, 7)])
   dab(tab, cell(0, 10))
-  expect tab.texts(css("#tally")) == ["0 stalls · 3 visitors"]
-  expect tab.texts(css("#remark")) == ["Skipped 1 stall to leave a way through."]
+  expect tally(tab) == "0 stalls · 3 visitors"
+  expect caption(tab) == "Skipped 1 stall to leave a way through."
 }
 
 test "a stall with one side against the wall opens on the other, however cramped that is" {
-  tab = open_with_walkers([])
+  tab = open_with_brush("Stalls")
   draw_slowly(tab, cell(8, 5), cell(8, 8))
   dab(tab, cell(8, 1))
   expect_stalls(tab, :left, [cell(8, 5), cell(8, 8)])
@@ -84,13 +70,13 @@ test "a stall with one side against the wall opens on the other, however cramped
 
 test "a saved seller isn't turned, even with their back to the aisle" {
   tab = open_market([walker(0, 8), stall(0, 10, facing: :far)])
-  expect tab.texts(css("#tally")) == ["1 stall · 1 visitor"]
+  expect tally(tab) == "1 stall · 1 visitor"
   expect_stalls(tab, :far, [cell(0, 10)])
 }
 
 test "a slanting row faces near all along, though the hand wobbles" {
   set_time_limit(120s)
-  tab = open_with_walkers([])
+  tab = open_with_brush("Stalls")
   wobbles = each(true, false)
   point_to(tab, cell(-15, 10))
   tab.pointer_down()

@@ -1,13 +1,11 @@
 // The Turn brush, as it's read back from the page.
 import test_tabs { BrowserTab, css, open_tab }
 import ./app
-import ./eye { look_at, markup_of, open_market }
+import ./eye { caption, expect_stalls, look_at, markup_of, open_market, tally }
 import ./figure { Figure }
 import ./ground { Cell, Side }
-import ./hand { dab, drag, draw_slowly, flick, open_page }
+import ./hand { dab, dab_with, drag, draw_slowly, flick, flick_with, open_page }
 import ./helpers { cell, shopper, stall, walker }
-import ./lanes { caption, dab_with, draw }
-import ./sellers { expect_stalls }
 
 with test_tabs
 
@@ -31,11 +29,11 @@ test "four dabs take a stall round, and bring back the very same picture" {
   tab = open_page()
   dab_with(tab, "Stalls", cell(0, 10))
   expect_stalls(tab, :near, [cell(0, 10)])
-  (before, tally) = (markup_of(tab), tab.texts(css("#tally")))
+  (before, tally_before) = (markup_of(tab), tally(tab))
   for facing in circle {
     dab_with(tab, "Turn", cell(0, 10))
     expect_stalls(tab, facing, [cell(0, 10)])
-    expect caption(tab) == "Turned 1 seller." and tab.texts(css("#tally")) == tally
+    expect caption(tab) == "Turned 1 seller." and tally(tab) == tally_before
   }
 
   expect markup_of(tab) == before
@@ -60,7 +58,7 @@ test "a shopper goes round in the same clothes, the wares stay the same, and a w
 test "a stall in the middle of a row goes right round, and a stroke turns only where it began" {
   set_time_limit(120s)
   tab = open_page()
-  draw(tab, "Stalls", cell(-6, 10), cell(6, 10))
+  flick_with(tab, "Stalls", cell(-6, 10), cell(6, 10))
   dab_with(tab, "Turn", cell(1, 11))
   expect_stalls(tab, :far, [cell(0, 10)])
   dab(tab, cell(1, 11))
@@ -92,7 +90,7 @@ test "a stall passes over the side where the wall is" {
 test "a dab that turns nobody says why, and leaves nothing to undo" {
   set_time_limit(120s)
   tab = open_page()
-  draw(tab, "Stalls", cell(5, 1), cell(11, 1))
+  flick_with(tab, "Stalls", cell(5, 1), cell(11, 1))
   expect_stalls(tab, :far, in_row(1, [5, 8, 11]))
   dab_with(tab, "Turn", cell(8, 1))
   expect caption(tab) == "That stall has no other side to face."
@@ -105,7 +103,7 @@ test "a dab that turns nobody says why, and leaves nothing to undo" {
 test "a seller can be turned from a lane, until the next Lane stroke" {
   set_time_limit(120s)
   tab = open_page()
-  draw(tab, "Lane", cell(0, 0), cell(0, 41))
+  flick_with(tab, "Lane", cell(0, 0), cell(0, 41))
   dab_with(tab, "Stalls", cell(4, 10))
   expect_stalls(tab, :near, [cell(4, 10)])
   for facing in circle[..3] {
@@ -139,7 +137,7 @@ test "the keys turn a stall, and the turn can be dropped, undone, redone and rel
 test "the turn waits for the brush to lift, and a stroke that only crosses a stall turns nobody" {
   set_time_limit(120s)
   tab = open_market([stall(0, 10)])
-  draw(tab, "Turn", cell(-6, 10), cell(0, 10))
+  flick_with(tab, "Turn", cell(-6, 10), cell(0, 10))
   expect caption(tab) == "There's no stall there to turn. Aim for the mat."
   drag(tab, cell(0, 10), cell(6, 10), 10ms)
   expect_stalls(tab, :near, [cell(0, 10)])
