@@ -2,8 +2,8 @@ import test_tabs { BrowserTab, css, wait }
 import ./eye { lanes_in_plan, open_market }
 import ./figure { Figure }
 import ./ground { Side }
-import ./hand { open_page, open_with_brush, pixel_of, point_to }
-import ./helpers { block, cell, reach_of, saved_text, walker }
+import ./hand { drag_along, open_page, open_with_brush, pixel_of, point_to }
+import ./helpers { block, cell, path_through, reach_of, saved_text, walker }
 
 with test_tabs
 
@@ -64,13 +64,7 @@ fn erase_on_phone(figures: List<Figure>, path: [Cell]) -> BrowserTab {
   tab = open_market(figures)
   tab.resize(390, 800)
   tab.click("Eraser")
-  point_to(tab, path[0])
-  tab.pointer_down()
-  for next in path[1..] {
-    wait(30ms)
-    point_to(tab, next)
-  }
-
+  drag_along(tab, path, 30ms)
   tab.pointer_up()
   tab
 }
@@ -86,7 +80,7 @@ test "a stroke visits just the cells that the hand does, whenever its pace is ju
   start = cell(0, 20)
   turn = start.toward(out, steps: 6)
   path = [start, turn] + [turn, start].map(it => it.toward(out.across()[0], steps: width))
-  visited = [start] + [0, 1, 2].flat_map(i => path[i].line_to(path[i + 1]))
+  visited = path_through(path)
 
   figures = List.filled_by(49, i => walker(i % 7 * 2 - 6, i / 7 * 2 + 14))
   spared = figures.filter(figure => visited.all(it => it.distance_to(figure.cell) > 1))
@@ -118,17 +112,11 @@ test "Lane, Sand and the eraser reach the same cells at any pace, and in any siz
   tab.set_frame_rate(4)
   tab.click(brush)
   for path in short_paths {
-    visited = [path[0]] + List.filled_by(path.size - 1, i => path[i].line_to(path[i + 1])).flatten()
+    visited = path_through(path)
     reach = reach_of(visited)
     missed = field.filter(it => not reach.has(it))
     for time_per_cell in [0ms, 10ms, 200ms] {
-      point_to(tab, path[0])
-      tab.pointer_down()
-      for next in visited[1..] {
-        wait(time_per_cell)
-        point_to(tab, next)
-      }
-
+      drag_along(tab, visited, time_per_cell)
       tab.pointer_up()
       if brush == "Eraser" {
         expect tab.stored(:unsent, "market")

@@ -1,6 +1,7 @@
 // A hand for the page tests, which paints on cells of the ground.
 import test_tabs { BrowserTab, css, open_tab, wait }
 import ./ground { Cell }
+import ./helpers { path_through }
 import ./perspective
 import ./shapes { Point }
 
@@ -32,14 +33,19 @@ pub fn dab(tab: BrowserTab, cell: Cell) {
   tab.pointer_up()
 }
 
-// Leaves the pointer down.
-pub fn drag(tab: BrowserTab, from: Cell, to: Cell, time_per_cell: Duration) {
-  point_to(tab, from)
+// Moves to each of these cells in turn, and leaves the pointer down.
+pub fn drag_along(tab: BrowserTab, path: [Cell], time_per_move: Duration) {
+  point_to(tab, path[0])
   tab.pointer_down()
-  for cell in from.line_to(to) {
-    wait(time_per_cell)
+  for cell in path[1..] {
+    wait(time_per_move)
     point_to(tab, cell)
   }
+}
+
+// Leaves the pointer down.
+pub fn drag(tab: BrowserTab, from: Cell, to: Cell, time_per_cell: Duration) {
+  drag_along(tab, path_through([from, to]), time_per_cell)
 }
 
 pub fn flick(tab: BrowserTab, from: Cell, to: Cell) {

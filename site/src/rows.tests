@@ -1,19 +1,17 @@
 // A straight row faces one side of itself, at any slant.
 import ./figure { Figure }
 import ./ground { Cell, Side }
-import ./helpers { cell, market_of, stall, walker }
+import ./helpers {
+  Sway, cell, cells_at, market_of, paint, path_through, stall, stalls_among, walker, wobbled,
+}
 import ./market { Market }
 import ./perspective { cell_under, middle_of }
 import ./shapes
-import ./stroke { Stroke, paint }
 
 // No wall is in sight from these cells, or from their neighbors.
 type OpenColumn = Int where -9 <= it <= 9
 type OpenRow = Int where 9 <= it <= 32
 type Spot = (OpenColumn, OpenRow)
-type Sway = Int where -1 <= it <= 1
-
-fn stalls_of(stroke: Stroke) -> List<Figure> { stroke.placed.filter(it => it.kind == :stall) }
 
 // Positive if the stall faces to the left of a line that goes this way, and negative to the right.
 fn side_of_line(stall: Figure, from: Cell, to: Cell) -> Int {
@@ -24,7 +22,7 @@ fn side_of_line(stall: Figure, from: Cell, to: Cell) -> Int {
 fn expect_one_row(from: Cell, to: Cell, path: [Cell]) {
   var market = Market()
   stroke = paint(edit market, :stalls, path)
-  stalls = stalls_of(stroke)
+  stalls = stalls_among(stroke.placed)
   sides = stalls.map(it => side_of_line(it, from, to))
   expect sides.all(it => it > 0) or sides.all(it => it < 0)
 
@@ -41,8 +39,7 @@ test "a straight row faces one side of itself, however the hand wobbles across i
   (from, to) = (cell(a.0, a.1), cell(b.0, b.1))
   if from == to { return }
   (line, aside) = (from.line_to(to), from.heading_to(to).across()[0])
-  wobbles = List.filled_by(line.size - 1, i => line[i].toward(aside, steps: sways[i]))
-  expect_one_row(from, to, [from] + wobbles + [to])
+  expect_one_row(from, to, [from] + wobbled(line[..line.size - 1], aside, sways) + [to])
 }
 
 // The corners and edges of a box, and the cells opposite them, make a line at every slant.
@@ -56,7 +53,7 @@ fn opposite_ends() -> (Cell, Cell) {
 test "at every slant, one cell's wobble turns nobody, wherever it comes and whichever way it goes" {
   set_time_limit(120s)
   (from, to) = opposite_ends()
-  line = [from] + from.line_to(to)
+  line = path_through([from, to])
   for at in 1..line.size - 1 {
     for side in Side.all {
       expect_one_row(from, to, line[..at] + [line[at].toward(side)] + line[at + 1..])
@@ -76,7 +73,9 @@ test "a lane, a walker or another row still turns a seller, and those after foll
     each(market_of([], lanes: [cell(0, 23)]), market_of([walker(0, 23)]), market_of([stall(0, 26)]))
 
   slant = each(0, 6)
-  row = stalls_of(paint(edit market, :stalls, [cell(-9, 20 - slant), cell(9, 20 + slant)]))
+  row = stalls_among(
+    paint(edit market, :stalls, [cell(-9, 20 - slant), cell(9, 20 + slant)]).placed
+  )
   expect row.map(it => it.facing) == [Side.near, :near, :near, :far, :far, :far, :far]
 }
 
@@ -85,14 +84,14 @@ test "a stroke that doubles back makes two rows that face each other" {
   corners = [(-9, 24), (9, 24 + slant), (9, 24 + slant - gap), (-9, 24 - gap)].map(
     ((column, row)) => cell(sign * column, row)
   )
-  path = [corners[0]] + [0, 1, 2].flat_map(i => corners[i].line_to(corners[i + 1]))
   var market = Market()
-  stalls = stalls_of(paint(edit market, :stalls, path)).filter(it => it.cell.column * sign < 6)
+  stroke = paint(edit market, :stalls, path_through(corners))
+  stalls = stalls_among(stroke.placed).filter(it => it.cell.column * sign < 6)
   half = stalls.count(it => it.facing == :near)
   expect 4 <= half <= stalls.size - 4 and stalls[half..].all(it => it.facing == :far)
 }
 
 test "a zigzag at the start of a steep row isn't taken for a corner" {
-  path = [(4, 9), (4, 12), (1, 13), (2, 14), (0, 17)].map(((column, row)) => cell(column, row))
+  path = cells_at([(4, 9), (4, 12), (1, 13), (2, 14), (0, 17)])
   expect_one_row(path[0], path[4], path)
 }

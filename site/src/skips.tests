@@ -3,19 +3,18 @@
 import random
 import ./figure { Figure, Kind }
 import ./ground { Cell, Side }
-import ./helpers { block, cell, market_of, walker, whole_square }
-import ./market { Market }
-import ./stroke { Mark, paint }
-
-type Column = Int where -10 <= it <= 10
-type Depth = Int where 9 <= it <= 32
-type Corners = List<(Column, Depth)> where 1 <= it.size <= 5
-
-fn path_through(corners: [(Column, Depth)]) -> List<Cell> {
-  var path: List<Cell> = [cell(corners[0].0, corners[0].1)]
-  for (column, row) in corners { path.extend(path[path.size - 1].line_to(cell(column, row))) }
-  path
+import ./helpers {
+  Sway, block, cell, cells_at, market_of, paint, path_through, stalls_among, walker, whole_square,
+  wobbled,
 }
+import ./market { Market }
+import ./stroke { Mark }
+
+// A stroke between these stays well inside the square.
+type InnerColumn = Int where -10 <= it <= 10
+type InnerRow = Int where 9 <= it <= 32
+type InnerSpot = (InnerColumn, InnerRow)
+type Corners = List<InnerSpot> where 1 <= it.size <= 5
 
 // A group has up to five people, and just one of them faces right.
 fn room_on_open_sand(mark: Mark, path: [Cell]) -> Int {
@@ -42,13 +41,13 @@ test "wherever Groups wanders, it skips no more people than it would have had ro
   clearing: Clearing,
   is_crowded: Bool,
 ) {
-  path = path_through(corners)
+  path = path_through(corners.map(((column, row)) => cell(column, row)))
   var market = paved_square(path[0], clearing, is_crowded)
   expect paint(edit market, :groups, path).skipped.size <= room_on_open_sand(:groups, path)
 }
 
 test "a scribble that has room for one group counts one at most" {
-  path = path_through([(0, 20), (5, 20), (-5, 20), (0, 25), (0, 15)])
+  path = path_through(cells_at([(0, 20), (5, 20), (-5, 20), (0, 25), (0, 15)]))
   var market = paved_square(path[0], each(0, 3), true)
   expect 2 <= paint(edit market, :groups, path).skipped.size <= 5
 }
@@ -59,16 +58,14 @@ test "a sweep of Groups across a lane counts one group at most" {
   expect sweep.skipped.size <= 5 and sweep.placed.size >= 4
 }
 
-type Sway = Int where -1 <= it <= 1
-
 test "a row along a lane skips no more stalls than it would have opened, however it wobbles" (
-  from: (Column, Depth),
-  to: (Column, Depth),
+  from: InnerSpot,
+  to: InnerSpot,
   sways: [Sway; 24],
 ) {
-  line = path_through([from, to])
+  line = path_through(cells_at([from, to]))
   aside = line[0].heading_to(line[line.size - 1]).across()[0]
-  path = List.filled_by(line.size, i => line[i].toward(aside, steps: sways[i]))
+  path = wobbled(line, aside, sways)
   var market = paved_square(path[0], 0, false)
   expect 1 <= paint(edit market, :stalls, path).skipped.size <= room_on_open_sand(:stalls, path)
 }
@@ -84,7 +81,7 @@ test "a steep row whose wobble would have cost it a stall on open sand doesn't c
 // Random wobbles are seldom wide enough to change a row's heading, so this tries all the widest.
 test "no zigzag makes a steep row skip more stalls than it would have opened" {
   set_time_limit(120s)
-  line = path_through([(1, 19), (each(1..=5), 10)])
+  line = path_through(cells_at([(1, 19), (each(1..=5), 10)]))
   paved = paved_square(line[0], 0, false)
   for sways in 0..1 << line.size {
     path = List.filled_by(line.size, i => line[i].toward([Side.left, :right][(sways >> i) % 2]))
@@ -139,12 +136,12 @@ fn missing_stalls(line: [Cell], was: Market, opened: [Cell]) -> List<Cell> {
 
 // These reach the walls and the gates, and go past them.
 type AnyColumn = Int where -24 <= it <= 24
-type AnyDepth = Int where -1 <= it <= 42
+type AnyRow = Int where -1 <= it <= 42
 type Length = Int where 0 <= it <= 24
 
 test "whichever way a row runs, and whatever is in its way, it counts every stall that's missing" (
   column: AnyColumn,
-  row: AnyDepth,
+  row: AnyRow,
   length: Length,
   is_one_move: Bool,
   seed: u16,
@@ -155,21 +152,21 @@ test "whichever way a row runs, and whatever is in its way, it counts every stal
     was = obstacles_along(line, heading.across()[0], seed)
     var market = copy was
     stroke = paint(edit market, :stalls, if is_one_move { [line[0], line[length]] } else { line })
-    opened = stroke.placed.filter(it => it.kind == :stall).map(it => it.cell)
+    opened = stalls_among(stroke.placed).map(it => it.cell)
     expect stroke.skipped.map(it => it.cell) == missing_stalls(line, was, opened)
   }
 }
 
 test "at any slant, and whatever is in its way, a row skips no more than it would have opened" (
-  from: (Column, Depth),
-  to: (Column, Depth),
+  from: InnerSpot,
+  to: InnerSpot,
   sways: [Sway; 24],
   seed: u16,
 ) {
   set_time_limit(120s)
-  line = path_through([from, to])
+  line = path_through(cells_at([from, to]))
   aside = line[0].heading_to(line[line.size - 1]).across()[0]
-  for path in [line, List.filled_by(line.size, i => line[i].toward(aside, steps: sways[i]))] {
+  for path in [line, wobbled(line, aside, sways)] {
     var market = obstacles_along(line, aside, seed)
     expect paint(edit market, :stalls, path).skipped.size <= room_on_open_sand(:stalls, path)
   }

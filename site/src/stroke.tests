@@ -1,34 +1,26 @@
-import ./helpers { block, cell, market_of, reach_of, shopper, stall, talker, walker }
-
-pub fn paint(edit market: Market, mark: Mark, cells: [Cell], seed: Int = 1) -> Stroke {
-  var stroke = Stroke(mark, cells[0], seed)
-  for next in cells[1..] { stroke.sweep(edit market, next) }
-  stroke.finish(edit market)
-  stroke
-}
-
-fn stalls_of(figures: [Figure]) -> List<Figure> {
-  figures.filter(figure => figure.kind == :stall).map(figure => Figure { ..figure, look: 0 })
+import ./helpers {
+  Sway, block, cell, market_of, paint, path_through, reach_of, shopper, stall, stalls_among, talker,
+  walker, wobbled,
 }
 
 test "stalls stand side by side in a straight row, though the hand wobbles" {
   var market = Market()
   _ = paint(edit market, :stalls, [cell(0, 10), cell(3, 11), cell(6, 9), cell(10, 10)])
-  expect stalls_of(market.figures) == [stall(0, 10), stall(3, 10), stall(6, 10), stall(9, 10)]
+  expect stalls_among(market.figures) == [stall(0, 10), stall(3, 10), stall(6, 10), stall(9, 10)]
 }
 
 test "a second row faces the first across the aisle" {
   var market = Market()
   _ = paint(edit market, :stalls, [cell(0, 16), cell(6, 16)])
   second = paint(edit market, :stalls, [cell(0, 9), cell(6, 9)])
-  expect stalls_of(second.placed) == [0, 3, 6].map(column => stall(column, 9, facing: :far))
+  expect stalls_among(second.placed) == [0, 3, 6].map(column => stall(column, 9, facing: :far))
 }
 
 test "a row from wall to wall skips the stall that would close it" {
   var market = Market()
   stroke = paint(edit market, :stalls, [cell(-18, 10), cell(18, 10)])
-  expect stalls_of(stroke.placed).size == 12
-  expect stalls_of(stroke.skipped) == [stall(18, 10, facing: :far)]
+  expect stalls_among(stroke.placed).size == 12
+  expect stalls_among(stroke.skipped) == [stall(18, 10, facing: :far)]
 }
 
 test "shoppers stand at the counters, and face them" {
@@ -59,7 +51,7 @@ test "a group is two to five people who face inward" {
 test "nobody is left chatting alone" {
   // These stalls leave room for just one of the ring.
   stalls = [stall(-1, 21, facing: :far), stall(1, 18)]
-  var market = Market.of(stalls) else panic("the stalls don't fit")
+  var market = market_of(stalls)
   expect paint(edit market, :groups, [cell(0, 20)]).placed.is_empty()
   expect market.figures == stalls
 }
@@ -76,7 +68,7 @@ test "a stroke may wander anywhere, and reports just what it placed" (
 
 test "the eraser takes what it touches, and nothing else" {
   figures = [stall(-2, 10), walker(1, 11), walker(2, 10), stall(0, 7)]
-  var market = Market.of(figures) else panic("the figures don't fit")
+  var market = market_of(figures)
   expect paint(edit market, :eraser, [cell(0, 10)]).erased == 2
   expect market.figures == figures[2..]
 }
@@ -84,29 +76,29 @@ test "the eraser takes what it touches, and nothing else" {
 test "a row that runs into the distance is straight too, and faces the middle of the square" {
   var market = Market()
   _ = paint(edit market, :stalls, [cell(-8, 5), cell(-7, 8), cell(-9, 11), cell(-8, 15)])
-  expect stalls_of(market.figures) == [5, 8, 11, 14].map(row => stall(-8, row, facing: :right))
+  expect stalls_among(market.figures) == [5, 8, 11, 14].map(row => stall(-8, row, facing: :right))
 }
 
 test "a row goes on facing the way that its first stall does" {
-  var market = Market.of([stall(0, 16)]) else panic("the stall doesn't fit")
+  var market = market_of([stall(0, 16)])
   row = paint(edit market, :stalls, [cell(0, 9), cell(9, 9)])
-  expect stalls_of(row.placed) == [0, 3, 6, 9].map(column => stall(column, 9, facing: :far))
+  expect stalls_among(row.placed) == [0, 3, 6, 9].map(column => stall(column, 9, facing: :far))
 }
 
 test "a stall that couldn't be reached on its best side is skipped, even if the other would do" {
   talkers = [8, 12].map(row => Figure { ..walker(0, row), kind: :talker })
-  var market = Market.of(talkers[..each(1, 2)]) else panic("the talkers don't fit")
+  var market = market_of(talkers[..each(1, 2)])
   skipped = paint(edit market, :stalls, [cell(0, 10)])
-  expect skipped.placed.is_empty() and stalls_of(skipped.skipped) == [stall(0, 10)]
+  expect skipped.placed.is_empty() and stalls_among(skipped.skipped) == [stall(0, 10)]
 }
 
 test "a stall with both sides ruled out counts as skipped only if there was room for it" {
   stalls = [stall(0, 7), stall(0, 13, facing: :far)]
-  var market = Market.of(stalls) else panic("the stalls don't fit")
-  expect stalls_of(paint(edit market, :stalls, [cell(0, 10)]).skipped) == [stall(0, 10)]
+  var market = market_of(stalls)
+  expect stalls_among(paint(edit market, :stalls, [cell(0, 10)]).skipped) == [stall(0, 10)]
   expect market.place(walker(1, 10)) == :placed
   expect paint(edit market, :stalls, [cell(0, 10)]).skipped.is_empty()
-  expect stalls_of(market.figures) == stalls
+  expect stalls_among(market.figures) == stalls
 }
 
 test "whoever is in the aisle, a row faces it, and has a stall wherever one can open" (
@@ -129,7 +121,7 @@ test "whoever is in the aisle, a row faces it, and has a stall wherever one can 
   }
 
   row = paint(edit market, :stalls, line)
-  expect stalls_of(market.figures) == stalls_of(model.figures)
+  expect stalls_among(market.figures) == stalls_among(model.figures)
   expect row.skipped.map(it => it.cell) == skipped
 }
 
@@ -148,7 +140,7 @@ test "a sweep of the groups brush leaves one every six cells" {
 
 test "the eraser misses nothing when the pointer jumps" {
   figures = [walker(-11, 10), stall(0, 12), walker(4, 8), walker(11, 9)]
-  var market = Market.of(figures) else panic("the figures don't fit")
+  var market = market_of(figures)
   expect paint(edit market, :eraser, [cell(-10, 10), cell(10, 10)]).erased == 3
   expect market.figures == [walker(4, 8)]
 }
@@ -156,12 +148,11 @@ test "the eraser misses nothing when the pointer jumps" {
 test "a row has no gap and no seller turned sideways, though the hand slips as it sets off" {
   var market = Market()
   stroke = paint(edit market, :stalls, [cell(0, 10), cell(0, 11), cell(9, 11)])
-  expect stalls_of(market.figures) == [0, 3, 6, 9].map(column => stall(column, 10))
+  expect stalls_among(market.figures) == [0, 3, 6, 9].map(column => stall(column, 10))
   expect stroke.skipped.is_empty()
 }
 
-// At each move, the hand may go on a cell, and is up to a cell to either side of its line.
-type Sway = Int where -1 <= it <= 1
+// At each move, the hand may go on a cell, and may sway.
 type Moves = List<(Bool, Sway)> where it.size <= 12
 
 test "however the hand wobbles, sellers face across its line and walkers go along it" (
@@ -179,36 +170,35 @@ test "however the hand wobbles, sellers face across its line and walkers go alon
   cells.push(on_line.toward(heading, steps: 3))
   _ = paint(edit market, if is_slow { :stalls } else { :walkers }, cells)
   expect not market.figures.is_empty()
-  expect stalls_of(market.figures).all(it => heading.across().has(it.facing))
+  expect stalls_among(market.figures).all(it => heading.across().has(it.facing))
   expect market.figures.all(it => it.kind != :walker or it.facing == heading)
 }
 
 // A row between these may come close to a wall, but not to a gate.
-type Column = Int where -16 <= it <= 16
-type Depth = Int where 5 <= it <= 36
+type GateFreeColumn = Int where -16 <= it <= 16
+type GateFreeRow = Int where 5 <= it <= 36
 
 test "the open row that limits a stroke's skips is the one that opens in an empty square" (
-  a: (Column, Depth),
-  b: (Column, Depth),
+  a: (GateFreeColumn, GateFreeRow),
+  b: (GateFreeColumn, GateFreeRow),
   sways: [Sway; 32],
 ) {
   (from, to) = (cell(a.0, a.1), cell(b.0, b.1))
   (line, aside) = (from.line_to(to), from.heading_to(to).across()[0])
-  wobbles = List.filled_by(line.size, i => line[i].toward(aside, steps: sways[i]))
   var market = Market()
-  stroke = paint(edit market, :stalls, [from] + wobbles + [to])
-  expect stroke.open_row?.stalls == stalls_of(market.figures)
+  stroke = paint(edit market, :stalls, [from] + wobbled(line, aside, sways) + [to])
+  expect stroke.open_row?.stalls == stalls_among(market.figures)
 }
 
 test "a row that turns a corner turns its sellers too" {
   var market = Market()
-  cells = [cell(0, 10)] + cell(0, 10).line_to(cell(6, 10)) + cell(6, 10).line_to(cell(6, 16))
-  _ = paint(edit market, :stalls, cells)
-  expect stalls_of(market.figures).map(it => it.facing) == [Side.near, :near, :near, :left, :left]
+  _ = paint(edit market, :stalls, path_through([cell(0, 10), cell(6, 10), cell(6, 16)]))
+  expect stalls_among(market.figures).map(it => it.facing)
+    == [Side.near, :near, :near, :left, :left]
 }
 
 test "two people don't chat from opposite sides of a stall" {
-  var market = Market.of([stall(0, 20)]) else panic("the stall doesn't fit")
+  var market = market_of([stall(0, 20)])
   expect paint(edit market, :groups, [cell(0, 20)], seed: each(0..40)).placed.is_empty()
 }
 
@@ -221,7 +211,7 @@ test "whichever of a group's places are taken, everyone who joins it has someone
   }
 
   for seed in 0..30 {
-    var market = Market.of(bystanders) else panic("the bystanders don't fit")
+    var market = market_of(bystanders)
     group = paint(edit market, :groups, [middle], seed: seed).placed
     expect group.all(a => group.any(b => 1 <= a.cell.distance_to(b.cell) <= 2))
   }
@@ -230,14 +220,14 @@ test "whichever of a group's places are taken, everyone who joins it has someone
 test "a distant row keeps its heading, though the hand strays over five thin rows" {
   var market = Market()
   _ = paint(edit market, :stalls, [cell(0, 30), cell(3, 30), cell(6, 35), cell(12, 35)])
-  expect stalls_of(market.figures).size >= 4
-  expect stalls_of(market.figures).all(it => it.facing is :near | :far)
+  expect stalls_among(market.figures).size >= 4
+  expect stalls_among(market.figures).all(it => it.facing is :near | :far)
 }
 
 test "a row skips the stall that would stand on a lane, and carries on beyond it" {
   var market = market_of([], lanes: block(cell(-1, 0), cell(1, 41)))
   row = paint(edit market, :stalls, [cell(-9, 10), cell(9, 10)])
-  expect stalls_of(market.figures) == [-9, -6, -3, 3, 6, 9].map(column => stall(column, 10))
+  expect stalls_among(market.figures) == [-9, -6, -3, 3, 6, 9].map(column => stall(column, 10))
   expect row.skipped.map(it => it.cell) == [cell(0, 10)]
 }
 
@@ -251,7 +241,7 @@ test "Lane and Sand reach one cell from their path, wherever it goes" (a: (i8, i
   [from, to] = [a, b].map(((column, row)) => cell(column / 4, row / 3)) else return
   var market = Market()
   laid = paint(edit market, :lane, [from, to])
-  expect market.lanes == Set.of(reach_of([from] + from.line_to(to)))
+  expect market.lanes == Set.of(reach_of(path_through([from, to])))
   expect laid.resurfaced == market.lanes.size
 
   left = market.lanes.filter(it => it.distance_to(to) > 1)

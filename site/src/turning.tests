@@ -1,16 +1,12 @@
 import random
 import ./figure { Kind }
 import ./ground { Side }
-import ./helpers { block, cell, market_of, reach_of, shopper, stall, talker, walker }
-import ./remarks
-import ./stroke { Stroke }
-
-fn lay_lane(edit market: Market, from: Cell, to: Cell, seed: Int = 1) -> Stroke {
-  var stroke = Stroke(:lane, from, seed)
-  stroke.sweep(edit market, to)
-  stroke.finish(edit market)
-  stroke
+import ./helpers {
+  block, cell, market_of, packed_corner, paint, path_through, reach_of, shopper, stall, talker,
+  walker,
 }
+import ./models { is_own_shopper, is_reached }
+import ./remarks
 
 test "a seller turns right round, and keeps their place and their look" {
   facing = Side.all[each(0..4)]
@@ -55,43 +51,25 @@ test "a seller turns once another's shopper has left the way, whichever of them 
 test "any Lane stroke turns a seller who can now turn, even one that lays no lane" {
   var market = market_of([stall(0, 10)], lanes: block(cell(-1, 12), cell(1, 14)))
   spot = each(cell(0, 13), cell(12, 30), cell(0, 80))
-  expect remarks.about(lay_lane(edit market, spot, spot)) == "Lane laid. Turned 1 seller."
+  expect remarks.about(paint(edit market, :lane, [spot])) == "Lane laid. Turned 1 seller."
 }
 
 test "shoppers come to the turned stalls, and to no others" {
   var market = market_of([-9, -6, -3, 0, 3, 6, 9].map(column => stall(column, 10)) + [stall(0, 30)])
-  _ = lay_lane(edit market, cell(-12, 13), cell(12, 13), seed: each(0..5))
+  _ = paint(edit market, :lane, [cell(-12, 13), cell(12, 13)], seed: each(0..5))
   shoppers = market.figures.filter(figure => figure.kind == :shopper)
   expect not shoppers.is_empty() and shoppers.all(it => it.cell.row == 12 and it.facing == :near)
 }
 
-// The rest is a plain model of a Lane stroke, which goes by the ticket's words.
+// The rest is a plain model of a Lane stroke, which goes by the rules in README.md.
 
 fn ahead(stall: Figure, steps: Int) -> Cell { stall.cell.toward(stall.facing, steps: steps) }
-
-pub fn is_own_shopper(person: Figure, stall: Figure) -> Bool {
-  counter = ahead(stall, 2)
-  spots = [counter] + stall.facing.across().map(side => counter.toward(side))
-  person.kind == :shopper and spots.has(person.cell) and person.facing == stall.facing.opposite()
-}
 
 fn sees_lane(figures: [Figure], lanes: [Cell], stall: Figure) -> Bool {
   for steps in 2..=4 {
     spot = ahead(stall, steps)
     if not spot.is_in_square() or figures.any(it => it.kind == :stall and it.covers(spot)) { break }
     if lanes.has(spot) { return true }
-  }
-
-  false
-}
-
-pub fn is_reached(figures: [Figure], goal: Cell) -> Bool {
-  var seen = Set.of(figures.flat_map(it => it.footprint())), todo: List<Cell> = [goal]
-  while todo.pop() is some(here) {
-    if here == cell(0, 0) { return true }
-    if here.is_in_square() and seen.add(here) {
-      todo.extend(Side.all.map(side => here.toward(side)))
-    }
   }
 
   false
@@ -111,35 +89,13 @@ fn turn_one(figures: [Figure], lanes: [Cell]) -> List<Figure>? {
   none
 }
 
-// Stalls with their shoppers, and a crowd, in the corner by the main gate.
-pub fn packed_corner(edit rng: random.Rng) -> Market {
-  corner = block(cell(2, 0), cell(19, 14)).filter(it => it.is_in_square())
-  var market = market_of([], lanes: corner.filter(_ => rng.chance(0.03)))
-  for tries in 0..60 + rng.below(120) {
-    (spot, facing) = (corner[rng.below(corner.size)], Side.all[rng.below(4)])
-    figure = Figure {
-      kind: if tries < 40 { :stall } else { Kind.all[rng.below(4)] },
-      cell: spot,
-      facing,
-    }
-
-    if market.place(figure) != :placed or figure.kind != :stall { continue }
-    beside = ahead(figure, 2).toward(facing.across()[rng.below(2)])
-    if beside.is_in_square() {
-      _ = market.place(shopper(beside.column, beside.row, facing.opposite()))
-    }
-  }
-
-  market
-}
-
 test "a Lane stroke through a packed market agrees with a plain model" (seed: u16) {
   set_time_limit(120s)
   var rng = random.new(seed)
   var market = packed_corner(edit rng)
   (from, to) = (cell(rng.below(22), rng.below(17) - 1), cell(rng.below(22), rng.below(17) - 1))
 
-  lanes = market.lanes.keys() + reach_of([from] + from.line_to(to))
+  lanes = market.lanes.keys() + reach_of(path_through([from, to]))
   touched =
     market.figures.filter(it => it.kind is :stall | :talker and lanes.any(spot => it.covers(spot)))
   cleared = touched.filter(it => it.kind == :stall)
@@ -150,7 +106,7 @@ test "a Lane stroke through a packed market agrees with a plain model" (seed: u1
   while turn_one(model, lanes) is some(after) { model = after }
   turned = model.filter(it => not spared.has(it))
 
-  stroke = lay_lane(edit market, from, to, seed: seed)
+  stroke = paint(edit market, :lane, [from, to], seed: seed)
   expect market.lanes == Set.of(lanes) and market.figures == model + stroke.placed
   expect stroke.cleared == cleared.size and stroke.turned.size == turned.size
   expect stroke.placed.all(person => turned.any(stall => is_own_shopper(person, stall)))

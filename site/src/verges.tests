@@ -1,5 +1,5 @@
 import ./eye { is_filled }
-import ./helpers { block, cell, reach_of }
+import ./helpers { block, cell, path_through, reach_of }
 
 test "lanes that cross, lie side by side or touch at a corner have one edge between them" {
   other = each(
@@ -25,7 +25,7 @@ test "at any slant, a straight lane's edges run within 15 degrees of its own way
   (across, deep) = each((24, rise), (-24, rise), (rise, 24), (-rise, 24))
   start = cell(if across < 0 { 12 } else { -12 }, 8)
   end = cell(start.column + across, start.row + deep)
-  [verge] = trace(Set.of(reach_of([start] + start.line_to(end)))) else panic("it's in pieces")
+  [verge] = trace(Set.of(reach_of(path_through([start, end])))) else panic("it's in pieces")
 
   (from, to) = (spot_of(start), spot_of(end))
   var measured = 0.0
