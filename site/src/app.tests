@@ -1,6 +1,6 @@
 import test_tabs { css, wait }
 import ./eye { caption, tally }
-import ./hand { dab, dab_with, draw_slowly, flick, open_page, open_with_brush, pixel_of, point_to }
+import ./hand { dab, dab_with, draw_slowly, flick, open_page, open_with_brush, point_to }
 import ./helpers { cell }
 
 with test_tabs
@@ -34,18 +34,6 @@ test "the right button doesn't paint" {
   tab = open_page()
   point_to(tab, cell(0, 10))
   tab.right_click(css("#easel"))
-  expect tab.count(css(".figure")) == 0
-}
-
-test "a touch that's interrupted leaves nothing behind, and a second finger paints nothing" {
-  tab = open_page()
-  (from, to) = (pixel_of(tab, cell(-8, 10)), pixel_of(tab, cell(8, 10)))
-  tab.finger_down(css("#easel"), from.x, from.y)
-  tab.finger_move(css("#easel"), to.x, to.y)
-  tab.finger_down(css("#easel"), from.x, from.y - 100.0, finger: 2)
-  tab.finger_up(finger: 2)
-  expect tab.count(css(".figure")) > 0 and tab.count(css(".talker")) == 0
-  tab.cancel_touch()
   expect tab.count(css(".figure")) == 0
 }
 

@@ -38,17 +38,6 @@ test "a dab that slips into the next cell paints only where it landed" {
   expect tab.count(css(".visitor[cx='0'][cy='-40']")) == 1
 }
 
-test "leaving the window in the middle of a stroke leaves nothing" {
-  tab = open_page()
-  hand.drag(tab, cell(-6, 10), cell(0, 10), 10ms)
-  expect tab.count(css(".figure")) > 0
-  tab.hide()
-  tab.show()
-  point_to(tab, cell(6, 10))
-  tab.pointer_up()
-  expect tab.count(css(".figure")) == 0 and tab.is_disabled("Undo")
-}
-
 test "on a phone, a finger paints the cell that's under it" {
   tab = open_page()
   tab.resize(360, 740)

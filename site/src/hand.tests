@@ -1,7 +1,7 @@
 // A hand for the page tests, which paints on cells of the ground.
 import test_tabs { BrowserTab, css, open_tab, wait }
 import ./ground { Cell }
-import ./helpers { path_through }
+import ./helpers { cell, path_through }
 import ./perspective
 import ./shapes { Point }
 
@@ -18,17 +18,17 @@ pub fn open_with_brush(brush: Str) -> BrowserTab {
   tab
 }
 
-pub fn pixel_of(tab: BrowserTab, cell: Cell) -> Point {
-  perspective.middle_of(cell) * (tab.bounding_box(css("#easel")).width / perspective.width)
+pub fn pixel_of(tab: BrowserTab, spot: Cell) -> Point {
+  perspective.middle_of(spot) * (tab.bounding_box(css("#easel")).width / perspective.width)
 }
 
-pub fn point_to(tab: BrowserTab, cell: Cell) {
-  pixel = pixel_of(tab, cell)
+pub fn point_to(tab: BrowserTab, spot: Cell) {
+  pixel = pixel_of(tab, spot)
   tab.point_at(css("#easel"), pixel.x, pixel.y)
 }
 
-pub fn dab(tab: BrowserTab, cell: Cell) {
-  point_to(tab, cell)
+pub fn dab(tab: BrowserTab, spot: Cell) {
+  point_to(tab, spot)
   tab.pointer_down()
   tab.pointer_up()
 }
@@ -37,9 +37,9 @@ pub fn dab(tab: BrowserTab, cell: Cell) {
 pub fn drag_along(tab: BrowserTab, path: [Cell], time_per_move: Duration) {
   point_to(tab, path[0])
   tab.pointer_down()
-  for cell in path[1..] {
+  for spot in path[1..] {
     wait(time_per_move)
-    point_to(tab, cell)
+    point_to(tab, spot)
   }
 }
 
@@ -66,4 +66,15 @@ pub fn dab_with(tab: BrowserTab, brush: Str, spot: Cell) {
 pub fn flick_with(tab: BrowserTab, brush: Str, from: Cell, to: Cell) {
   tab.click(brush)
   flick(tab, from, to)
+}
+
+// In cells. The pointer is held still, has slipped, or has gone far enough for its pace to be judged.
+pub const press_lengths: List<Int> = [0, 1, 5]
+
+// Sets off to the right from (0, 10), and leaves the pointer down.
+pub fn begin_press(tab: BrowserTab, length: Int) { drag(tab, cell(0, 10), cell(length, 10), 10ms) }
+
+pub fn move_on_and_lift(tab: BrowserTab) {
+  point_to(tab, cell(8, 10))
+  tab.pointer_up()
 }

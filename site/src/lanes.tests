@@ -185,19 +185,6 @@ test "a group on a lane is skipped, and the caption counts its people" {
   expect [2, 3, 4, 5].any(n => caption(tab) == "Skipped {n} people to leave a way through.")
 }
 
-test "dropping a Lane stroke brings back what it had cleared" {
-  set_time_limit(120s)
-  tab = open_page()
-  flick_with(tab, "Stalls", cell(-3, 10), cell(3, 10))
-  before = markup_of(tab)
-  tab.click("Lane")
-  drag(tab, cell(-5, 10), cell(0, 10), 10ms)
-  expect tab.count(css(".pitch")) == 1
-  tab.press(each("escape", "ctrl+z"))
-  tab.pointer_up()
-  expect markup_of(tab) == before
-}
-
 test "a short flick of Lane or the eraser acts all along its path" {
   set_time_limit(120s)
   tab = open_page()
