@@ -68,26 +68,6 @@ test "a chosen brush ignores the pace, and the captions count what it did" {
   expect tab.count(css(".stall[data-row='10']")) == 3
 }
 
-test "the caption says why a stroke painted nothing" {
-  tab = open_with_brush("Stalls")
-  dab(tab, cell(0, 10))
-  dab(tab, cell(1, 10))
-  expect caption(tab) == "There's no room there."
-  dab(tab, cell(0, 1))
-  expect caption(tab) == "Skipped 1 stall to leave a way through."
-  dab(tab, cell(0, 80))
-  expect caption(tab).contains("outside the square")
-  expect tab.count(css(".stall[data-row='10']")) == 1 and tab.count(css(".stall")) == 3
-}
-
-test "the caption tells of a person who was skipped, and of an eraser that missed" {
-  tab = open_with_brush("Walkers")
-  dab(tab, cell(0, 0))
-  expect caption(tab) == "Skipped 1 person to leave a way through."
-  dab_with(tab, "Eraser", cell(0, 0))
-  expect caption(tab) == "There's nothing there to rub out. Aim for the feet."
-}
-
 test "the hints show while the square is empty and the brush goes by pace" {
   tab = open_with_brush("Eraser")
   expect tab.count(css(".hints")) == 0

@@ -53,8 +53,10 @@ pub fn flick(tab: BrowserTab, from: Cell, to: Cell) {
   tab.pointer_up()
 }
 
-pub fn draw_slowly(tab: BrowserTab, from: Cell, to: Cell) {
-  drag(tab, from, to, 200ms)
+pub fn draw_slowly(tab: BrowserTab, from: Cell, to: Cell) { draw_slowly_through(tab, [from, to]) }
+
+pub fn draw_slowly_through(tab: BrowserTab, corners: [Cell]) {
+  drag_along(tab, path_through(corners), 200ms)
   tab.pointer_up()
 }
 

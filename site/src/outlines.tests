@@ -2,8 +2,8 @@
 import test_tabs { BrowserTab, css }
 import ./eye { caption, expect_stalls }
 import ./ground { Cell }
-import ./hand { draw_slowly, flick_with, open_page }
-import ./helpers { cell }
+import ./hand { draw_slowly, draw_slowly_through, flick_with, open_page, open_with_brush }
+import ./helpers { cell, cells_at }
 import ./perspective { patch }
 
 with test_tabs
@@ -77,4 +77,30 @@ test "a row along a slanting lane counts every stall" {
   for brush in ["Lane", "Stalls"] { flick_with(tab, brush, cell(-15, 10), cell(15, 30)) }
   expect caption(tab) == "Skipped 11 stalls to leave a way through."
   expect_outlines(tab, List.filled_by(11, i => cell(3 * i - 15, 2 * i + 10)))
+}
+
+test "a stroke that turns a corner along a lane may count fewer stalls than it would have opened" {
+  set_time_limit(120s)
+  corners = cells_at([(-9, 10), (6, 10), (6, 22)])
+  tab = open_with_brush("Stalls")
+  draw_slowly_through(tab, corners)
+  expect caption(tab) == "10 stalls opened."
+
+  tab.click("Clear")
+  for brush in ["Lane", "Stalls"] {
+    tab.click(brush)
+    draw_slowly_through(tab, corners)
+  }
+
+  expect caption(tab) == "Skipped 9 stalls to leave a way through."
+  expect tab.count(css(".pitch")) == 0 and tab.count(css(".skipped")) == 9
+}
+
+test "the stall that would close the main gate counts as skipped, even in an empty square" {
+  set_time_limit(120s)
+  tab = open_with_brush("Stalls")
+  draw_slowly(tab, cell(-9, 1), cell(9, 1))
+  expect caption(tab) == "6 stalls opened. Skipped 1 stall to leave a way through."
+  expect_outlines(tab, [cell(0, 1)])
+  expect_stalls(tab, :far, [-9, -6, -3, 2, 5, 8].map(column => cell(column, 1)))
 }

@@ -2,8 +2,10 @@
 import test_tabs { BrowserTab, css, wait }
 import ./eye { caption, expect_stalls, open_market, tally }
 import ./ground { Cell, Side }
-import ./hand { dab, dab_with, draw_slowly, open_page, open_with_brush, pixel_of, point_to }
-import ./helpers { cell, stall, walker }
+import ./hand {
+  dab, dab_with, draw_slowly, draw_slowly_through, open_page, open_with_brush, pixel_of, point_to,
+}
+import ./helpers { cell, cells_at, stall, walker }
 import ./shapes
 
 with test_tabs
@@ -108,4 +110,26 @@ test "a stroke that's dead straight on the screen faces one side of itself" {
   tab.pointer_up()
   stalls = tab.count(css(".pitch"))
   expect stalls >= 9 and tab.count(css(".stall:is(.facing-near, .facing-left)")) == 3 * stalls
+}
+
+test "round gentle bends, the sellers keep to one side of the stroke" {
+  set_time_limit(120s)
+  tab = open_with_brush("Stalls")
+  draw_slowly_through(tab, cells_at([(-12, 10), (-3, 10), (6, 16), (9, 28)]))
+  expect caption(tab) == "10 stalls opened."
+  expect_stalls(tab, :near, cells_at([
+    (-12, 10), (-9, 10), (-6, 10), (-3, 10), (0, 12), (3, 14), (6, 16),
+  ]))
+  expect_stalls(tab, :right, cells_at([(6, 20), (8, 23), (8, 26)]))
+}
+
+test "two bends of 45 degrees add up to a corner, which begins another row" {
+  set_time_limit(120s)
+  tab = open_with_brush("Stalls")
+  draw_slowly_through(tab, cells_at([(-12, 10), (0, 10), (6, 16), (6, 28)]))
+  expect caption(tab) == "11 stalls opened."
+  expect_stalls(tab, :near, cells_at([
+    (-12, 10), (-9, 10), (-6, 10), (-3, 10), (0, 10), (3, 13), (6, 16),
+  ]))
+  expect_stalls(tab, :left, [19, 22, 25, 28].map(row => cell(6, row)))
 }

@@ -4,7 +4,7 @@ import ./app
 import ./eye { caption, expect_stalls, look_at, markup_of, open_market, tally }
 import ./figure { Figure }
 import ./ground { Cell, Side }
-import ./hand { dab, dab_with, drag, draw_slowly, flick, flick_with, open_page }
+import ./hand { dab, dab_with, drag, draw_slowly, flick, flick_with, open_page, open_with_brush }
 import ./helpers { cell, shopper, stall, walker }
 
 with test_tabs
@@ -151,4 +151,15 @@ test "when two tabs turn one stall at once, the first to lift turns it, and both
   for key in ["t", "space", "space"] { there.press_in(css("#easel"), key) }
   for tab in [here, there] { expect_stalls(tab, :left, [cell(0, 12)]) }
   expect here.count(css(".tip.down")) == 0
+}
+
+test "a walker behind the middle stall of a row leaves it no other side, and isn't moved" {
+  set_time_limit(120s)
+  tab = open_with_brush("Stalls")
+  draw_slowly(tab, cell(-3, 10), cell(3, 10))
+  dab_with(tab, "Walkers", cell(0, 12))
+  dab_with(tab, "Turn", cell(0, 10))
+  expect caption(tab) == "That stall has no other side to face."
+  expect_stalls(tab, :near, in_row(10, [-3, 0, 3]))
+  expect tab.count(css(".walker")) == 1 and tab.count(css(".visitor[cx='0'][cy='-12']")) == 1
 }
