@@ -11,25 +11,25 @@ const sight = 6
 const for_facing_lane = 36
 const for_facing_stall = 18
 const for_passers_by = 6
-const for_matching_neighbor = 3
+const for_keeping_side = 3
 const for_showing_wares = 2
 
 // The side that a new stall should face, or none if both sides of the row are ruled out. `figures`
-// leaves out the row's own stalls, and `neighbor` is the side that the last of them faces.
+// leaves out the row's own stalls, and `kept_side` is the side that the row has kept to so far.
 pub fn best_side(
   figures: [Figure],
   lanes: Set<Cell>,
   cell: Cell,
   heading: Side,
-  neighbor: Side?,
+  kept_side: Side?,
 ) -> Side? {
   require cell.is_in_square()
   claim (result is none) == every side: Side { not may_face(figures, cell, side, heading) }
-  claim if result is some(side) { is_best_side(figures, lanes, cell, side, heading, neighbor) }
+  claim if result is some(side) { is_best_side(figures, lanes, cell, side, heading, kept_side) }
   claim if result is some(side) { not turns_from_a_front(figures, lanes, cell, side, heading) }
   claim if result is some(side) { not turns_from_a_lane(figures, lanes, cell, side, heading) }
   claim if result is some(side) {
-    not turns_for_nothing(figures, lanes, cell, side, heading, neighbor)
+    not turns_for_nothing(figures, lanes, cell, side, heading, kept_side)
   }
 
   sides = heading.across().filter(side => {
@@ -37,14 +37,14 @@ pub fn best_side(
     doorstep.is_in_square() and stall_at(figures, doorstep) is none
   })
 
-  sides.max_by(side => score(figures, lanes, cell, side, neighbor))
+  sides.max_by(side => score(figures, lanes, cell, side, kept_side))
 }
 
-fn score(figures: [Figure], lanes: Set<Cell>, cell: Cell, side: Side, neighbor: Side?) -> Int {
+fn score(figures: [Figure], lanes: Set<Cell>, cell: Cell, side: Side, kept_side: Side?) -> Int {
   lane = if looks_onto_lane(lanes, cell, side) { for_facing_lane } else { 0 }
-  matching = if neighbor == side { for_matching_neighbor } else { 0 }
+  keeping = if kept_side == side { for_keeping_side } else { 0 }
   showing = if shows_wares(cell, side) { for_showing_wares } else { 0 }
-  lane + outlook(figures, cell, side) + matching + showing
+  lane + outlook(figures, cell, side) + keeping + showing
 }
 
 // Of the sides that a stall here may face, none scores higher.
@@ -54,13 +54,13 @@ pub spec fn is_best_side(
   cell: Cell,
   side: Side,
   heading: Side,
-  neighbor: Side?,
+  kept_side: Side?,
 ) -> Bool {
   opaque
 
   may_face(figures, cell, side, heading) and every other: Side {
     if may_face(figures, cell, other, heading) {
-      score(figures, lanes, cell, other, neighbor) <= score(figures, lanes, cell, side, neighbor)
+      score(figures, lanes, cell, other, kept_side) <= score(figures, lanes, cell, side, kept_side)
     }
   }
 }
@@ -98,21 +98,21 @@ pub spec fn turns_from_a_front(
   }
 }
 
-// This isn't the neighbor's side, though there's only open sand on both.
+// This isn't the side that the row has kept to, though there's only open sand on both.
 pub spec fn turns_for_nothing(
   figures: [Figure],
   lanes: Set<Cell>,
   cell: Cell,
   side: Side,
   heading: Side,
-  neighbor: Side?,
+  kept_side: Side?,
 ) -> Bool {
   opaque
 
-  neighbor is some(lead)
-    and is_across(lead, heading)
-    and side != lead
-    and [side, lead].all(it => is_clear(figures, cell, it) and not looks_onto_lane(lanes, cell, it))
+  kept_side is some(kept)
+    and is_across(kept, heading)
+    and side != kept
+    and [side, kept].all(it => is_clear(figures, cell, it) and not looks_onto_lane(lanes, cell, it))
 }
 
 // No wall, stall or walker is in sight on this side.

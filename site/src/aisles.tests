@@ -1,7 +1,7 @@
 import ./helpers { cell, stall, walker }
 
-fn best(figures: [Figure], row: Int = 10, neighbor: Side? = none, lanes: [Cell] = []) -> Side? {
-  best_side(figures, Set.of(lanes), cell(0, row), :right, neighbor)
+fn best(figures: [Figure], row: Int = 10, kept_side: Side? = none, lanes: [Cell] = []) -> Side? {
+  best_side(figures, Set.of(lanes), cell(0, row), :right, kept_side)
 }
 
 test "in the open, a stall faces the sketcher or the middle of the square" {
@@ -11,7 +11,7 @@ test "in the open, a stall faces the sketcher or the middle of the square" {
 }
 
 test "a stall faces the front of another across an aisle, but not its back" {
-  expect best([stall(0, 16)], neighbor: :near) == :far
+  expect best([stall(0, 16)], kept_side: :near) == :far
   expect best([stall(0, 16, facing: :far)]) == :near
   expect best([stall(0, 5)]) == :far
 }
@@ -22,12 +22,12 @@ test "a stall turns to a stream of walkers, and away from a wall" {
 }
 
 test "other things being equal, a stall faces the same way as its neighbor" {
-  expect best([], neighbor: :far) == :far
+  expect best([], kept_side: :far) == :far
 }
 
 test "the front of another stall counts for more than all else together" {
-  // The near side has walkers, open ground, the neighbor's lead and the sketcher's eye.
-  expect best([stall(0, each(14..=18)), walker(1, 7)], neighbor: :near) == :far
+  // The near side has walkers, open ground, the row's side and the sketcher's eye.
+  expect best([stall(0, each(14..=18)), walker(1, 7)], kept_side: :near) == :far
 }
 
 test "a seller looks six cells ahead, and takes no notice of people who stand about" {
@@ -42,7 +42,7 @@ test "a wall or a stall right at the counter rules a side out, though it scores 
 }
 
 test "a tie goes to the near side, or to the left" {
-  expect best([stall(0, 18, facing: :far)], neighbor: :far) == :near
+  expect best([stall(0, 18, facing: :far)], kept_side: :far) == :near
   expect best_side([stall(8, 10)], Set(), cell(0, 10), :far, :right) == :left
 }
 
@@ -53,8 +53,8 @@ test "a seller sees a lane in the three cells straight ahead of the counter's mi
 }
 
 test "a lane counts for more than all else together, even the front of another stall" {
-  // The near side has a stall's front, walkers, open ground, the neighbor's lead and the sketcher.
-  expect best([stall(0, 2, facing: :far), walker(1, 7)], neighbor: :near, lanes: [cell(0, 12)])
+  // The near side has a stall's front, walkers, open ground, the row's side and the sketcher.
+  expect best([stall(0, 2, facing: :far), walker(1, 7)], kept_side: :near, lanes: [cell(0, 12)])
     == :far
 }
 

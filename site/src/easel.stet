@@ -69,13 +69,13 @@ fn drag(event: PointerEvent) {
 
   press.path.extend(cells_passed(event))
   match press.gesture.move_to(on_screen(event), event.time_stamp) {
-    some(pace) => catch_up(press.brush, pace, press.path)
+    some(pace) => apply_pace(press.brush, pace, press.path)
     none => @unjudged = press
   }
 }
 
 // A dab stays where it landed, and any other stroke catches up with the hand.
-fn catch_up(brush: Brush, pace: Pace, path: [Cell]) {
+fn apply_pace(brush: Brush, pace: Pace, path: [Cell]) {
   if pace == :dab { return }
   studio.change_mark(brush.mark_for(pace))
   for cell in path { studio.sweep(cell) }
@@ -84,7 +84,7 @@ fn catch_up(brush: Brush, pace: Pace, path: [Cell]) {
 fn lift(event: PointerEvent) {
   if studio.pointer != event.id { return }
   if @unjudged.take() is some(press) {
-    catch_up(press.brush, press.gesture.lift(), press.path + [on_ground(event)])
+    apply_pace(press.brush, press.gesture.lift(), press.path + [on_ground(event)])
   } else {
     studio.sweep(on_ground(event))
   }

@@ -82,9 +82,10 @@ pub fn Figure.shops_at(self, stall: Figure) -> Bool {
     and stall.covers(@cell.toward(@facing))
 }
 
-pub fn Figure.turned(self) -> Figure { Figure { ..self, facing: @facing.opposite() } }
+// A half turn.
+pub fn Figure.turned_round(self) -> Figure { Figure { ..self, facing: @facing.opposite() } }
 
 // For a seller to turn round, their shoppers leave, and so does anyone on the new doorstep.
 pub fn Figure.makes_way_for(self, stall: Figure) -> Bool {
-  @shops_at(stall) or (@kind != :stall and @cell == stall.turned().doorstep())
+  @shops_at(stall) or (@kind != :stall and @cell == stall.turned_round().doorstep())
 }

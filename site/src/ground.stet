@@ -23,6 +23,8 @@ pub table Side.clockwise(self) -> Side {
   :right => :near
 }
 
+pub fn Side.counterclockwise(self) -> Side { @clockwise().opposite() }
+
 // The two sides at right angles to this one.
 pub fn Side.across(self) -> List<Side> {
   if self is :left | :right { [:near, :far] } else { [:left, :right] }

@@ -70,7 +70,7 @@ pub fn flick_with(tab: BrowserTab, brush: Str, from: Cell, to: Cell) {
   flick(tab, from, to)
 }
 
-// In cells. The pointer is held still, has slipped, or has gone far enough for its pace to be judged.
+// In cells: the pointer is held still, has slipped, or has gone far enough to show its pace.
 pub const press_lengths: List<Int> = [0, 1, 5]
 
 // Sets off to the right from (0, 10), and leaves the pointer down.

@@ -196,7 +196,11 @@ pub fn Market.rub_out_lane(edit self, cells: Set<Cell>) {
 
 // A walk would lead to the back of this stall, once people had made way.
 pub spec fn could_turn(figures: [Figure], stall: Figure) -> Bool {
-  can_walk(figures.filter(it => not it.makes_way_for(stall)), main_gate, stall.turned().doorstep())
+  can_walk(
+    figures.filter(it => not it.makes_way_for(stall)),
+    main_gate,
+    stall.turned_round().doorstep(),
+  )
 }
 
 pub fn Market.turn_round(edit self, stall: Figure) -> Bool {
@@ -206,19 +210,19 @@ pub fn Market.turn_round(edit self, stall: Figure) -> Bool {
   claim if result {
     every figure: Figure {
       stays = (old @figures).has(figure) and figure != stall and not figure.makes_way_for(stall)
-      @figures.has(figure) == (stays or figure == stall.turned())
+      @figures.has(figure) == (stays or figure == stall.turned_round())
     }
   }
 
   claim identical(@lanes, old @lanes) and @figures.size <= old @figures.size
 
   staying = @figures.filter(figure => not figure.makes_way_for(stall))
-  if not ways.explore(staying).has(stall.turned().doorstep()) { return false }
+  if not ways.explore(staying).has(stall.turned_round().doorstep()) { return false }
 
   @dismiss(@figures.filter(figure => figure.makes_way_for(stall)))
   index = @figures.find(stall) else panic("a stall made way for itself")
   prove @figures == staying
-  @figures[index] = stall.turned()
+  @figures[index] = stall.turned_round()
   proof ways.walks_go_by_cells(staying, @figures)
   true
 }

@@ -16,13 +16,13 @@ pub type Row {
 pub fn Row.new(start: Cell) -> Row { Row { start } }
 
 // The way that the next stall faces if it keeps to the row's side.
-pub fn Row.side(self, heading: Side) -> Side? {
-  if try @hand == :right { heading.clockwise() } else { heading.clockwise().opposite() }
+pub fn Row.kept_side(self, heading: Side) -> Side? {
+  if try @hand == :right { heading.clockwise() } else { heading.counterclockwise() }
 }
 
 pub fn Row.add(edit self, stall: Figure, heading: Side) {
   require heading.across().has(stall.facing)
-  claim @side(heading) == stall.facing
+  claim @kept_side(heading) == stall.facing
 
   @stalls.push(stall)
   @hand = if stall.facing == heading.clockwise() { :right } else { :left }
@@ -31,7 +31,7 @@ pub fn Row.add(edit self, stall: Figure, heading: Side) {
 // Whichever way the heading shifts along a line, the row's side is the same side of that line.
 pub proof fn keeps_its_side(row: Row, end: Cell, a: Side, b: Side) {
   require goes_toward(end, a) and goes_toward(end, b)
-  claim if row.side(a) is some(first) and row.side(b) is some(second) {
+  claim if row.kept_side(a) is some(first) and row.kept_side(b) is some(second) {
     goes_toward(end, first.clockwise()) == goes_toward(end, second.clockwise())
   }
 }

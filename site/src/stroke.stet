@@ -67,22 +67,22 @@ spec fn keeps_to_its_mark(before: Stroke, after: Stroke, was: Market, now: Marke
 // before its row. And whatever the scores say, none has turned from a lane, or else from the front
 // of another row's stall, and none has turned from the last of its own row unless it saw a reason
 // to.
-spec fn faces_aisles(was: Market, now: Market, heading: Side, row: Row, last: Side?) -> Bool {
+spec fn faces_aisles(was: Market, now: Market, heading: Side, row: Row, previous: Figure?) -> Bool {
   others = was.figures[..max(was.figures.size - row.stalls.size, 0)]
   every i in was.figures.size..now.figures.size {
     figure = now.figures[i]
-    lead = if i == was.figures.size {
-      row.side(heading) else last
+    kept_side = if i == was.figures.size {
+      row.kept_side(heading) else previous?.facing
     } else {
       now.figures[i - 1].facing
     }
 
     if figure.kind == :stall {
-      aisles.is_best_side(others, now.lanes, figure.cell, figure.facing, heading, lead)
+      aisles.is_best_side(others, now.lanes, figure.cell, figure.facing, heading, kept_side)
         and not aisles.turns_from_a_lane(others, now.lanes, figure.cell, figure.facing, heading)
         and not aisles.turns_from_a_front(others, now.lanes, figure.cell, figure.facing, heading)
         and not aisles.turns_for_nothing(
-          others, now.lanes, figure.cell, figure.facing, heading, lead,
+          others, now.lanes, figure.cell, figure.facing, heading, kept_side,
         )
     }
   }
@@ -103,7 +103,7 @@ spec fn extends_row(
     after.row == before.row
   } else {
     after.row.stalls.size == before.row.stalls.size + added
-      and after.row.side(heading) == now.figures[now.figures.size - 1].facing
+      and after.row.kept_side(heading) == now.figures[now.figures.size - 1].facing
   }
 }
 
@@ -122,9 +122,9 @@ pub fn Stroke.change_mark(edit self, mark: Mark) {
 // the stroke's heading, so the first of them wait until that's clear.
 pub fn Stroke.sweep(edit self, edit market: Market, to: Cell) {
   claim keeps_to_its_mark(old self, self, old market, market)
-  claim faces_aisles(old market, market, @course(), old @row, old @placed.last()?.facing)
+  claim faces_aisles(old market, market, @course(), old @row, old @placed.last())
     or (@row.start != old @row.start
-      and faces_aisles(old market, market, @course(), Row(@row.start), old @placed.last()?.facing))
+      and faces_aisles(old market, market, @course(), Row(@row.start), old @placed.last()))
 
   from = @trail.size - 1
   @trail.extend(@trail[from].line_to(to))
@@ -137,22 +137,22 @@ pub fn Stroke.sweep(edit self, edit market: Market, to: Cell) {
     }
   }
 
-  if @heading is not none or @mark is not :stalls | :walkers { @catch_up(edit market) }
+  if @heading is not none or @mark is not :stalls | :walkers { @paint_fresh_cells(edit market) }
 }
 
 // A stroke that's too short to show a heading goes from its first cell to its last.
 fn Stroke.course(self) -> Side { @heading else @trail[0].heading_to(@trail[@trail.size - 1]) }
 
-fn Stroke.catch_up(edit self, edit market: Market) {
+fn Stroke.paint_fresh_cells(edit self, edit market: Market) {
   claim keeps_to_its_mark(old self, self, old market, market)
-  claim faces_aisles(old market, market, @course(), old @row, old @placed.last()?.facing)
+  claim faces_aisles(old market, market, @course(), old @row, old @placed.last())
   claim if @mark == :lane { market.figures.size <= old market.figures.size }
 
   heading = @course()
   for i in @painted..@trail.size {
     invariant keeps_to_its_mark(old self, self, old market, market)
     invariant extends_row(old self, self, old market, market, heading)
-    invariant faces_aisles(old market, market, heading, old @row, old @placed.last()?.facing)
+    invariant faces_aisles(old market, market, heading, old @row, old @placed.last())
     invariant if @mark is :eraser | :lane | :sand { market.figures.size <= old market.figures.size }
 
     @paint(edit market, @trail[i], heading)
@@ -168,17 +168,17 @@ pub fn Stroke.finish(edit self, edit market: Market) {
     keeps_to_its_mark(old self, self, old market, market)
   }
 
-  claim faces_aisles(old market, market, @course(), old @row, old @placed.last()?.facing)
+  claim faces_aisles(old market, market, @course(), old @row, old @placed.last())
   claim if old @mark == :lane { turning.is_settled(market) }
 
   start = @trail[0]
-  @catch_up(edit market)
+  @paint_fresh_cells(edit market)
   if @mark == :stalls {
     // A wobble can cost a row a stall even on open sand, and that one wasn't skipped.
     if @open_row is some(row) { @skipped.truncate(row.stalls.size) }
     @bring_shoppers(edit market, @placed.filter(figure => figure.kind == :stall))
   } else if @mark == :lane {
-    turned = turning.turn_sellers(edit market).map(stall => stall.turned())
+    turned = turning.turn_sellers_round(edit market)
     @bring_shoppers(edit market, turned)
     @turned = turned
   } else if @mark == :turn {
@@ -217,15 +217,15 @@ fn Stroke.bring_shoppers(edit self, edit market: Market, stalls: [Figure]) {
 fn Stroke.paint(edit self, edit market: Market, cell: Cell, heading: Side) {
   claim keeps_to_its_mark(old self, self, old market, market)
   claim extends_row(old self, self, old market, market, heading)
-  claim faces_aisles(old market, market, heading, old @row, old @placed.last()?.facing)
+  claim faces_aisles(old market, market, heading, old @row, old @placed.last())
 
   match @mark {
     :stalls => @lay_stall(edit market, cell, heading)
     :walkers => @send_walker(edit market, cell, heading)
     :groups => @gather(edit market, cell)
     :eraser => @erase(edit market, cell)
-    :lane => @tread(edit market, cell)
-    :sand => @strew(edit market, cell)
+    :lane => @lay_lane(edit market, cell)
+    :sand => @rub_out_lane(edit market, cell)
     :turn => {}  // It waits for the brush to lift.
   }
 }
@@ -235,17 +235,21 @@ fn Stroke.lay_stall(edit self, edit market: Market, brush: Cell, heading: Side) 
   claim only_adds(old self, self, old market, market)
   claim every stall in @placed[old @placed.size..] { aisles.is_across(stall.facing, heading) }
   claim extends_row(old self, self, old market, market, heading)
-  claim faces_aisles(old market, market, heading, old @row, old @placed.last()?.facing)
+  claim faces_aisles(old market, market, heading, old @row, old @placed.last())
 
   if edit @open_row is some(row) { lay_on_open_sand(edit row, brush, heading) }
 
-  cell = if @placed.last() is some(last) { lined_up(brush, last.cell, heading) } else { brush }
+  cell = if @placed.last() is some(previous) {
+    lined_up(brush, previous.cell, heading)
+  } else {
+    brush
+  }
 
   // Even a stall with no side to face stands across the stroke, since skips are spaced by that.
   stall = @cast(:stall, cell, heading.across()[0]) else return
   others = market.figures[..market.figures.size - @row.stalls.size]
-  lead = @row.side(heading) else @placed.last()?.facing
-  facing = aisles.best_side(others, market.lanes, cell, heading, lead) else {
+  kept_side = @row.kept_side(heading) else @placed.last()?.facing
+  facing = aisles.best_side(others, market.lanes, cell, heading, kept_side) else {
     if has_room(market.figures, stall) { @skip(stall) }
     return
   }
@@ -257,18 +261,23 @@ fn Stroke.lay_stall(edit self, edit market: Market, brush: Cell, heading: Side) 
 
 // What `lay_stall` would add to this row, with no other figure, no lane and no gate to keep clear.
 fn lay_on_open_sand(edit row: Row, brush: Cell, heading: Side) {
-  cell = if row.stalls.last() is some(last) { lined_up(brush, last.cell, heading) } else { brush }
+  cell = if row.stalls.last() is some(previous) {
+    lined_up(brush, previous.cell, heading)
+  } else {
+    brush
+  }
+
   if not cell.is_in_square() { return }
-  facing = aisles.best_side([], Set(), cell, heading, row.side(heading)) else return
+  facing = aisles.best_side([], Set(), cell, heading, row.kept_side(heading)) else return
   stall = Figure { kind: :stall, cell, facing }
   if has_room(row.stalls, stall) and not row.crowds(stall) { row.add(stall, heading) }
 }
 
-// Pulls a stall into line with its neighbor, if it's only a cell out.
-fn lined_up(cell: Cell, neighbor: Cell, heading: Side) -> Cell {
+// Pulls a stall into line with the previous one, if it's only a cell out.
+fn lined_up(cell: Cell, previous: Cell, heading: Side) -> Cell {
   in_line = match heading {
-    :left | :right => Cell { ..cell, row: neighbor.row }
-    :near | :far => Cell { ..cell, column: neighbor.column }
+    :left | :right => Cell { ..cell, row: previous.row }
+    :near | :far => Cell { ..cell, column: previous.column }
   }
 
   if in_line.distance_to(cell) <= 1 { in_line } else { cell }
@@ -358,7 +367,7 @@ spec fn is_touched(figure: Figure, middle: Cell) -> Bool {
   }
 }
 
-fn Stroke.tread(edit self, edit market: Market, middle: Cell) {
+fn Stroke.lay_lane(edit self, edit market: Market, middle: Cell) {
   claim every cell: Cell {
     market.lanes.has(cell) == ((old market.lanes).has(cell) or is_in_reach(cell, middle))
   }
@@ -372,7 +381,7 @@ fn Stroke.tread(edit self, edit market: Market, middle: Cell) {
   @cleared += market.lay_lane(cells)
 }
 
-fn Stroke.strew(edit self, edit market: Market, middle: Cell) {
+fn Stroke.rub_out_lane(edit self, edit market: Market, middle: Cell) {
   claim every cell: Cell {
     market.lanes.has(cell) == ((old market.lanes).has(cell) and not is_in_reach(cell, middle))
   }

@@ -70,8 +70,7 @@ pub fn turn_clockwise(edit market: Market, stall: Figure) -> Figure? {
     if stall.covers(cell) { only_turns(old market, market, cell) }
   }
 
-  next = stall.facing.clockwise()
-  sides = [next, stall.facing.opposite(), next.opposite()]
+  sides = [stall.facing.clockwise(), stall.facing.opposite(), stall.facing.counterclockwise()]
   for tried, side in sides {
     invariant every other in sides[..tried] { not can_face(market.figures, stall, other) }
 

@@ -35,23 +35,28 @@ pub proof fn newcomers_free_nobody(was: Market, now: Market) {
   }
 }
 
-// `now` is `was` with these stalls turned round, and without the people who made way for them.
+// `now` is `was` with some stalls turned round, and without the people who made way for them.
+// `turned` has those stalls as they now face.
 spec fn differs_by(was: [Figure], now: [Figure], turned: [Figure]) -> Bool {
   every figure: Figure {
     stays = was.has(figure)
-      and not turned.has(figure)
-      and not turned.any(stall => figure.makes_way_for(stall))
-    now.has(figure) == (stays or turned.has(figure.turned()))
+      and not turned.has(figure.turned_round())
+      and not turned.any(stall => figure.makes_way_for(stall.turned_round()))
+    now.has(figure) == (stays or turned.has(figure))
   }
 }
 
-// Returns the stalls that turned, as they were before.
-pub fn turn_sellers(edit market: Market) -> List<Figure> {
-  claim is_settled(market)
-  claim every stall in result {
-    (old market.figures).has(stall) and backs_onto_lane(market.lanes, stall)
+// Each of these stalls, as it now faces, used to have its back to a lane.
+spec fn all_had_cause(was: Market, turned: [Figure]) -> Bool {
+  every stall in turned {
+    was.figures.has(stall.turned_round()) and backs_onto_lane(was.lanes, stall.turned_round())
   }
+}
 
+// Returns the stalls that turned, as they now face.
+pub fn turn_sellers_round(edit market: Market) -> List<Figure> {
+  claim is_settled(market)
+  claim all_had_cause(old market, result)
   claim differs_by(old market.figures, market.figures, result)
   claim identical(market.lanes, old market.lanes) and market.figures.size <= old market.figures.size
 
@@ -59,7 +64,7 @@ pub fn turn_sellers(edit market: Market) -> List<Figure> {
   claim every stall in old market.figures {
     if stall.kind == :stall {
       market.figures.has(stall)
-        or (market.figures.has(stall.turned())
+        or (market.figures.has(stall.turned_round())
           and not looks_onto_lane(market.lanes, stall.cell, stall.facing))
     }
   }
@@ -68,10 +73,7 @@ pub fn turn_sellers(edit market: Market) -> List<Figure> {
   var turned = List<Figure>()
   loop {
     invariant identical(market.lanes, old market.lanes)
-    invariant every stall in turned {
-      (old market.figures).has(stall) and backs_onto_lane(market.lanes, stall)
-    }
-
+    invariant all_had_cause(old market, turned)
     invariant differs_by(old market.figures, market.figures, turned)
 
     so_far = turned.size
@@ -80,10 +82,7 @@ pub fn turn_sellers(edit market: Market) -> List<Figure> {
     prove every stall in waiting { (old market.figures).has(stall) }
     for tried, stall in waiting {
       invariant identical(market.lanes, old market.lanes)
-      invariant every other in turned {
-        (old market.figures).has(other) and backs_onto_lane(market.lanes, other)
-      }
-
+      invariant all_had_cause(old market, turned)
       invariant differs_by(old market.figures, market.figures, turned)
       invariant turned.size >= so_far
       invariant if turned.size == so_far {
@@ -91,7 +90,7 @@ pub fn turn_sellers(edit market: Market) -> List<Figure> {
           and every other in waiting[..tried] { not could_turn(before.figures, other) }
       }
 
-      if market.turn_round(stall) { turned.push(stall) }
+      if market.turn_round(stall) { turned.push(stall.turned_round()) }
     }
 
     if turned.size == so_far { return turned }

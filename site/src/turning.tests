@@ -12,14 +12,14 @@ test "a seller turns right round, and keeps their place and their look" {
   facing = Side.all[each(0..4)]
   seller = Figure { ..stall(0, 20, facing: facing), look: 77 }
   var market = market_of([seller], lanes: [seller.cell.toward(facing, steps: -each(2..=4))])
-  expect turn_sellers(edit market) == [seller]
-  expect market.figures == [Figure { ..seller, facing: facing.opposite() }]
+  turned = Figure { ..seller, facing: facing.opposite() }
+  expect turn_sellers_round(edit market) == [turned] and market.figures == [turned]
 }
 
 test "a seller stays as they are with a lane in front too, or one that's beside or too far behind" {
   lanes: List<Cell> = each([cell(0, 12), cell(0, 6)], [cell(2, 10), cell(1, 12)], [cell(0, 15)])
   var market = market_of([stall(0, 10)], lanes: lanes)
-  expect turn_sellers(edit market).is_empty() and market.figures == [stall(0, 10)]
+  expect turn_sellers_round(edit market).is_empty() and market.figures == [stall(0, 10)]
 }
 
 test "a seller's own shoppers leave, with whoever is at the new counter, and nobody else does" {
@@ -27,7 +27,7 @@ test "a seller's own shoppers leave, with whoever is at the new counter, and nob
   others: List<Figure> = [walker(1, 12), talker(1, 8), shopper(2, 8, :far)]
   var market =
     market_of([shopper(-1, 8, :far), in_the_way, stall(0, 10)] + others, lanes: [cell(0, 14)])
-  _ = turn_sellers(edit market)
+  _ = turn_sellers_round(edit market)
   expect market.figures == [stall(0, 10, facing: :far)] + others
 }
 
@@ -36,7 +36,7 @@ test "if no walk would lead to the new counter, the seller doesn't turn, and nob
     shopper(1, 8, :far), walker(0, 12), walker(-1, 12), walker(1, 12), walker(0, 13),
   ]
   var market = market_of([stall(0, 10)] + people, lanes: [cell(0, 14)])
-  expect turn_sellers(edit market).is_empty() and market.figures == [stall(0, 10)] + people
+  expect turn_sellers_round(edit market).is_empty() and market.figures == [stall(0, 10)] + people
 }
 
 test "a seller turns once another's shopper has left the way, whichever of them was painted first" {
@@ -45,7 +45,7 @@ test "a seller turns once another's shopper has left the way, whichever of them 
     stall(0, 10), stall(2, 14), shopper(1, 12, :far), walker(-1, 12), walker(0, 13),
   ]
   var market = market_of(each(figures, figures.reversed()), lanes: [cell(0, 12), cell(2, 16)])
-  expect turn_sellers(edit market) == [stall(2, 14), stall(0, 10)]
+  expect turn_sellers_round(edit market) == [stall(2, 14, facing: :far), stall(0, 10, facing: :far)]
 }
 
 test "any Lane stroke turns a seller who can now turn, even one that lays no lane" {

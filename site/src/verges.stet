@@ -32,19 +32,11 @@ pub fn trace(lanes: Set<Cell>) -> List<List<Point>> {
   loops
 }
 
-// The way along an edge that keeps the lane on the left.
-table along(side: Side) -> Side {
-  :near  => :right
-  :right => :far
-  :far   => :left
-  :left  => :near
-}
-
 // Cells that touch only at a corner are joined.
 fn follow(lanes: Set<Cell>, start: Edge, edit seen: Set<Edge>) -> List<Corner> {
   var corners = List<Corner>(), edge = start
   while seen.add(edge) {
-    onward = along(edge.side)
+    onward = edge.side.counterclockwise()  // This way along the edge keeps the lane on the left.
     ahead = edge.cell.toward(onward)
     diagonal = ahead.toward(edge.side)
     point = (spot_of(edge.cell) + spot_of(diagonal)) * 0.5
