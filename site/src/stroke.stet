@@ -1,13 +1,13 @@
 // Turns the brush's trail into figures. A stroke only proposes them, and the market decides, so
 // nothing here can break the square's rules.
 import random
-import ./aisles
+import ./marks/aisles
 import ./figure { Figure, Kind }
 import ./ground { Cell, Side, is_in_reach }
 import ./market { Market, gives_way, has_room }
-import ./row { Row }
-import ./swivel
-import ./turning
+import ./marks/row { Row }
+import ./marks/turn
+import ./marks/lane
 
 const walker_density = 0.7
 const shopper_chance = 0.7
@@ -163,13 +163,13 @@ fn Stroke.paint_fresh_cells(edit self, edit market: Market) {
 
 pub fn Stroke.finish(edit self, edit market: Market) {
   claim if old @mark == :turn {
-    swivel.only_turns(old market, market, (old @trail)[0])
+    turn.only_turns(old market, market, (old @trail)[0])
   } else {
     keeps_to_its_mark(old self, self, old market, market)
   }
 
   claim faces_aisles(old market, market, @course(), old @row, old @placed.last())
-  claim if old @mark == :lane { turning.is_settled(market) }
+  claim if old @mark == :lane { lane.is_settled(market) }
 
   start = @trail[0]
   @paint_fresh_cells(edit market)
@@ -178,7 +178,7 @@ pub fn Stroke.finish(edit self, edit market: Market) {
     if @open_row is some(row) { @skipped.truncate(row.stalls.size) }
     @bring_shoppers(edit market, @placed.filter(figure => figure.kind == :stall))
   } else if @mark == :lane {
-    turned = turning.turn_sellers_round(edit market)
+    turned = lane.turn_sellers_round(edit market)
     @bring_shoppers(edit market, turned)
     @turned = turned
   } else if @mark == :turn {
@@ -187,10 +187,10 @@ pub fn Stroke.finish(edit self, edit market: Market) {
 }
 
 fn Stroke.turn_stall(edit self, edit market: Market, cell: Cell) {
-  claim swivel.only_turns(old market, market, cell)
+  claim turn.only_turns(old market, market, cell)
 
   stall = aisles.stall_at(market.figures, cell) else return
-  if swivel.turn_clockwise(edit market, stall) is some(turned) {
+  if turn.turn_clockwise(edit market, stall) is some(turned) {
     @turned = [turned]
   } else {
     @is_stuck = true
@@ -202,7 +202,7 @@ fn Stroke.turn_stall(edit self, edit market: Market, cell: Cell) {
 fn Stroke.bring_shoppers(edit self, edit market: Market, stalls: [Figure]) {
   claim only_adds(old self, self, old market, market)
   claim every figure in @placed[old @placed.size..] { figure.kind == :shopper }
-  claim if turning.is_settled(old market) { turning.is_settled(market) }
+  claim if lane.is_settled(old market) { lane.is_settled(market) }
 
   for stall in stalls {
     if not @rng.chance(shopper_chance) { continue }
@@ -211,7 +211,7 @@ fn Stroke.bring_shoppers(edit self, edit market: Market, stalls: [Figure]) {
     if market.place(shopper) == :placed { @placed.push(shopper) }
   }
 
-  proof turning.newcomers_free_nobody(old market, market)
+  proof lane.newcomers_free_nobody(old market, market)
 }
 
 fn Stroke.paint(edit self, edit market: Market, cell: Cell, heading: Side) {

@@ -1,7 +1,7 @@
 import random
-import ./ground { Cell, entrances }
-import ./helpers { cell, market_of, packed_corner, shopper, stall, talker, walker }
-import ./models { is_own_shopper, is_reached }
+import ../ground { Cell, entrances }
+import ../helpers { cell, market_of, packed_corner, shopper, stall, talker, walker }
+import ../models { is_own_shopper, is_reached }
 
 // The side that the first of these figures turns to.
 fn next_side(figures: [Figure], lanes: [Cell] = []) -> Side? {

@@ -1,4 +1,4 @@
-import ./helpers { cell, stall, walker }
+import ../helpers { cell, stall, walker }
 
 fn best(figures: [Figure], row: Int = 10, kept_side: Side? = none, lanes: [Cell] = []) -> Side? {
   best_side(figures, Set.of(lanes), cell(0, row), :right, kept_side)

@@ -1,7 +1,7 @@
 // A row is the stalls that a stroke has laid since its last corner. They keep to one side of it,
 // and take no notice of each other when they choose a side.
-import ./figure { Figure }
-import ./ground { Cell, Side }
+import ../figure { Figure }
+import ../ground { Cell, Side }
 
 // A side of the row, for someone who walks along it. On a slant, near and left can be the same one.
 type Hand = left | right

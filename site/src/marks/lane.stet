@@ -1,9 +1,9 @@
 // When the Lane brush lifts, sellers who have their backs to a lane turn round to it.
+import ../figure { Figure }
+import ../ground { Cell }
+import ../market { Market, could_turn }
+import ../ways
 import ./aisles { looks_onto_lane }
-import ./figure { Figure }
-import ./ground { Cell }
-import ./market { Market, could_turn }
-import ./ways
 
 fn backs_onto_lane(lanes: Set<Cell>, figure: Figure) -> Bool {
   figure.kind == :stall

@@ -1,7 +1,7 @@
 // Chooses which way a new stall faces, so that sellers are turned toward the aisles.
-import ./figure { Figure }
-import ./ground { Cell, Side }
-import ./market { Market, fits_among }
+import ../figure { Figure }
+import ../ground { Cell, Side }
+import ../market { Market, fits_among }
 
 // How many cells a seller looks ahead, from the doorstep on.
 const sight = 6

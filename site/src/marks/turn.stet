@@ -1,7 +1,7 @@
 // The Turn brush swivels one stall where it stands, and its shoppers go round with it.
-import ./figure { Figure }
-import ./ground { Cell, Side }
-import ./market { Market, all_fit, is_walkable }
+import ../figure { Figure }
+import ../ground { Cell, Side }
+import ../market { Market, all_fit, is_walkable }
 
 // Nothing differs but the way that the stall on this cell faces, and where its own shoppers stand.
 pub spec fn only_turns(was: Market, now: Market, cell: Cell) -> Bool {

@@ -1,12 +1,12 @@
 import random
-import ./figure { Kind }
-import ./ground { Side }
-import ./helpers {
+import ../figure { Kind }
+import ../ground { Side }
+import ../helpers {
   block, cell, market_of, packed_corner, paint, path_through, reach_of, shopper, stall, talker,
   walker,
 }
-import ./models { is_own_shopper, is_reached }
-import ./remarks
+import ../models { is_own_shopper, is_reached }
+import ../remarks
 
 test "a seller turns right round, and keeps their place and their look" {
   facing = Side.all[each(0..4)]
