@@ -239,48 +239,24 @@ fn Stroke.lay_stall(edit self, edit market: Market, brush: Cell, heading: Side) 
 
   if edit @open_row is some(row) { lay_on_open_sand(edit row, brush, heading) }
 
-  cell = if @placed.last() is some(previous) {
-    lined_up(brush, previous.cell, heading)
-  } else {
-    brush
-  }
-
-  // Even a stall with no side to face stands across the stroke, since skips are spaced by that.
-  stall = @cast(:stall, cell, heading.across()[0]) else return
+  // The row's stalls are the market's last figures. A stroke adds each at the end, brings shoppers
+  // only when it lifts, and is finished or dropped before anything else can change the market.
   others = market.figures[..market.figures.size - @row.stalls.size]
-  kept_side = @row.kept_side(heading) else @placed.last()?.facing
-  facing = aisles.best_side(others, market.lanes, cell, heading, kept_side) else {
-    if has_room(market.figures, stall) { @skip(stall) }
-    return
+  proposal = @row.propose(others, market.lanes, brush, heading, @placed.last()) else return
+  stall = Figure { ..proposal.stall, look: u16.wrap(@rng.next()) }
+  match proposal.snag {
+    none => if @offer(edit market, stall) { @row.add(stall, heading) }
+    some(:no_side_to_face) => if has_room(market.figures, stall) { @skip(stall) }
+    some(:crowds_the_row) => {}
   }
-
-  seller = Figure { ..stall, facing }
-  if @row.crowds(seller) { return }
-  if @offer(edit market, seller) { @row.add(seller, heading) }
 }
 
-// What `lay_stall` would add to this row, with no other figure, no lane and no gate to keep clear.
+// Open sand has no other figure, no lane and no gate to keep clear.
 fn lay_on_open_sand(edit row: Row, brush: Cell, heading: Side) {
-  cell = if row.stalls.last() is some(previous) {
-    lined_up(brush, previous.cell, heading)
-  } else {
-    brush
+  proposal = row.propose([], Set(), brush, heading, row.stalls.last()) else return
+  if proposal.snag is none and has_room(row.stalls, proposal.stall) {
+    row.add(proposal.stall, heading)
   }
-
-  if not cell.is_in_square() { return }
-  facing = aisles.best_side([], Set(), cell, heading, row.kept_side(heading)) else return
-  stall = Figure { kind: :stall, cell, facing }
-  if has_room(row.stalls, stall) and not row.crowds(stall) { row.add(stall, heading) }
-}
-
-// Pulls a stall into line with the previous one, if it's only a cell out.
-fn lined_up(cell: Cell, previous: Cell, heading: Side) -> Cell {
-  in_line = match heading {
-    :left | :right => Cell { ..cell, row: previous.row }
-    :near | :far => Cell { ..cell, column: previous.column }
-  }
-
-  if in_line.distance_to(cell) <= 1 { in_line } else { cell }
 }
 
 // The first walker is right under the brush, and the rest straggle to either side.

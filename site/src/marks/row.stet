@@ -2,6 +2,7 @@
 // and take no notice of each other when they choose a side.
 import ../figure { Figure }
 import ../ground { Cell, Side }
+import ./aisles
 
 // A side of the row, for someone who walks along it. On a slant, near and left can be the same one.
 type Hand = left | right
@@ -46,8 +47,47 @@ spec fn goes_toward(end: Cell, side: Side) -> Bool {
   }
 }
 
+// Why a row can't take a stall, whatever the market would say of it.
+pub type Snag = no_side_to_face | crowds_the_row
+
+pub data Proposal { stall: Figure, snag: Snag? = none }
+
+// The row's next stall, with the brush on this cell, or none if that's outside the square. `others`
+// leaves out the row's own stalls. `previous` is the stroke's latest, which may be in an earlier row.
+pub fn Row.propose(
+  self,
+  others: [Figure],
+  lanes: Set<Cell>,
+  brush: Cell,
+  heading: Side,
+  previous: Figure?,
+) -> Proposal? {
+  cell = if previous is some(stall) { lined_up(brush, stall.cell, heading) } else { brush }
+  if not cell.is_in_square() { return none }
+
+  kept_side = @kept_side(heading) else previous?.facing
+  facing = aisles.best_side(others, lanes, cell, heading, kept_side) else {
+    // Even this one stands across the stroke, since skips are spaced by that.
+    stall = Figure { kind: :stall, cell, facing: heading.across()[0] }
+    return Proposal { stall, snag: :no_side_to_face }
+  }
+
+  stall = Figure { kind: :stall, cell, facing }
+  Proposal { stall, snag: if @crowds(stall) { :crowds_the_row } else { none } }
+}
+
+// Pulls a stall into line with the previous one, if it's only a cell out.
+fn lined_up(cell: Cell, previous: Cell, heading: Side) -> Cell {
+  in_line = match heading {
+    :left | :right => Cell { ..cell, row: previous.row }
+    :near | :far => Cell { ..cell, column: previous.column }
+  }
+
+  if in_line.distance_to(cell) <= 1 { in_line } else { cell }
+}
+
 // On a slant, one stall can come to stand at the counter of the next.
-pub fn Row.crowds(self, stall: Figure) -> Bool {
+fn Row.crowds(self, stall: Figure) -> Bool {
   @stalls.any(other => other.covers(stall.doorstep()) or stall.covers(other.doorstep()))
 }
 
