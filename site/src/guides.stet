@@ -59,7 +59,7 @@ view Traces(stroke: Stroke) {
     class.drying={not studio.is_painting}
     d={line(stroke.trail.map(middle_of))}
   />
-  for i, figure in stroke.skipped key i {
+  for i, figure in stroke.skipped() key i {
     <path class="skipped" d={patch(figure.cell, F64(figure.spread()) + 0.5)}/>
   }
 }

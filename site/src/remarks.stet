@@ -43,7 +43,7 @@ fn also(verb: Str, count: Int, one: Str, many: Str) -> Text {
 }
 
 fn what_was_skipped(stroke: Stroke) -> Text? {
-  count = stroke.skipped.size
+  count = stroke.skipped().size
   if count == 0 { return none }
   what = if stroke.mark == :stalls {
     count.with_noun("stall", "stalls")

@@ -27,7 +27,7 @@ fn expect_one_row(from: Cell, to: Cell, path: [Cell]) {
   expect sides.all(it => it > 0) or sides.all(it => it < 0)
 
   // Nothing is in the way, and a stall opens at most two cells late.
-  expect stroke.skipped.is_empty() and stalls.size >= 1 + from.distance_to(to) / 5
+  expect stroke.skipped().is_empty() and stalls.size >= 1 + from.distance_to(to) / 5
   for i in 1..stalls.size { expect stalls[i - 1].cell.distance_to(stalls[i].cell) <= 5 }
 }
 

@@ -4,8 +4,9 @@ import random
 import ./marks/aisles
 import ./figure { Figure, Kind }
 import ./ground { Cell, Side, is_in_reach }
-import ./market { Market, gives_way, has_room }
+import ./market { Market, Outcome, gives_way, has_room }
 import ./marks/row { Row }
+import ./marks/skips { Skips, is_skip }
 import ./marks/turn
 import ./marks/lane
 
@@ -20,8 +21,7 @@ pub type Stroke {
   pub readonly mark: Mark,
   pub readonly trail: List<Cell>,
   pub readonly placed: List<Figure> = [],
-  // The figures that there was room for, but that would have blocked a way or a lane.
-  pub readonly skipped: List<Figure> = [],
+  pub readonly skips: Skips,
   pub readonly erased: Int = 0,
   // How many cells have turned from sand to lane or back, and how many stalls a lane has taken.
   pub readonly resurfaced: Int = 0,
@@ -34,11 +34,7 @@ pub type Stroke {
   painted: Size = 0,
   heading: Side? = none,
   row: Row,
-  // The row as it would stand on open sand. There's none once the stroke has begun a second row.
-  open_row: Row?,
   last_group: Cell? = none,
-  // The middles of the groups whose people are in `skipped`.
-  skipped_groups: List<Cell> = [],
   rng: random.Rng,
 }
 
@@ -108,14 +104,32 @@ spec fn extends_row(
 }
 
 pub fn Stroke.new(mark: Mark, start: Cell, seed: Int) -> Stroke {
-  Stroke { mark, trail: [start], row: Row(start), open_row: Row(start), rng: random.new(seed) }
+  Stroke {
+    mark,
+    trail: [start],
+    skips: no_skips(mark, start),
+    row: Row(start),
+    rng: random.new(seed),
+  }
 }
+
+fn no_skips(mark: Mark, start: Cell) -> Skips {
+  match mark {
+    :stalls => Skips.of_stalls(start)
+    :groups => Skips.of_groups()
+    else => Skips.of_walkers()
+  }
+}
+
+// The figures that there was room for, but that would have blocked a way or a lane.
+pub fn Stroke.skipped(self) -> List<Figure> { @skips.figures() }
 
 // A stroke begins before the pace of the hand is known, and that may decide what it paints.
 pub fn Stroke.change_mark(edit self, mark: Mark) {
   require @painted == 0
 
   @mark = mark
+  @skips = no_skips(mark, @trail[0])
 }
 
 // Paints each cell on the way, however far the pointer has jumped. Stalls and walkers are turned by
@@ -131,9 +145,9 @@ pub fn Stroke.sweep(edit self, edit market: Market, to: Cell) {
   if @trail.find_last_where(cell => cell.shows_heading_to(to)) is some(behind) {
     @heading = @trail[behind].heading_to(to)
     corner = @trail[min(behind, from)]
-    if @row.ends_at(corner, to) {
+    if @mark == :stalls and @row.ends_at(corner, to) {
       @row = Row(corner)
-      @open_row = none
+      @skips.begin_another_row()
     }
   }
 
@@ -149,6 +163,7 @@ fn Stroke.paint_fresh_cells(edit self, edit market: Market) {
   claim if @mark == :lane { market.figures.size <= old market.figures.size }
 
   heading = @course()
+  @skips.paint_open_sand(@trail[@painted..], heading)
   for i in @painted..@trail.size {
     invariant keeps_to_its_mark(old self, self, old market, market)
     invariant extends_row(old self, self, old market, market, heading)
@@ -174,8 +189,7 @@ pub fn Stroke.finish(edit self, edit market: Market) {
   start = @trail[0]
   @paint_fresh_cells(edit market)
   if @mark == :stalls {
-    // A wobble can cost a row a stall even on open sand, and that one wasn't skipped.
-    if @open_row is some(row) { @skipped.truncate(row.stalls.size) }
+    @skips.finish_row()
     @bring_shoppers(edit market, @placed.filter(figure => figure.kind == :stall))
   } else if @mark == :lane {
     turned = lane.turn_sellers_round(edit market)
@@ -237,25 +251,19 @@ fn Stroke.lay_stall(edit self, edit market: Market, brush: Cell, heading: Side) 
   claim extends_row(old self, self, old market, market, heading)
   claim faces_aisles(old market, market, heading, old @row, old @placed.last())
 
-  if edit @open_row is some(row) { lay_on_open_sand(edit row, brush, heading) }
-
   // The row's stalls are the market's last figures. A stroke adds each at the end, brings shoppers
   // only when it lifts, and is finished or dropped before anything else can change the market.
   others = market.figures[..market.figures.size - @row.stalls.size]
   proposal = @row.propose(others, market.lanes, brush, heading, @placed.last()) else return
   stall = Figure { ..proposal.stall, look: u16.wrap(@rng.next()) }
   match proposal.snag {
-    none => if @offer(edit market, stall) { @row.add(stall, heading) }
-    some(:no_side_to_face) => if has_room(market.figures, stall) { @skip(stall) }
+    none => {
+      outcome = @offer(edit market, stall)
+      if outcome == :placed { @row.add(stall, heading) }
+      if is_skip(outcome) { @skips.count_stall(stall) }
+    }
+    some(:no_side_to_face) => if has_room(market.figures, stall) { @skips.count_stall(stall) }
     some(:crowds_the_row) => {}
-  }
-}
-
-// Open sand has no other figure, no lane and no gate to keep clear.
-fn lay_on_open_sand(edit row: Row, brush: Cell, heading: Side) {
-  proposal = row.propose([], Set(), brush, heading, row.stalls.last()) else return
-  if proposal.snag is none and has_room(row.stalls, proposal.stall) {
-    row.add(proposal.stall, heading)
   }
 }
 
@@ -264,7 +272,8 @@ fn Stroke.send_walker(edit self, edit market: Market, brush: Cell, heading: Side
   is_first = @placed.is_empty()
   if not is_first and not @rng.chance(walker_density) { return }
   cell = brush.toward(heading.across()[0], steps: if is_first { 0 } else { @rng.below(3) - 1 })
-  @offer(edit market, @cast(:walker, cell, heading) else return)
+  walker = @cast(:walker, cell, heading) else return
+  if is_skip(@offer(edit market, walker)) { @skips.count_walker(walker) }
 }
 
 // Two people face each other, and up to three more may join the ring.
@@ -280,25 +289,21 @@ fn Stroke.gather(edit self, edit market: Market, middle: Cell) {
   claim only_adds(old self, self, old market, market)
   claim @placed.size == old @placed.size or 2 <= @placed.size - old @placed.size <= 5
 
-  if @last_group is some(last) and last.distance_to(middle) < group_spacing { return }
+  if @last_group is some(last) and not are_spaced(last, middle) { return }
 
   before = market
-  (first, first_skipped) = (@placed.size, @skipped.size)
+  first = @placed.size
+  var left_out = List<Figure>()
   for (across, deep, facing, chance) in ring {
     if not @rng.chance(chance) { continue }
     cell = Cell { column: middle.column + across, row: middle.row + deep }
     gap = @placed[first..].map(other => other.cell.distance_to(cell)).min()
     if gap is some(cells) and cells > earshot { continue }
-    @offer(edit market, @cast(:talker, cell, facing) else continue)
+    person = @cast(:talker, cell, facing) else continue
+    if is_skip(@offer(edit market, person)) { left_out.push(person) }
   }
 
-  // A group that can't form is tried again at every cell, and those tries count as one.
-  if @skipped.size > first_skipped and @has_room_to_count(middle) {
-    @skipped_groups.push(middle)
-  } else {
-    @skipped.truncate(first_skipped)
-  }
-
+  @skips.count_group(middle, left_out)
   if @placed.size - first >= 2 {
     @last_group = middle
   } else {
@@ -308,17 +313,8 @@ fn Stroke.gather(edit self, edit market: Market, middle: Cell) {
   }
 }
 
-// Skipped groups stand as far apart as real ones, and number no more than open sand would have had.
-fn Stroke.has_room_to_count(self, middle: Cell) -> Bool {
-  if @skipped_groups.any(other => other.distance_to(middle) < group_spacing) { return false }
-
-  var last = @trail[0], groups = 1
-  for cell in @trail {
-    if last.distance_to(cell) >= group_spacing { (last, groups) = (cell, groups + 1) }
-  }
-
-  @skipped_groups.size < groups
-}
+// Whether two groups of one stroke may stand with their middles on these cells.
+pub fn are_spaced(a: Cell, b: Cell) -> Bool { a.distance_to(b) >= group_spacing }
 
 // The eraser is three cells wide, and takes every figure that it touches.
 fn Stroke.erase(edit self, edit market: Market, middle: Cell) {
@@ -373,32 +369,8 @@ fn Stroke.cast(edit self, kind: Kind, cell: Cell, facing: Side) -> Figure? {
   Figure { kind, cell, facing, look: u16.wrap(@rng.next()) }
 }
 
-// Returns whether the figure was placed.
-fn Stroke.offer(edit self, edit market: Market, figure: Figure) -> ignorable Bool {
+fn Stroke.offer(edit self, edit market: Market, figure: Figure) -> Outcome {
   outcome = market.place(figure)
-  match outcome {
-    :placed => @placed.push(figure)
-    :on_lane | :blocks_way => @skip(figure)
-    :no_room => {}
-  }
-
-  outcome == :placed
-}
-
-// The brush tries every cell that it passes, so the tries that couldn't both have stood count as
-// one.
-fn Stroke.skip(edit self, figure: Figure) {
-  if not @skipped.any(other => other.overlaps(figure) or is_before_or_behind(figure, other)) {
-    @skipped.push(figure)
-  }
-}
-
-// Had it opened, a skipped stall might have faced either way, and stood a cell to either side.
-fn is_before_or_behind(a: Figure, b: Figure) -> Bool {
-  (across, deep) = ((a.cell.column - b.cell.column).abs(), (a.cell.row - b.cell.row).abs())
-  a.kind == :stall and [a.facing, b.facing].any(side => if side is :near | :far {
-    across < 3 and deep < 5
-  } else {
-    deep < 3 and across < 5
-  })
+  if outcome == :placed { @placed.push(figure) }
+  outcome
 }

@@ -1,6 +1,6 @@
 import ./helpers {
   Sway, block, cell, market_of, paint, path_through, reach_of, shopper, stall, stalls_among, talker,
-  walker, wobbled,
+  walker,
 }
 
 test "stalls stand side by side in a straight row, though the hand wobbles" {
@@ -20,7 +20,7 @@ test "a row from wall to wall skips the stall that would close it" {
   var market = Market()
   stroke = paint(edit market, :stalls, [cell(-18, 10), cell(18, 10)])
   expect stalls_among(stroke.placed).size == 12
-  expect stalls_among(stroke.skipped) == [stall(18, 10, facing: :far)]
+  expect stalls_among(stroke.skipped()) == [stall(18, 10, facing: :far)]
 }
 
 test "shoppers stand at the counters, and face them" {
@@ -89,15 +89,15 @@ test "a stall that couldn't be reached on its best side is skipped, even if the 
   talkers = [8, 12].map(row => Figure { ..walker(0, row), kind: :talker })
   var market = market_of(talkers[..each(1, 2)])
   skipped = paint(edit market, :stalls, [cell(0, 10)])
-  expect skipped.placed.is_empty() and stalls_among(skipped.skipped) == [stall(0, 10)]
+  expect skipped.placed.is_empty() and stalls_among(skipped.skipped()) == [stall(0, 10)]
 }
 
 test "a stall with both sides ruled out counts as skipped only if there was room for it" {
   stalls = [stall(0, 7), stall(0, 13, facing: :far)]
   var market = market_of(stalls)
-  expect stalls_among(paint(edit market, :stalls, [cell(0, 10)]).skipped) == [stall(0, 10)]
+  expect stalls_among(paint(edit market, :stalls, [cell(0, 10)]).skipped()) == [stall(0, 10)]
   expect market.place(walker(1, 10)) == :placed
-  expect paint(edit market, :stalls, [cell(0, 10)]).skipped.is_empty()
+  expect paint(edit market, :stalls, [cell(0, 10)]).skipped().is_empty()
   expect stalls_among(market.figures) == stalls
 }
 
@@ -122,7 +122,7 @@ test "whoever is in the aisle, a row faces it, and has a stall wherever one can 
 
   row = paint(edit market, :stalls, line)
   expect stalls_among(market.figures) == stalls_among(model.figures)
-  expect row.skipped.map(it => it.cell) == skipped
+  expect row.skipped().map(it => it.cell) == skipped
 }
 
 test "walkers go the stroke's way, whichever that is" {
@@ -149,7 +149,7 @@ test "a row has no gap and no seller turned sideways, though the hand slips as i
   var market = Market()
   stroke = paint(edit market, :stalls, [cell(0, 10), cell(0, 11), cell(9, 11)])
   expect stalls_among(market.figures) == [0, 3, 6, 9].map(column => stall(column, 10))
-  expect stroke.skipped.is_empty()
+  expect stroke.skipped().is_empty()
 }
 
 // At each move, the hand may go on a cell, and may sway.
@@ -172,22 +172,6 @@ test "however the hand wobbles, sellers face across its line and walkers go alon
   expect not market.figures.is_empty()
   expect stalls_among(market.figures).all(it => heading.across().has(it.facing))
   expect market.figures.all(it => it.kind != :walker or it.facing == heading)
-}
-
-// A row between these may come close to a wall, but not to a gate.
-type GateFreeColumn = Int where -16 <= it <= 16
-type GateFreeRow = Int where 5 <= it <= 36
-
-test "the open row that limits a stroke's skips is the one that opens in an empty square" (
-  a: (GateFreeColumn, GateFreeRow),
-  b: (GateFreeColumn, GateFreeRow),
-  sways: [Sway; 32],
-) {
-  (from, to) = (cell(a.0, a.1), cell(b.0, b.1))
-  (line, aside) = (from.line_to(to), from.heading_to(to).across()[0])
-  var market = Market()
-  stroke = paint(edit market, :stalls, [from] + wobbled(line, aside, sways) + [to])
-  expect stroke.open_row?.stalls == stalls_among(market.figures)
 }
 
 test "a row that turns a corner turns its sellers too" {
@@ -228,13 +212,13 @@ test "a row skips the stall that would stand on a lane, and carries on beyond it
   var market = market_of([], lanes: block(cell(-1, 0), cell(1, 41)))
   row = paint(edit market, :stalls, [cell(-9, 10), cell(9, 10)])
   expect stalls_among(market.figures) == [-9, -6, -3, 3, 6, 9].map(column => stall(column, 10))
-  expect row.skipped.map(it => it.cell) == [cell(0, 10)]
+  expect row.skipped().map(it => it.cell) == [cell(0, 10)]
 }
 
 test "a group leaves out whoever would stand on a lane, and counts them" {
   var market = market_of([], lanes: [cell(1, 20)])
   group = paint(edit market, :groups, [cell(0, 20)])
-  expect group.placed.size >= 2 and group.skipped.map(it => it.cell) == [cell(1, 20)]
+  expect group.placed.size >= 2 and group.skipped().map(it => it.cell) == [cell(1, 20)]
 }
 
 test "Lane and Sand reach one cell from their path, wherever it goes" (a: (i8, i8), b: (i8, i8)) {

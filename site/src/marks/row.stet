@@ -53,7 +53,8 @@ pub type Snag = no_side_to_face | crowds_the_row
 pub data Proposal { stall: Figure, snag: Snag? = none }
 
 // The row's next stall, with the brush on this cell, or none if that's outside the square. `others`
-// leaves out the row's own stalls. `previous` is the stroke's latest, which may be in an earlier row.
+// leaves out the row's own stalls. `previous` is the stroke's latest, which may be in an earlier
+// row.
 pub fn Row.propose(
   self,
   others: [Figure],

@@ -1,14 +1,13 @@
 // A stroke never says that it skipped more than it could have placed on open sand, and a row that
 // follows the grid leaves out none.
 import random
-import ./figure { Figure, Kind }
-import ./ground { Cell, Side }
-import ./helpers {
+import ../figure { Kind }
+import ../helpers {
   Sway, block, cell, cells_at, market_of, paint, path_through, stalls_among, walker, whole_square,
   wobbled,
 }
-import ./market { Market }
-import ./stroke { Mark }
+import ../market { Market }
+import ../stroke { Mark }
 
 // A stroke between these stays well inside the square.
 type InnerColumn = Int where -10 <= it <= 10
@@ -43,19 +42,19 @@ test "wherever Groups wanders, it skips no more people than it would have had ro
 ) {
   path = path_through(corners.map(((column, row)) => cell(column, row)))
   var market = paved_square(path[0], clearing, is_crowded)
-  expect paint(edit market, :groups, path).skipped.size <= room_on_open_sand(:groups, path)
+  expect paint(edit market, :groups, path).skipped().size <= room_on_open_sand(:groups, path)
 }
 
 test "a scribble that has room for one group counts one at most" {
   path = path_through(cells_at([(0, 20), (5, 20), (-5, 20), (0, 25), (0, 15)]))
   var market = paved_square(path[0], each(0, 3), true)
-  expect 2 <= paint(edit market, :groups, path).skipped.size <= 5
+  expect 2 <= paint(edit market, :groups, path).skipped().size <= 5
 }
 
 test "a sweep of Groups across a lane counts one group at most" {
   var market = market_of([], lanes: block(cell(-2, 0), cell(2, 41)))
   sweep = paint(edit market, :groups, [cell(each(-12..=-7), 20), cell(12, 20)])
-  expect sweep.skipped.size <= 5 and sweep.placed.size >= 4
+  expect sweep.skipped().size <= 5 and sweep.placed.size >= 4
 }
 
 test "a row along a lane skips no more stalls than it would have opened, however it wobbles" (
@@ -67,7 +66,7 @@ test "a row along a lane skips no more stalls than it would have opened, however
   aside = line[0].heading_to(line[line.size - 1]).across()[0]
   path = wobbled(line, aside, sways)
   var market = paved_square(path[0], 0, false)
-  expect 1 <= paint(edit market, :stalls, path).skipped.size <= room_on_open_sand(:stalls, path)
+  expect 1 <= paint(edit market, :stalls, path).skipped().size <= room_on_open_sand(:stalls, path)
 }
 
 test "a steep row whose wobble would have cost it a stall on open sand doesn't count that one" {
@@ -75,7 +74,7 @@ test "a steep row whose wobble would have cost it a stall on open sand doesn't c
   path = List.filled_by(10, i => cell(columns[i], 19 - i))
   var market = paved_square(path[0], 0, false)
   expect room_on_open_sand(:stalls, path) == 3
-  expect paint(edit market, :stalls, path).skipped.size == 3
+  expect paint(edit market, :stalls, path).skipped().size == 3
 }
 
 // Random wobbles are seldom wide enough to change a row's heading, so this tries all the widest.
@@ -86,7 +85,7 @@ test "no zigzag makes a steep row skip more stalls than it would have opened" {
   for sways in 0..1 << line.size {
     path = List.filled_by(line.size, i => line[i].toward([Side.left, :right][(sways >> i) % 2]))
     var market = copy paved
-    expect 1 <= paint(edit market, :stalls, path).skipped.size <= room_on_open_sand(:stalls, path)
+    expect 1 <= paint(edit market, :stalls, path).skipped().size <= room_on_open_sand(:stalls, path)
   }
 }
 
@@ -153,7 +152,7 @@ test "whichever way a row runs, and whatever is in its way, it counts every stal
     var market = copy was
     stroke = paint(edit market, :stalls, if is_one_move { [line[0], line[length]] } else { line })
     opened = stalls_among(stroke.placed).map(it => it.cell)
-    expect stroke.skipped.map(it => it.cell) == missing_stalls(line, was, opened)
+    expect stroke.skipped().map(it => it.cell) == missing_stalls(line, was, opened)
   }
 }
 
@@ -168,6 +167,23 @@ test "at any slant, and whatever is in its way, a row skips no more than it woul
   aside = line[0].heading_to(line[line.size - 1]).across()[0]
   for path in [line, wobbled(line, aside, sways)] {
     var market = obstacles_along(line, aside, seed)
-    expect paint(edit market, :stalls, path).skipped.size <= room_on_open_sand(:stalls, path)
+    expect paint(edit market, :stalls, path).skipped().size <= room_on_open_sand(:stalls, path)
   }
+}
+
+// A row between these may come close to a wall, but not to a gate.
+type GateFreeColumn = Int where -16 <= it <= 16
+type GateFreeRow = Int where 5 <= it <= 36
+
+test "the open row that limits a stroke's skips is the one that opens in an empty square" (
+  a: (GateFreeColumn, GateFreeRow),
+  b: (GateFreeColumn, GateFreeRow),
+  sways: [Sway; 32],
+) {
+  (from, to) = (cell(a.0, a.1), cell(b.0, b.1))
+  (line, aside) = (from.line_to(to), from.heading_to(to).across()[0])
+  var market = Market()
+  stroke = paint(edit market, :stalls, [from] + wobbled(line, aside, sways) + [to])
+  :row(open_row) = stroke.skips.open_sand else panic("the stroke began another row")
+  expect open_row.stalls == stalls_among(market.figures)
 }
