@@ -57,7 +57,7 @@ view Traces(stroke: Stroke) {
   <path
     class="trail {stroke.mark.name}"
     class.drying={not studio.is_painting}
-    d={line(stroke.trail.map(middle_of))}
+    d={line(stroke.trail.cells.map(middle_of))}
   />
   for i, figure in stroke.skipped() key i {
     <path class="skipped" d={patch(figure.cell, F64(figure.spread()) + 0.5)}/>

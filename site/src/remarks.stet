@@ -59,10 +59,10 @@ fn why_nothing_changed(stroke: Stroke) -> Text {
   if stroke.mark == :sand { return "There's no lane there to rub out." }
   if stroke.is_stuck { return "That stall has no other side to face." }
   if stroke.mark == :turn { return "There's no stall there to turn. Aim for the mat." }
-  if stroke.mark == :lane and stroke.trail.any(cell => not cell.surroundings().is_empty()) {
+  if stroke.mark == :lane and stroke.trail.cells.any(cell => not cell.surroundings().is_empty()) {
     return "There's a lane there already."
   }
 
-  if stroke.trail.any(cell => cell.is_in_square()) { return "There's no room there." }
+  if stroke.trail.cells.any(cell => cell.is_in_square()) { return "There's no room there." }
   "That's outside the square. Paint on the sand between the walls."
 }

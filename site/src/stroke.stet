@@ -8,6 +8,7 @@ import ./market { Market, Outcome, gives_way, has_room }
 import ./marks/row { Row }
 import ./marks/skips { Skips, is_skip }
 import ./marks/turn
+import ./trail { Trail }
 import ./marks/lane
 
 const walker_density = 0.7
@@ -19,7 +20,7 @@ pub type Mark = stalls | walkers | groups | eraser | lane | sand | turn
 
 pub type Stroke {
   pub readonly mark: Mark,
-  pub readonly trail: List<Cell>,
+  pub readonly trail: Trail,
   pub readonly placed: List<Figure> = [],
   pub readonly skips: Skips,
   pub readonly erased: Int = 0,
@@ -32,7 +33,6 @@ pub type Stroke {
   pub readonly is_stuck: Bool = false,
   // How many cells of the trail have been painted.
   painted: Size = 0,
-  heading: Side? = none,
   row: Row,
   last_group: Cell? = none,
   rng: random.Rng,
@@ -106,7 +106,7 @@ spec fn extends_row(
 pub fn Stroke.new(mark: Mark, start: Cell, seed: Int) -> Stroke {
   Stroke {
     mark,
-    trail: [start],
+    trail: Trail(start),
     skips: no_skips(mark, start),
     row: Row(start),
     rng: random.new(seed),
@@ -129,64 +129,57 @@ pub fn Stroke.change_mark(edit self, mark: Mark) {
   require @painted == 0
 
   @mark = mark
-  @skips = no_skips(mark, @trail[0])
+  @skips = no_skips(mark, @trail.start())
 }
 
 // Paints each cell on the way, however far the pointer has jumped. Stalls and walkers are turned by
 // the stroke's heading, so the first of them wait until that's clear.
 pub fn Stroke.sweep(edit self, edit market: Market, to: Cell) {
   claim keeps_to_its_mark(old self, self, old market, market)
-  claim faces_aisles(old market, market, @course(), old @row, old @placed.last())
+  claim faces_aisles(old market, market, @trail.heading(), old @row, old @placed.last())
     or (@row.start != old @row.start
-      and faces_aisles(old market, market, @course(), Row(@row.start), old @placed.last()))
+      and faces_aisles(old market, market, @trail.heading(), Row(@row.start), old @placed.last()))
 
-  from = @trail.size - 1
-  @trail.extend(@trail[from].line_to(to))
-  if @trail.find_last_where(cell => cell.shows_heading_to(to)) is some(behind) {
-    @heading = @trail[behind].heading_to(to)
-    corner = @trail[min(behind, from)]
-    if @mark == :stalls and @row.ends_at(corner, to) {
-      @row = Row(corner)
-      @skips.begin_another_row()
-    }
+  if @trail.extend(to) is some(corner) and @mark == :stalls and @row.ends_at(corner, to) {
+    @row = Row(corner)
+    @skips.begin_another_row()
   }
 
-  if @heading is not none or @mark is not :stalls | :walkers { @paint_fresh_cells(edit market) }
+  if @trail.has_clear_heading() or @mark is not :stalls | :walkers {
+    @paint_fresh_cells(edit market)
+  }
 }
-
-// A stroke that's too short to show a heading goes from its first cell to its last.
-fn Stroke.course(self) -> Side { @heading else @trail[0].heading_to(@trail[@trail.size - 1]) }
 
 fn Stroke.paint_fresh_cells(edit self, edit market: Market) {
   claim keeps_to_its_mark(old self, self, old market, market)
-  claim faces_aisles(old market, market, @course(), old @row, old @placed.last())
+  claim faces_aisles(old market, market, @trail.heading(), old @row, old @placed.last())
   claim if @mark == :lane { market.figures.size <= old market.figures.size }
 
-  heading = @course()
-  @skips.paint_open_sand(@trail[@painted..], heading)
-  for i in @painted..@trail.size {
+  heading = @trail.heading()
+  @skips.paint_open_sand(@trail.cells[@painted..], heading)
+  for i in @painted..@trail.cells.size {
     invariant keeps_to_its_mark(old self, self, old market, market)
     invariant extends_row(old self, self, old market, market, heading)
     invariant faces_aisles(old market, market, heading, old @row, old @placed.last())
     invariant if @mark is :eraser | :lane | :sand { market.figures.size <= old market.figures.size }
 
-    @paint(edit market, @trail[i], heading)
+    @paint(edit market, @trail.cells[i], heading)
   }
 
-  @painted = @trail.size
+  @painted = @trail.cells.size
 }
 
 pub fn Stroke.finish(edit self, edit market: Market) {
   claim if old @mark == :turn {
-    turn.only_turns(old market, market, (old @trail)[0])
+    turn.only_turns(old market, market, (old @trail).start())
   } else {
     keeps_to_its_mark(old self, self, old market, market)
   }
 
-  claim faces_aisles(old market, market, @course(), old @row, old @placed.last())
+  claim faces_aisles(old market, market, @trail.heading(), old @row, old @placed.last())
   claim if old @mark == :lane { lane.is_settled(market) }
 
-  start = @trail[0]
+  start = @trail.start()
   @paint_fresh_cells(edit market)
   if @mark == :stalls {
     @skips.finish_row()
