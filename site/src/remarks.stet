@@ -20,7 +20,7 @@ pub fn about(stroke: Stroke) -> Text {
 }
 
 fn what_changed(stroke: Stroke) -> Text? {
-  count = stroke.placed.count(figure => figure.kind != :shopper)
+  count = stroke.placed().count(figure => figure.kind != :shopper)
     + stroke.erased
     + stroke.resurfaced
     + stroke.turned.size

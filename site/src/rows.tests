@@ -22,7 +22,7 @@ fn side_of_line(stall: Figure, from: Cell, to: Cell) -> Int {
 fn expect_one_row(from: Cell, to: Cell, path: [Cell]) {
   var market = Market()
   stroke = paint(edit market, :stalls, path)
-  stalls = stalls_among(stroke.placed)
+  stalls = stalls_among(stroke.placed())
   sides = stalls.map(it => side_of_line(it, from, to))
   expect sides.all(it => it > 0) or sides.all(it => it < 0)
 
@@ -74,7 +74,7 @@ test "a lane, a walker or another row still turns a seller, and those after foll
 
   slant = each(0, 6)
   row = stalls_among(
-    paint(edit market, :stalls, [cell(-9, 20 - slant), cell(9, 20 + slant)]).placed
+    paint(edit market, :stalls, [cell(-9, 20 - slant), cell(9, 20 + slant)]).placed()
   )
   expect row.map(it => it.facing) == [Side.near, :near, :near, :far, :far, :far, :far]
 }
@@ -86,7 +86,7 @@ test "a stroke that doubles back makes two rows that face each other" {
   )
   var market = Market()
   stroke = paint(edit market, :stalls, path_through(corners))
-  stalls = stalls_among(stroke.placed).filter(it => it.cell.column * sign < 6)
+  stalls = stalls_among(stroke.placed()).filter(it => it.cell.column * sign < 6)
   half = stalls.count(it => it.facing == :near)
   expect 4 <= half <= stalls.size - 4 and stalls[half..].all(it => it.facing == :far)
 }

@@ -1,10 +1,10 @@
 // Turns the brush's trail into figures. A stroke only proposes them, and the market decides, so
 // nothing here can break the square's rules.
-import random
 import ./marks/aisles
-import ./figure { Figure, Kind }
+import ./figure { Figure }
 import ./ground { Cell, Side, is_in_reach }
-import ./market { Market, Outcome, gives_way, has_room }
+import ./market { Market, gives_way, has_room }
+import ./marks/newcomers { Newcomers, only_adds }
 import ./marks/row { Row }
 import ./marks/skips { Skips, is_skip }
 import ./marks/turn
@@ -12,7 +12,6 @@ import ./trail { Trail }
 import ./marks/lane
 
 const walker_density = 0.7
-const shopper_chance = 0.7
 const group_spacing = 6
 const earshot = 2
 
@@ -21,7 +20,7 @@ pub type Mark = stalls | walkers | groups | eraser | lane | sand | turn
 pub type Stroke {
   pub readonly mark: Mark,
   pub readonly trail: Trail,
-  pub readonly placed: List<Figure> = [],
+  newcomers: Newcomers,
   pub readonly skips: Skips,
   pub readonly erased: Int = 0,
   // How many cells have turned from sand to lane or back, and how many stalls a lane has taken.
@@ -35,22 +34,13 @@ pub type Stroke {
   painted: Size = 0,
   row: Row,
   last_group: Cell? = none,
-  rng: random.Rng,
-}
-
-// The figures and lanes stay just as they were, and the stroke lists each new figure.
-spec fn only_adds(before: Stroke, after: Stroke, was: Market, now: Market) -> Bool {
-  after.mark == before.mark
-    and after.placed.starts_with(before.placed)
-    and now.figures == was.figures + after.placed[before.placed.size..]
-    and identical(now.lanes, was.lanes)
 }
 
 // The eraser only takes figures, and Sand only lanes. Under the Lane brush, every lane stays. Turn
 // changes nothing while it's down.
 spec fn keeps_to_its_mark(before: Stroke, after: Stroke, was: Market, now: Market) -> Bool {
   after.mark == before.mark and match before.mark {
-    :stalls | :walkers | :groups => only_adds(before, after, was, now)
+    :stalls | :walkers | :groups => only_adds(before.placed(), after.placed(), was, now)
     :eraser => identical(now.lanes, was.lanes)
       and every figure in now.figures { was.figures.has(figure) }
     :lane => every cell in was.lanes { now.lanes.has(cell) }
@@ -109,7 +99,7 @@ pub fn Stroke.new(mark: Mark, start: Cell, seed: Int) -> Stroke {
     trail: Trail(start),
     skips: no_skips(mark, start),
     row: Row(start),
-    rng: random.new(seed),
+    newcomers: Newcomers(seed),
   }
 }
 
@@ -120,6 +110,8 @@ fn no_skips(mark: Mark, start: Cell) -> Skips {
     else => Skips.of_walkers()
   }
 }
+
+pub fn Stroke.placed(self) -> [Figure] { @newcomers.placed }
 
 // The figures that there was room for, but that would have blocked a way or a lane.
 pub fn Stroke.skipped(self) -> List<Figure> { @skips.figures() }
@@ -136,9 +128,15 @@ pub fn Stroke.change_mark(edit self, mark: Mark) {
 // the stroke's heading, so the first of them wait until that's clear.
 pub fn Stroke.sweep(edit self, edit market: Market, to: Cell) {
   claim keeps_to_its_mark(old self, self, old market, market)
-  claim faces_aisles(old market, market, @trail.heading(), old @row, old @placed.last())
+  claim faces_aisles(old market, market, @trail.heading(), old @row, old @newcomers.placed.last())
     or (@row.start != old @row.start
-      and faces_aisles(old market, market, @trail.heading(), Row(@row.start), old @placed.last()))
+      and faces_aisles(
+        old market,
+        market,
+        @trail.heading(),
+        Row(@row.start),
+        old @newcomers.placed.last(),
+      ))
 
   if @trail.extend(to) is some(corner) and @mark == :stalls and @row.ends_at(corner, to) {
     @row = Row(corner)
@@ -152,7 +150,7 @@ pub fn Stroke.sweep(edit self, edit market: Market, to: Cell) {
 
 fn Stroke.paint_fresh_cells(edit self, edit market: Market) {
   claim keeps_to_its_mark(old self, self, old market, market)
-  claim faces_aisles(old market, market, @trail.heading(), old @row, old @placed.last())
+  claim faces_aisles(old market, market, @trail.heading(), old @row, old @newcomers.placed.last())
   claim if @mark == :lane { market.figures.size <= old market.figures.size }
 
   heading = @trail.heading()
@@ -160,7 +158,7 @@ fn Stroke.paint_fresh_cells(edit self, edit market: Market) {
   for i in @painted..@trail.cells.size {
     invariant keeps_to_its_mark(old self, self, old market, market)
     invariant extends_row(old self, self, old market, market, heading)
-    invariant faces_aisles(old market, market, heading, old @row, old @placed.last())
+    invariant faces_aisles(old market, market, heading, old @row, old @newcomers.placed.last())
     invariant if @mark is :eraser | :lane | :sand { market.figures.size <= old market.figures.size }
 
     @paint(edit market, @trail.cells[i], heading)
@@ -176,17 +174,22 @@ pub fn Stroke.finish(edit self, edit market: Market) {
     keeps_to_its_mark(old self, self, old market, market)
   }
 
-  claim faces_aisles(old market, market, @trail.heading(), old @row, old @placed.last())
+  claim faces_aisles(old market, market, @trail.heading(), old @row, old @newcomers.placed.last())
   claim if old @mark == :lane { lane.is_settled(market) }
 
   start = @trail.start()
   @paint_fresh_cells(edit market)
   if @mark == :stalls {
     @skips.finish_row()
-    @bring_shoppers(edit market, @placed.filter(figure => figure.kind == :stall))
+    @newcomers.bring_shoppers(
+      edit market,
+      @newcomers.placed.filter(figure => figure.kind == :stall),
+    )
   } else if @mark == :lane {
     turned = lane.turn_sellers_round(edit market)
-    @bring_shoppers(edit market, turned)
+    spec settled = market
+    @newcomers.bring_shoppers(edit market, turned)
+    proof lane.newcomers_free_nobody(settled, market)
     @turned = turned
   } else if @mark == :turn {
     @turn_stall(edit market, start)
@@ -204,27 +207,10 @@ fn Stroke.turn_stall(edit self, edit market: Market, cell: Cell) {
   }
 }
 
-// Shoppers come last, so that they never take the place of the row's next stall, or keep a seller
-// from turning.
-fn Stroke.bring_shoppers(edit self, edit market: Market, stalls: [Figure]) {
-  claim only_adds(old self, self, old market, market)
-  claim every figure in @placed[old @placed.size..] { figure.kind == :shopper }
-  claim if lane.is_settled(old market) { lane.is_settled(market) }
-
-  for stall in stalls {
-    if not @rng.chance(shopper_chance) { continue }
-    spot = stall.doorstep().toward(stall.facing.across()[@rng.below(2)])
-    shopper = @cast(:shopper, spot, stall.facing.opposite()) else continue
-    if market.place(shopper) == :placed { @placed.push(shopper) }
-  }
-
-  proof lane.newcomers_free_nobody(old market, market)
-}
-
 fn Stroke.paint(edit self, edit market: Market, cell: Cell, heading: Side) {
   claim keeps_to_its_mark(old self, self, old market, market)
   claim extends_row(old self, self, old market, market, heading)
-  claim faces_aisles(old market, market, heading, old @row, old @placed.last())
+  claim faces_aisles(old market, market, heading, old @row, old @newcomers.placed.last())
 
   match @mark {
     :stalls => @lay_stall(edit market, cell, heading)
@@ -239,19 +225,23 @@ fn Stroke.paint(edit self, edit market: Market, cell: Cell, heading: Side) {
 
 fn Stroke.lay_stall(edit self, edit market: Market, brush: Cell, heading: Side) {
   require @mark == :stalls
-  claim only_adds(old self, self, old market, market)
-  claim every stall in @placed[old @placed.size..] { aisles.is_across(stall.facing, heading) }
+  claim only_adds(old @newcomers.placed, @newcomers.placed, old market, market)
+  claim every stall in @newcomers.placed[old @newcomers.placed.size..] {
+    aisles.is_across(stall.facing, heading)
+  }
+
   claim extends_row(old self, self, old market, market, heading)
-  claim faces_aisles(old market, market, heading, old @row, old @placed.last())
+  claim faces_aisles(old market, market, heading, old @row, old @newcomers.placed.last())
 
   // The row's stalls are the market's last figures. A stroke adds each at the end, brings shoppers
   // only when it lifts, and is finished or dropped before anything else can change the market.
   others = market.figures[..market.figures.size - @row.stalls.size]
-  proposal = @row.propose(others, market.lanes, brush, heading, @placed.last()) else return
-  stall = Figure { ..proposal.stall, look: u16.wrap(@rng.next()) }
+  proposal =
+    @row.propose(others, market.lanes, brush, heading, @newcomers.placed.last()) else return
+  stall = @newcomers.dress(proposal.stall)
   match proposal.snag {
     none => {
-      outcome = @offer(edit market, stall)
+      outcome = @newcomers.offer(edit market, stall)
       if outcome == :placed { @row.add(stall, heading) }
       if is_skip(outcome) { @skips.count_stall(stall) }
     }
@@ -262,11 +252,12 @@ fn Stroke.lay_stall(edit self, edit market: Market, brush: Cell, heading: Side) 
 
 // The first walker is right under the brush, and the rest straggle to either side.
 fn Stroke.send_walker(edit self, edit market: Market, brush: Cell, heading: Side) {
-  is_first = @placed.is_empty()
-  if not is_first and not @rng.chance(walker_density) { return }
-  cell = brush.toward(heading.across()[0], steps: if is_first { 0 } else { @rng.below(3) - 1 })
-  walker = @cast(:walker, cell, heading) else return
-  if is_skip(@offer(edit market, walker)) { @skips.count_walker(walker) }
+  is_first = @newcomers.placed.is_empty()
+  if not is_first and not @newcomers.rng.chance(walker_density) { return }
+  cell =
+    brush.toward(heading.across()[0], steps: if is_first { 0 } else { @newcomers.rng.below(3) - 1 })
+  walker = @newcomers.cast(:walker, cell, heading) else return
+  if is_skip(@newcomers.offer(edit market, walker)) { @skips.count_walker(walker) }
 }
 
 // Two people face each other, and up to three more may join the ring.
@@ -279,30 +270,31 @@ const ring: List<(Int, Int, Side, F64)> = [
 ]
 
 fn Stroke.gather(edit self, edit market: Market, middle: Cell) {
-  claim only_adds(old self, self, old market, market)
-  claim @placed.size == old @placed.size or 2 <= @placed.size - old @placed.size <= 5
+  claim only_adds(old @newcomers.placed, @newcomers.placed, old market, market)
+  claim @newcomers.placed.size == old @newcomers.placed.size
+    or 2 <= @newcomers.placed.size - old @newcomers.placed.size <= 5
 
   if @last_group is some(last) and not are_spaced(last, middle) { return }
 
   before = market
-  first = @placed.size
+  first = @newcomers.placed.size
   var left_out = List<Figure>()
   for (across, deep, facing, chance) in ring {
-    if not @rng.chance(chance) { continue }
+    if not @newcomers.rng.chance(chance) { continue }
     cell = Cell { column: middle.column + across, row: middle.row + deep }
-    gap = @placed[first..].map(other => other.cell.distance_to(cell)).min()
+    gap = @newcomers.placed[first..].map(other => other.cell.distance_to(cell)).min()
     if gap is some(cells) and cells > earshot { continue }
-    person = @cast(:talker, cell, facing) else continue
-    if is_skip(@offer(edit market, person)) { left_out.push(person) }
+    person = @newcomers.cast(:talker, cell, facing) else continue
+    if is_skip(@newcomers.offer(edit market, person)) { left_out.push(person) }
   }
 
   @skips.count_group(middle, left_out)
-  if @placed.size - first >= 2 {
+  if @newcomers.placed.size - first >= 2 {
     @last_group = middle
   } else {
     // Nobody is left chatting alone.
     market = before
-    @placed.truncate(first)
+    @newcomers.keep_first(first)
   }
 }
 
@@ -354,16 +346,4 @@ fn Stroke.rub_out_lane(edit self, edit market: Market, middle: Cell) {
   cells = middle.surroundings()
   @resurfaced += cells.count(cell => market.lanes.has(cell))
   market.rub_out_lane(cells)
-}
-
-// Makes a figure with a look of its own, unless the cell is outside the square.
-fn Stroke.cast(edit self, kind: Kind, cell: Cell, facing: Side) -> Figure? {
-  if not cell.is_in_square() { return none }
-  Figure { kind, cell, facing, look: u16.wrap(@rng.next()) }
-}
-
-fn Stroke.offer(edit self, edit market: Market, figure: Figure) -> Outcome {
-  outcome = market.place(figure)
-  if outcome == :placed { @placed.push(figure) }
-  outcome
 }

@@ -1,3 +1,5 @@
+import random
+import ./figure { Kind }
 import ./helpers {
   Sway, block, cell, market_of, paint, path_through, reach_of, shopper, stall, stalls_among, talker,
   walker,
@@ -13,13 +15,13 @@ test "a second row faces the first across the aisle" {
   var market = Market()
   _ = paint(edit market, :stalls, [cell(0, 16), cell(6, 16)])
   second = paint(edit market, :stalls, [cell(0, 9), cell(6, 9)])
-  expect stalls_among(second.placed) == [0, 3, 6].map(column => stall(column, 9, facing: :far))
+  expect stalls_among(second.placed()) == [0, 3, 6].map(column => stall(column, 9, facing: :far))
 }
 
 test "a row from wall to wall skips the stall that would close it" {
   var market = Market()
   stroke = paint(edit market, :stalls, [cell(-18, 10), cell(18, 10)])
-  expect stalls_among(stroke.placed).size == 12
+  expect stalls_among(stroke.placed()).size == 12
   expect stalls_among(stroke.skipped()) == [stall(18, 10, facing: :far)]
 }
 
@@ -52,7 +54,7 @@ test "nobody is left chatting alone" {
   // These stalls leave room for just one of the ring.
   stalls = [stall(-1, 21, facing: :far), stall(1, 18)]
   var market = market_of(stalls)
-  expect paint(edit market, :groups, [cell(0, 20)]).placed.is_empty()
+  expect paint(edit market, :groups, [cell(0, 20)]).placed().is_empty()
   expect market.figures == stalls
 }
 
@@ -63,7 +65,7 @@ test "a stroke may wander anywhere, and reports just what it placed" (
 ) {
   var market = Market()
   cells = [a, b, a].map(((column, row)) => cell(column / 4, row / 3))
-  expect paint(edit market, mark, cells).placed == market.figures
+  expect paint(edit market, mark, cells).placed() == market.figures
 }
 
 test "the eraser takes what it touches, and nothing else" {
@@ -82,14 +84,14 @@ test "a row that runs into the distance is straight too, and faces the middle of
 test "a row goes on facing the way that its first stall does" {
   var market = market_of([stall(0, 16)])
   row = paint(edit market, :stalls, [cell(0, 9), cell(9, 9)])
-  expect stalls_among(row.placed) == [0, 3, 6, 9].map(column => stall(column, 9, facing: :far))
+  expect stalls_among(row.placed()) == [0, 3, 6, 9].map(column => stall(column, 9, facing: :far))
 }
 
 test "a stall that couldn't be reached on its best side is skipped, even if the other would do" {
   talkers = [8, 12].map(row => Figure { ..walker(0, row), kind: :talker })
   var market = market_of(talkers[..each(1, 2)])
   skipped = paint(edit market, :stalls, [cell(0, 10)])
-  expect skipped.placed.is_empty() and stalls_among(skipped.skipped()) == [stall(0, 10)]
+  expect skipped.placed().is_empty() and stalls_among(skipped.skipped()) == [stall(0, 10)]
 }
 
 test "a stall with both sides ruled out counts as skipped only if there was room for it" {
@@ -183,7 +185,7 @@ test "a row that turns a corner turns its sellers too" {
 
 test "two people don't chat from opposite sides of a stall" {
   var market = market_of([stall(0, 20)])
-  expect paint(edit market, :groups, [cell(0, 20)], seed: each(0..40)).placed.is_empty()
+  expect paint(edit market, :groups, [cell(0, 20)], seed: each(0..40)).placed().is_empty()
 }
 
 test "whichever of a group's places are taken, everyone who joins it has someone close by" {
@@ -196,7 +198,7 @@ test "whichever of a group's places are taken, everyone who joins it has someone
 
   for seed in 0..30 {
     var market = market_of(bystanders)
-    group = paint(edit market, :groups, [middle], seed: seed).placed
+    group = paint(edit market, :groups, [middle], seed: seed).placed()
     expect group.all(a => group.any(b => 1 <= a.cell.distance_to(b.cell) <= 2))
   }
 }
@@ -218,7 +220,7 @@ test "a row skips the stall that would stand on a lane, and carries on beyond it
 test "a group leaves out whoever would stand on a lane, and counts them" {
   var market = market_of([], lanes: [cell(1, 20)])
   group = paint(edit market, :groups, [cell(0, 20)])
-  expect group.placed.size >= 2 and group.skipped().map(it => it.cell) == [cell(1, 20)]
+  expect group.placed().size >= 2 and group.skipped().map(it => it.cell) == [cell(1, 20)]
 }
 
 test "Lane and Sand reach one cell from their path, wherever it goes" (a: (i8, i8), b: (i8, i8)) {

@@ -107,8 +107,8 @@ test "a Lane stroke through a packed market agrees with a plain model" (seed: u1
   turned = model.filter(it => not spared.has(it))
 
   stroke = paint(edit market, :lane, [from, to], seed: seed)
-  expect market.lanes == Set.of(lanes) and market.figures == model + stroke.placed
+  expect market.lanes == Set.of(lanes) and market.figures == model + stroke.placed()
   expect stroke.cleared == cleared.size and stroke.turned.size == turned.size
-  expect stroke.placed.all(person => turned.any(stall => is_own_shopper(person, stall)))
+  expect stroke.placed().all(person => turned.any(stall => is_own_shopper(person, stall)))
   expect turn_one(market.figures, lanes) is none
 }

@@ -18,7 +18,7 @@ type Corners = List<InnerSpot> where 1 <= it.size <= 5
 // A group has up to five people, and just one of them faces right.
 fn room_on_open_sand(mark: Mark, path: [Cell]) -> Int {
   var sand = Market()
-  placed = paint(edit sand, mark, path).placed
+  placed = paint(edit sand, mark, path).placed()
   if mark == :groups {
     5 * placed.count(it => it.facing == :right)
   } else {
@@ -54,7 +54,7 @@ test "a scribble that has room for one group counts one at most" {
 test "a sweep of Groups across a lane counts one group at most" {
   var market = market_of([], lanes: block(cell(-2, 0), cell(2, 41)))
   sweep = paint(edit market, :groups, [cell(each(-12..=-7), 20), cell(12, 20)])
-  expect sweep.skipped().size <= 5 and sweep.placed.size >= 4
+  expect sweep.skipped().size <= 5 and sweep.placed().size >= 4
 }
 
 test "a row along a lane skips no more stalls than it would have opened, however it wobbles" (
@@ -151,7 +151,7 @@ test "whichever way a row runs, and whatever is in its way, it counts every stal
     was = obstacles_along(line, heading.across()[0], seed)
     var market = copy was
     stroke = paint(edit market, :stalls, if is_one_move { [line[0], line[length]] } else { line })
-    opened = stalls_among(stroke.placed).map(it => it.cell)
+    opened = stalls_among(stroke.placed()).map(it => it.cell)
     expect stroke.skipped().map(it => it.cell) == missing_stalls(line, was, opened)
   }
 }
