@@ -55,7 +55,7 @@ view Ways() {
 
 view Traces(stroke: Stroke) {
   <path
-    class="trail {stroke.mark.name}"
+    class="trail {stroke.mark().name}"
     class.drying={not studio.is_painting}
     d={line(stroke.trail.cells.map(middle_of))}
   />

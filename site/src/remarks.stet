@@ -20,21 +20,25 @@ pub fn about(stroke: Stroke) -> Text {
 }
 
 fn what_changed(stroke: Stroke) -> Text? {
-  count = stroke.placed().count(figure => figure.kind != :shopper)
-    + stroke.erased
-    + stroke.resurfaced
-    + stroke.turned.size
+  count = match stroke.work {
+    :eraser(eraser) => eraser.erased
+    :lane(lane) => lane.new_cells + lane.sellers_turned
+    :sand(sand) => if sand.has_rubbed_out { 1 } else { 0 }
+    :turn(outcome) => if outcome == :turned { 1 } else { 0 }
+    else => stroke.placed().count(figure => figure.kind != :shopper)
+  }
+
   if count == 0 { return none }
-  match stroke.mark {
-    :stalls => "{count.with_noun("stall", "stalls")} opened."
-    :walkers => "{count.with_noun("walker", "walkers")} set off."
-    :groups => "{count} people stopped to chat."
-    :eraser => "Rubbed out {count.with_noun("figure", "figures")}."
-    :lane => "Lane laid."
-      + also("Cleared", stroke.cleared, "stall", "stalls")
-      + also("Turned", stroke.turned.size, "seller", "sellers")
-    :sand => "Lane rubbed out."
-    :turn => "Turned 1 seller."
+  match stroke.work {
+    :stalls(_) => "{count.with_noun("stall", "stalls")} opened."
+    :walkers(_) => "{count.with_noun("walker", "walkers")} set off."
+    :groups(_) => "{count} people stopped to chat."
+    :eraser(_) => "Rubbed out {count.with_noun("figure", "figures")}."
+    :lane(lane) => "Lane laid."
+      + also("Cleared", lane.stalls_cleared, "stall", "stalls")
+      + also("Turned", lane.sellers_turned, "seller", "sellers")
+    :sand(_) => "Lane rubbed out."
+    :turn(_) => "Turned 1 seller."
   }
 }
 
@@ -45,7 +49,7 @@ fn also(verb: Str, count: Int, one: Str, many: Str) -> Text {
 fn what_was_skipped(stroke: Stroke) -> Text? {
   count = stroke.skipped().size
   if count == 0 { return none }
-  what = if stroke.mark == :stalls {
+  what = if stroke.mark() == :stalls {
     count.with_noun("stall", "stalls")
   } else {
     count.with_noun("person", "people")
@@ -55,11 +59,11 @@ fn what_was_skipped(stroke: Stroke) -> Text? {
 }
 
 fn why_nothing_changed(stroke: Stroke) -> Text {
-  if stroke.mark == :eraser { return "There's nothing there to rub out. Aim for the feet." }
-  if stroke.mark == :sand { return "There's no lane there to rub out." }
-  if stroke.is_stuck { return "That stall has no other side to face." }
-  if stroke.mark == :turn { return "There's no stall there to turn. Aim for the mat." }
-  if stroke.mark == :lane and stroke.trail.cells.any(cell => not cell.surroundings().is_empty()) {
+  if stroke.mark() == :eraser { return "There's nothing there to rub out. Aim for the feet." }
+  if stroke.mark() == :sand { return "There's no lane there to rub out." }
+  if stroke.work is :turn(:stuck) { return "That stall has no other side to face." }
+  if stroke.mark() == :turn { return "There's no stall there to turn. Aim for the mat." }
+  if stroke.mark() == :lane and stroke.trail.cells.any(cell => not cell.surroundings().is_empty()) {
     return "There's a lane there already."
   }
 

@@ -1,9 +1,52 @@
-// When the Lane brush lifts, sellers who have their backs to a lane turn round to it.
+// The Lane brush lays lane, and clears away whatever can't stand on one. When it lifts, sellers who
+// have their backs to a lane turn round to it.
 import ../figure { Figure }
-import ../ground { Cell }
-import ../market { Market, could_turn }
+import ../ground { Cell, is_in_reach }
+import ../market { Market, could_turn, gives_way }
 import ../ways
 import ./aisles { looks_onto_lane }
+import ./newcomers { Newcomers }
+
+pub type Lane {
+  pub readonly new_cells: Int = 0,
+  pub readonly stalls_cleared: Int = 0,
+  pub readonly sellers_turned: Int = 0,
+  // The shoppers who come to the turned stalls.
+  pub readonly newcomers: Newcomers,
+}
+
+pub fn Lane.new(seed: Int) -> Lane { Lane { newcomers: Newcomers(seed) } }
+
+pub fn Lane.paint(edit self, edit market: Market, cells: [Cell]) {
+  claim every cell in old market.lanes { market.lanes.has(cell) }
+  claim market.figures.size <= old market.figures.size
+
+  for brush in cells { @lay_lane(edit market, brush) }
+}
+
+fn Lane.lay_lane(edit self, edit market: Market, middle: Cell) {
+  claim every cell: Cell {
+    market.lanes.has(cell) == ((old market.lanes).has(cell) or is_in_reach(cell, middle))
+  }
+
+  claim market.figures == (old market.figures).filter(
+    figure => not gives_way(old market.figures, middle.surroundings(), figure)
+  )
+
+  cells = middle.surroundings()
+  @new_cells += cells.count(cell => not market.lanes.has(cell))
+  @stalls_cleared += market.lay_lane(cells)
+}
+
+pub fn Lane.finish(edit self, edit market: Market) {
+  claim is_settled(market) and identical(market.lanes, old market.lanes)
+
+  turned = turn_sellers_round(edit market)
+  @sellers_turned = turned.size
+  spec settled = market
+  @newcomers.bring_shoppers(edit market, turned)
+  proof newcomers_free_nobody(settled, market)
+}
 
 fn backs_onto_lane(lanes: Set<Cell>, figure: Figure) -> Bool {
   figure.kind == :stall
@@ -54,7 +97,7 @@ spec fn all_had_cause(was: Market, turned: [Figure]) -> Bool {
 }
 
 // Returns the stalls that turned, as they now face.
-pub fn turn_sellers_round(edit market: Market) -> List<Figure> {
+fn turn_sellers_round(edit market: Market) -> List<Figure> {
   claim is_settled(market)
   claim all_had_cause(old market, result)
   claim differs_by(old market.figures, market.figures, result)

@@ -7,6 +7,11 @@ import ../helpers {
 }
 import ../models { is_own_shopper, is_reached }
 import ../remarks
+import ../stroke { Stroke }
+
+fn lane_of(stroke: Stroke) -> Lane {
+  if stroke.work is :lane(lane) { lane } else { panic("that wasn't the Lane brush") }
+}
 
 test "a seller turns right round, and keeps their place and their look" {
   facing = Side.all[each(0..4)]
@@ -61,6 +66,46 @@ test "shoppers come to the turned stalls, and to no others" {
   expect not shoppers.is_empty() and shoppers.all(it => it.cell.row == 12 and it.facing == :near)
 }
 
+test "Lane and Sand reach one cell from their path, wherever it goes" (a: (i8, i8), b: (i8, i8)) {
+  [from, to] = [a, b].map(((column, row)) => cell(column / 4, row / 3)) else return
+  var market = Market()
+  laid = paint(edit market, :lane, [from, to])
+  expect market.lanes == Set.of(reach_of(path_through([from, to])))
+  expect lane_of(laid).new_cells == market.lanes.size
+
+  left = market.lanes.filter(it => it.distance_to(to) > 1)
+  _ = paint(edit market, :sand, [to])
+  expect market.lanes == left
+}
+
+test "a cleared stall takes just the shoppers who stand right at its counter and face it" {
+  facing = Side.all[each(0..4)]
+  doomed = stall(0, 20, facing: facing)
+  (front, sideways) = (doomed.doorstep(), facing.across()[0])
+  own = Figure { kind: :shopper, cell: front.toward(sideways), facing: facing.opposite() }
+  at_counter = Figure { ..own, cell: front.toward(sideways, steps: -1) }
+  bystander = each(
+    Figure { ..at_counter, kind: :walker },
+    Figure { ..at_counter, kind: :talker },
+    Figure { ..at_counter, facing },
+    Figure { ..own, cell: front.toward(sideways, steps: 2) },
+    Figure { ..own, cell: own.cell.toward(facing) },
+    Figure { ..own, cell: doomed.cell.toward(facing, steps: -2), facing },
+  )
+
+  var market = market_of([own, doomed, bystander])
+  expect lane_of(paint(edit market, :lane, [doomed.cell.toward(facing, steps: -2)])).stalls_cleared
+    == 1
+  expect market.figures == [bystander]
+}
+
+test "a lane takes only the people of a group whom it touches, and no shopper or walker" {
+  figures = [talker(-1, 7), talker(1, 7), stall(-3, 10), shopper(-2, 8, :far), walker(-3, 6)]
+  var market = market_of(figures)
+  expect lane_of(paint(edit market, :lane, [cell(-2, 7)])).stalls_cleared == 0
+  expect market.figures == figures[1..]
+}
+
 // The rest is a plain model of a Lane stroke, which goes by the rules in README.md.
 
 fn ahead(stall: Figure, steps: Int) -> Cell { stall.cell.toward(stall.facing, steps: steps) }
@@ -108,7 +153,8 @@ test "a Lane stroke through a packed market agrees with a plain model" (seed: u1
 
   stroke = paint(edit market, :lane, [from, to], seed: seed)
   expect market.lanes == Set.of(lanes) and market.figures == model + stroke.placed()
-  expect stroke.cleared == cleared.size and stroke.turned.size == turned.size
+  expect lane_of(stroke).stalls_cleared == cleared.size
+    and lane_of(stroke).sellers_turned == turned.size
   expect stroke.placed().all(person => turned.any(stall => is_own_shopper(person, stall)))
   expect turn_one(market.figures, lanes) is none
 }

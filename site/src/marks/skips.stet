@@ -5,7 +5,7 @@
 import ../figure { Figure }
 import ../ground { Cell, Side }
 import ../market { Outcome, has_room }
-import ../stroke { are_spaced }
+import ./groups { are_spaced }
 import ./row { Row }
 
 // In cells, between the middles of two stalls. Side by side, they need a stall's width. One before

@@ -184,6 +184,7 @@ test "the open row that limits a stroke's skips is the one that opens in an empt
   (line, aside) = (from.line_to(to), from.heading_to(to).across()[0])
   var market = Market()
   stroke = paint(edit market, :stalls, [from] + wobbled(line, aside, sways) + [to])
-  :row(open_row) = stroke.skips.open_sand else panic("the stroke began another row")
+  :stalls(work) = stroke.work else panic("that wasn't the Stalls brush")
+  :row(open_row) = work.skips.open_sand else panic("the stroke began another row")
   expect open_row.stalls == stalls_among(market.figures)
 }

@@ -2,6 +2,18 @@
 import ../figure { Figure }
 import ../ground { Cell, Side }
 import ../market { Market, all_fit, is_walkable }
+import ./aisles
+
+// What came of a stroke. It's `missed` until the brush lifts on a stall, and `stuck` if that stall
+// has no other side to face.
+pub type Turn = missed | stuck | turned
+
+pub fn turn_stall_at(edit market: Market, cell: Cell) -> Turn {
+  claim only_turns(old market, market, cell)
+
+  stall = aisles.stall_at(market.figures, cell) else return :missed
+  if turn_clockwise(edit market, stall) is none { :stuck } else { :turned }
+}
 
 // Nothing differs but the way that the stall on this cell faces, and where its own shoppers stand.
 pub spec fn only_turns(was: Market, now: Market, cell: Cell) -> Bool {
@@ -56,7 +68,7 @@ spec fn next_free_side(figures: [Figure], stall: Figure) -> Side? {
 
 // Turns the stall to the next side that it can face. Returns it as it now stands, or none if every
 // other side is passed over.
-pub fn turn_clockwise(edit market: Market, stall: Figure) -> Figure? {
+fn turn_clockwise(edit market: Market, stall: Figure) -> Figure? {
   require stall.kind == :stall and market.figures.has(stall)
   claim result?.facing == next_free_side(old market.figures, stall)
   claim if result is some(turned) {

@@ -1,6 +1,6 @@
 import random
 import ../ground { Cell, entrances }
-import ../helpers { cell, market_of, packed_corner, shopper, stall, talker, walker }
+import ../helpers { cell, market_of, packed_corner, paint, shopper, stall, talker, walker }
 import ../models { is_own_shopper, is_reached }
 
 // The side that the first of these figures turns to.
@@ -83,6 +83,15 @@ test "a shopper who goes round may open the way to the new counter" {
 test "lanes neither draw a seller nor hold one" {
   expect next_side([stall(0, 10)], lanes: [cell(0, 10).toward(Side.all[each(0..4)], steps: 2)])
     == :left
+}
+
+test "Turn takes any of a stall's nine cells, and none around them" {
+  spot = cell(each(-2..=2), each(8..=12))
+  var market = market_of([shopper(-1, 8, :far), stall(0, 10)])
+  is_on_mat = spot.distance_to(cell(0, 10)) <= 1
+  :turn(outcome) = paint(edit market, :turn, [spot]).work else panic("that wasn't Turn")
+  expect outcome == if is_on_mat { Turn.turned } else { :missed }
+  expect market.figures[1].facing == if is_on_mat { Side.left } else { :near }
 }
 
 // The rest is a plain model, which turns the ground about the stall's middle.

@@ -1,12 +1,10 @@
 // A straight row faces one side of itself, at any slant.
-import ./figure { Figure }
-import ./ground { Cell, Side }
-import ./helpers {
+import ../helpers {
   Sway, cell, cells_at, market_of, paint, path_through, stall, stalls_among, walker, wobbled,
 }
-import ./market { Market }
-import ./perspective { cell_under, middle_of }
-import ./shapes
+import ../market { Market }
+import ../perspective { cell_under, middle_of }
+import ../shapes
 
 // No wall is in sight from these cells, or from their neighbors.
 type OpenColumn = Int where -9 <= it <= 9
