@@ -25,7 +25,8 @@ pub fn about(stroke: Stroke) -> Text {
     :stalls(_) => about_figures(stroke, "stall", "stalls", "opened")
     :walkers(_) => about_figures(stroke, "walker", "walkers", "set off")
     :groups(_) => about_figures(stroke, "person", "people", "stopped to chat")
-    :eraser(eraser) if eraser.erased > 0 => "Rubbed out {eraser.erased.with_noun("figure", "figures")}."
+    :eraser(eraser) if eraser.erased > 0 =>
+      "Rubbed out {eraser.erased.with_noun("figure", "figures")}."
     :eraser(_) => "There's nothing there to rub out. Aim for the feet."
     :lane(lane) => about_lane(lane, stroke.trail.cells)
     :sand(sand) if sand.has_rubbed_out => "Lane rubbed out."

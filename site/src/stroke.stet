@@ -55,6 +55,7 @@ spec fn opens_stalls_well(before: Stroke, after: Stroke, was: Market, now: Marke
   }
 }
 
+// Only a sweep may begin another row, so the rest claim that this stays the same.
 spec fn row_start(stroke: Stroke) -> Cell? {
   if stroke.work is :stalls(work) { work.row.start } else { none }
 }

@@ -1,5 +1,4 @@
 // The Stalls brush lays a row along the trail, and another after each corner.
-import ../figure { Figure }
 import ../ground { Cell, Side }
 import ../market { Market, has_room }
 import ./aisles

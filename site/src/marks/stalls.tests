@@ -1,5 +1,5 @@
 import random
-import ../figure { Kind }
+import ../figure { Figure, Kind }
 import ../helpers { block, cell, market_of, paint, path_through, stall, stalls_among, walker }
 
 test "stalls stand side by side in a straight row, though the hand wobbles" {
