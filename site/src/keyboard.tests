@@ -18,6 +18,24 @@ test "Space and the arrows lay a row, and Enter dabs" {
   expect tab.count(css(".talker[data-row='20']")) == 2 and tab.count(css(".stall")) == 9
 }
 
+test "the first market in README.md goes as it's shown there" {
+  set_time_limit(120s)
+  steps: List<(Text, Text)> = [
+    ("s space " + "right ".repeat(12) + "space", "5 stalls opened."),
+    ("l up up up space " + "left ".repeat(12) + "space", "Lane laid. Turned 5 sellers."),
+    ("s up up enter", "Skipped 1 stall to leave a way through."),
+    ("w enter", "1 walker set off."),
+    ("ctrl+z", "Undone."),
+  ]
+  tab = open_page()
+  for _ in 0..3 { tab.press("tab") }
+  expect tab.is_visible(css(".tip"))
+  for (keys, expected) in steps {
+    for key in keys.words() { tab.press(key) }
+    expect caption(tab) == expected
+  }
+}
+
 test "a letter chooses the brush, and leaving the easel finishes the stroke" {
   tab = open_tab("/")
   tab.focus(css("#easel"))
